@@ -1,0 +1,22 @@
+# Notes
+
+## Open questions about the spec
+- **What is a zone fare?** The team supplies no distances, so it's taken to be one flat price for any
+  ride that starts in the zone. For the same reason, fuel is priced by the hour on the road.
+- **How do waits follow from drivers?** The spec gives no law. README.md states the one that was
+  chosen. Its two settings, `--pickup` and `--patience`, have defaults that are guesses, and nothing
+  has been fitted to real waits.
+- **Does the platform take a commission?** None is listed among the inputs, so drivers keep the whole
+  fare. If there is one, the printed earnings are too high.
+- **Must every driver work?** When there are far too many, or fares don't cover fuel, nobody would.
+  So drivers go offline rather than earn less than `--min-earnings`, and are counted as offline.
+
+## Rules that must always hold
+1. Every fare is a whole multiple of the step, and is between the floor and the ceiling.
+2. A zone is called short of drivers exactly when its wait misses the target, and only once its fare
+   can go no higher.
+3. The driver counts that are shown add up exactly to the fleet.
+4. No driver could earn more by waiting somewhere else, once the empty ride there is paid for.
+5. Drivers don't appear or vanish: as many leave each zone as are dropped off in it.
+6. Riders aren't overcharged: no fare could be a step lower without a zone missing its target.
+7. Bad input, or a market that couldn't be balanced, gives an error and never a table of numbers.
