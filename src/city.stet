@@ -1,0 +1,99 @@
+// A city's zones and the trips between them, read from the team's two CSV files.
+import csv
+import unicode
+
+pub type Rupiah = Int where it >= 1, "must be 1 or more"
+pub type Positive = F64 where it.is_finite() and it > 0.0, "must be a number above 0"
+pub type NonNegative = F64 where it.is_finite() and it >= 0.0, "must be a number, 0 or more"
+type Name = Text where not it.is_blank(), "can't be blank"
+
+pub data Zone {
+  name: Name,
+  base_fare: Rupiah,               // The fare at which the zone's trips were counted.
+  price_sensitivity: NonNegative,  // A fare that's 1% higher loses about this percent of requests.
+}
+
+Zone is csv.Csv { name as "zone" }
+
+pub data Route { trips_per_hour: NonNegative, minutes: Positive }
+
+// `routes[from][to]` is there for every pair of zones, including a zone and itself.
+pub data City { zones: List<Zone>, routes: List<List<Route>> }
+
+pub data BadInput { message: Text }
+
+data RouteRow { from: Name, to: Name, trips_per_hour: NonNegative, minutes: Positive }
+RouteRow is csv.Csv
+
+// Passes each row to `visit`, with the number of its line.
+fn each_row<T: csv.Csv + Owned>(text: Str, visit: fn(Int, T) fails BadInput) {
+  var reader = csv.named_reader(text, ',') catch e { fail BadInput { message: "{e}" } }
+  reader.rename_columns(name => name.trim().lower_ascii()) catch e {
+    fail BadInput { message: "{e}" }
+  }
+
+  while (reader.next() catch e { fail BadInput { message: "{e}" } }) {
+    if reader.row.all(cell => cell.is_blank()) { continue }  // A spreadsheet saves these as ",,".
+    row = reader.decode<T>(csv.RecordOptions { trim_cells: true }) catch e {
+      fail BadInput { message: "{e}" }
+    }
+
+    visit(reader.line, row)
+  }
+}
+
+fn bad_line(line: Int, message: Str) -> BadInput {
+  BadInput { message: "{message}, on line {line}" }
+}
+
+pub fn read_zones(text: Str) -> List<Zone> {
+  var zones = List<Zone>(), names = Set<Text>()
+  each_row<Zone>(text, (line, zone) => {
+    if not names.add(unicode.name_key(zone.name)) {
+      fail bad_line(line, "{zone.name} is listed twice")
+    }
+
+    zones.push(zone)
+  })
+
+  if zones.is_empty() { fail BadInput { message: "there are no zones" } }
+  zones
+}
+
+// Every pair needs a row, even one without trips, because a driver may ride it empty.
+pub fn read_trips(take zones: List<Zone>, text: Str) -> City {
+  var positions = Map<Text, Int>()
+  for at, zone in zones { positions[unicode.name_key(zone.name)] = at }
+
+  var listed = Map<(Int, Int), Route>()
+  each_row<RouteRow>(text, (line, row) => {
+    from = positions.get(unicode.name_key(row.from))
+      else fail bad_line(line, "{row.from} isn't in the zones file")
+    to = positions.get(unicode.name_key(row.to))
+      else fail bad_line(line, "{row.to} isn't in the zones file")
+    if listed.has((from, to)) {
+      fail bad_line(line, "{row.from} to {row.to} is listed twice")
+    }
+
+    listed[(from, to)] = Route { trips_per_hour: row.trips_per_hour, minutes: row.minutes }
+  })
+
+  var routes = List<List<Route>>()
+  for from, start in zones {
+    var row = List<Route>()
+    for to, end in zones {
+      row.push(listed.get((from, to)) else fail BadInput {
+        message: "there's no row from {start.name} to {end.name}, and every pair needs its minutes",
+      })
+    }
+
+    routes.push(row)
+  }
+
+  City { zones, routes }
+}
+
+// The requests that start in a zone each hour, at its base fare.
+pub fn City.base_requests(self, zone: Int) -> F64 {
+  @routes[zone].sum(route => route.trips_per_hour)
+}

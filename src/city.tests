@@ -1,0 +1,54 @@
+const zones_header = "zone,base_fare,price_sensitivity\n"
+const trips_header = "from,to,trips_per_hour,minutes\n"
+
+fn two_zones(trips: Str) -> City {
+  read_trips(read_zones(zones_header + "Kota,10000,0.5\nDepok,15000,1\n"), trips_header + trips)
+}
+
+fn zones_error(rows: Str) -> Text {
+  _ = read_zones(zones_header + rows) catch e { return e.message }
+  "accepted"
+}
+
+fn trips_error(rows: Str) -> Text {
+  _ = two_zones(rows) catch e { return e.message }
+  "accepted"
+}
+
+test "routes may come in any order, and keep their direction" {
+  city = two_zones("Depok,Kota,90,40\nKota,Kota,50,8\nDepok,Depok,10.5,9\nKota,Depok,0,30\n")
+  expect city.zones[1] == Zone { name: "Depok", base_fare: 15_000, price_sensitivity: 1.0 }
+  expect city.routes[1][0] == Route { trips_per_hour: 90.0, minutes: 40.0 }
+  expect city.routes[0][1] == Route { trips_per_hour: 0.0, minutes: 30.0 }
+  expect city.base_requests(1) == 100.5
+}
+
+test "a spreadsheet's marks, spaces, capitals and blank rows are accepted" {
+  zones = read_zones("\u{feff}Zone, Base_Fare ,price_sensitivity\r\n Kota , 9000,0\r\n,,\r\n")
+  city = read_trips(zones, trips_header + "KOTA, kota ,5,8\n")
+  expect city.zones.map(zone => zone.name) == ["Kota"]
+}
+
+test "a bad zone is refused" {
+  expect zones_error("") == "there are no zones"
+  expect zones_error("Kota,1,1\nkota,1,1\n") == "kota is listed twice, on line 3"
+  expect zones_error(" ,1,1\n") == "zone: can't be blank, on line 2"
+  expect zones_error("Kota,0,1\n") == "base_fare: must be 1 or more, on line 2"
+  expect zones_error("Kota,12.000,1\n") == "base_fare: must be a whole number, on line 2"
+  expect zones_error("Kota,1,-0.5\n") == "price_sensitivity: must be a number, 0 or more, on line 2"
+  expect zones_error("Kota,1,NaN\n") == "price_sensitivity: must be a number, 0 or more, on line 2"
+  expect zones_error("Kota,1,inf\n") == "price_sensitivity: must be a number, 0 or more, on line 2"
+  expect zones_error("Kota,1\n")
+    == "a row has a different number of cells than the header, on line 2"
+}
+
+test "a bad route is refused" {
+  expect trips_error("Kota,Bogor,1,1\n") == "Bogor isn't in the zones file, on line 2"
+  expect trips_error("Bogor,Kota,1,1\n") == "Bogor isn't in the zones file, on line 2"
+  expect trips_error("Kota,Kota,1,1\nKota,Kota,2,2\n") == "Kota to Kota is listed twice, on line 3"
+  expect trips_error("Kota,Kota,-1,1\n") == "trips_per_hour: must be a number, 0 or more, on line 2"
+  expect trips_error("Kota,Kota,1,0\n") == "minutes: must be a number above 0, on line 2"
+  expect trips_error("Kota,Kota,1,1e999\n") == "minutes: must be a number, on line 2"
+  expect trips_error("Kota,Kota,1,1\n")
+    == "there's no row from Kota to Depok, and every pair needs its minutes"
+}
