@@ -1,0 +1,114 @@
+// Finds where drivers choose to wait at given fares.
+import ./market { Market }
+import ./newton
+import ./potential { Potential }
+
+// Each stage starts from the last one's answer, with a sharper choice.
+const first_blur = 0.25
+const sharpening = 4.0
+const last_stage = 9
+
+// The share of the fleet that the blur may leave unaccounted for.
+const fleet_tolerance = 1e-3
+
+// Flows are per minute, and drivers are averages, so they aren't whole numbers.
+pub data ZoneState {
+  requests: F64,
+  rides: F64,
+  search_minutes: F64,
+  waiting: F64,
+  with_rider: F64,      // Fetching or carrying a rider from this zone.
+  riding_in: F64,       // Riding empty to this zone.
+  arrivals: List<F64>,  // The drivers who come to wait here after a drop-off in each zone.
+}
+
+pub data Equilibrium {
+  zones: List<ZoneState>,
+  offline: F64,
+  takings: F64,  // All the fares that are paid in a minute.
+  fuel: F64,     // All the fuel that's burned in a minute.
+}
+
+pub data NoBalance {}
+
+pub fn Equilibrium.working(self) -> F64 {
+  @zones.sum(zone => zone.waiting + zone.with_rider + zone.riding_in)
+}
+
+pub fn solve(market: Market) -> Equilibrium {
+  var point = List.filled(market.jobs.size, 0.0) + [first_guess(market)], start = copy point
+  for stage in 0..last_stage {
+    previous = point
+    point = settle(potential_for(market, stage, start), start)
+    start = if stage == 0 { point } else { follow(previous, point) }
+  }
+
+  sharpest = potential_for(market, last_stage, start)
+  found = describe(sharpest, settle(sharpest, start))
+  stray = found.working() + found.offline - market.fleet
+  if not (stray.abs() <= fleet_tolerance * market.fleet) { fail NoBalance {} }
+  found
+}
+
+fn settle(stage: Potential, start: [F64]) -> List<F64> {
+  var scales = List.filled(start.size - 1, stage.blur_minutes)
+  scales.push(stage.blur * potential.minutes_per_rupiah(start))
+  newton.minimize(stage, start, scales) else fail NoBalance {}
+}
+
+// The answer moves almost in proportion to the blur, so two stages predict the next. The last
+// number moves by a ratio, which keeps it positive.
+fn follow(previous: [F64], point: [F64]) -> List<F64> {
+  last = point.size - 1
+  var next = List.filled_by(last, at => point[at] + (point[at] - previous[at]) / sharpening)
+  next.push(point[last] * (point[last] / previous[last]).pow(1.0 / sharpening))
+  next
+}
+
+// Guesses the minutes of work that earn a rupiah, by sharing out the fares of every request.
+fn first_guess(market: Market) -> F64 {
+  all_fares = market.jobs.sum(job => job.stand.requests * job.fare)
+  drivers_needed = market.jobs.sum(job => job.stand.requests * job.minutes)
+  1.0 / max(all_fares / max(market.fleet, drivers_needed), market.min_earnings_per_minute)
+}
+
+fn potential_for(market: read Market, stage: Int, point: [F64]) -> Potential {
+  blur = first_blur / sharpening.powi(stage)
+
+  // The blur has to be small beside every job, and so beside the one that's worth least.
+  rate = min(potential.minutes_per_rupiah(point), 1.0 / market.min_earnings_per_minute)
+  ride_worth =
+    market.jobs.map(job => job.minutes + rate * job.fare).min() else panic("a city has a zone")
+  Potential { market, blur, blur_minutes: blur * ride_worth }
+}
+
+fn describe(stage: Potential, point: [F64]) -> Equilibrium {
+  market = stage.market
+  var found = Equilibrium {
+    zones: [],
+    offline: stage.offline(point).slope,
+    takings: 0.0,
+    fuel: 0.0,
+  }
+
+  for job in market.jobs {
+    response = stage.response(point, job)
+    rides = response.activity.rides
+    waiting = job.stand.waiting_drivers(rides)
+    zone = ZoneState {
+      requests: job.stand.requests,
+      rides,
+      search_minutes: job.stand.search_time(waiting),
+      waiting,
+      with_rider: rides * job.minutes,
+      riding_in: rides * response.empty_minutes,
+      arrivals: response.origins.map(share => rides * share),
+    }
+
+    found.takings += zone.rides * job.fare
+    found.fuel += (zone.with_rider + zone.riding_in) * market.fuel_per_minute
+    found.zones.push(zone)
+  }
+
+  found
+}

@@ -1,0 +1,34 @@
+// `sqrt(1 + (x - 3)^2) + tilt * y - ln(y)`. Plain Newton steps fly apart along x, and leave the
+// domain along y.
+data Bowl { tilt: F64 }
+
+Bowl is Convex {
+  fn sample(self, point: [F64]) -> Sample? {
+    (x, y) = (point[0] - 3.0, point[1])
+    if y <= 0.0 { return none }
+    gradient = [x / x.hypot(1.0), @tilt - 1.0 / y]
+    Sample {
+      value: x.hypot(1.0) + @tilt * y - y.ln(),
+      is_settled: gradient.all(slope => slope.abs() < 1e-12),
+      gradient,
+    }
+  }
+
+  fn hessian(self, point: [F64]) -> Symmetric {
+    var hessian = Symmetric.zeros(2)
+    hessian.add(0, 0, (point[0] - 3.0).hypot(1.0).powi(-3))
+    hessian.add(1, 1, point[1].powi(-2))
+    hessian
+  }
+}
+
+test "it finds the bottom from far away" (x: i16, y: u16) {
+  lowest = minimize(Bowl { tilt: 0.5 }, [F64(x), F64(y) + 0.01], [1.0, 1.0])
+    else panic("a bowl has a bottom")
+  expect lowest[0].is_near(3.0, 1e-9) and lowest[1].is_near(2.0, 1e-9)
+}
+
+test "it gives up if there's no bottom, or it starts outside the domain" {
+  expect minimize(Bowl { tilt: -1.0 }, [9.0, 9.0], [1.0, 1.0]) is none
+  expect minimize(Bowl { tilt: 0.5 }, [9.0, -1.0], [1.0, 1.0]) is none
+}
