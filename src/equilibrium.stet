@@ -6,10 +6,14 @@ import ./potential { Potential }
 // Each stage starts from the last one's answer, with a sharper choice.
 const first_blur = 0.25
 const sharpening = 4.0
-const last_stage = 9
+const sharp_stage = 9  // By now, the blur is a millionth of a ride's worth.
+const max_descents = 40
 
 // The share of the fleet that the blur may leave unaccounted for.
-const fleet_tolerance = 1e-3
+const fleet_tolerance = 1e-4
+
+// The solver can't tell fewer drivers than this from none.
+pub const negligible_drivers = 1e-3
 
 // Flows are per minute, and drivers are averages, so they aren't whole numbers.
 pub data ZoneState {
@@ -36,33 +40,39 @@ pub fn Equilibrium.working(self) -> F64 {
 }
 
 pub fn solve(market: Market) -> Equilibrium {
-  var point = List.filled(market.jobs.size, 0.0) + [first_guess(market)], start = copy point
-  for stage in 0..last_stage {
-    previous = point
-    point = settle(potential_for(market, stage, start), start)
-    start = if stage == 0 { point } else { follow(previous, point) }
+  var start = List.filled(market.jobs.size, 0.0) + [first_guess(market)], previous = copy start
+  var stage = 0
+  for _ in 0..max_descents {
+    blurred = potential_for(market, stage, start)
+    var scales = List.filled(market.jobs.size, blurred.blur_minutes)
+    scales.push(blurred.blur * potential.minutes_per_rupiah(start))
+    descent = newton.minimize(blurred, start, scales)
+    if not descent.is_settled {
+      // Earnings may have moved so far that the blur no longer suits them. So set it again.
+      start = descent.point
+      continue
+    }
+
+    if stage >= sharp_stage {
+      found = describe(blurred, descent.point)
+      stray = found.working() + found.offline - market.fleet
+      if stray.abs() <= fleet_tolerance * market.fleet + negligible_drivers { return found }
+    }
+
+    start = if stage == 0 { descent.point } else { follow(previous, descent.point) }
+    previous = descent.point
+    stage += 1
   }
 
-  sharpest = potential_for(market, last_stage, start)
-  found = describe(sharpest, settle(sharpest, start))
-  stray = found.working() + found.offline - market.fleet
-  if not (stray.abs() <= fleet_tolerance * market.fleet) { fail NoBalance {} }
-  found
+  fail NoBalance {}
 }
 
-fn settle(stage: Potential, start: [F64]) -> List<F64> {
-  var scales = List.filled(start.size - 1, stage.blur_minutes)
-  scales.push(stage.blur * potential.minutes_per_rupiah(start))
-  newton.minimize(stage, start, scales) else fail NoBalance {}
-}
-
-// The answer moves almost in proportion to the blur, so two stages predict the next. The last
-// number moves by a ratio, which keeps it positive.
+// Once earnings have steadied, the answer moves in proportion to the blur, so two stages predict
+// the next. Before then, a prediction could be much further off than the last answer is.
 fn follow(previous: [F64], point: [F64]) -> List<F64> {
-  last = point.size - 1
-  var next = List.filled_by(last, at => point[at] + (point[at] - previous[at]) / sharpening)
-  next.push(point[last] * (point[last] / previous[last]).pow(1.0 / sharpening))
-  next
+  change = potential.minutes_per_rupiah(point) / potential.minutes_per_rupiah(previous)
+  if not (0.5 < change < 2.0) { return copy point }
+  List.filled_by(point.size, at => point[at] + (point[at] - previous[at]) / sharpening)
 }
 
 // Guesses the minutes of work that earn a rupiah, by sharing out the fares of every request.
@@ -77,9 +87,14 @@ fn potential_for(market: read Market, stage: Int, point: [F64]) -> Potential {
 
   // The blur has to be small beside every job, and so beside the one that's worth least.
   rate = min(potential.minutes_per_rupiah(point), 1.0 / market.min_earnings_per_minute)
-  ride_worth =
-    market.jobs.map(job => job.minutes + rate * job.fare).min() else panic("a city has a zone")
-  Potential { market, blur, blur_minutes: blur * ride_worth }
+  ride_worth = market.jobs
+      .map(job => job.minutes + rate * (job.fare + market.fuel_per_minute * job.minutes))
+      .min()
+    else panic("a city has a zone")
+
+  // The tolerance widens a little with each stage. Otherwise a stray flow that was just small
+  // enough to ignore could come to matter late, when the blur is too sharp to move far.
+  Potential { market, blur, blur_minutes: blur * ride_worth, tolerance: 1e-7 * F64(stage + 1) }
 }
 
 fn describe(stage: Potential, point: [F64]) -> Equilibrium {

@@ -1,4 +1,4 @@
-import ./samples { commute, one_zone, with_fleet }
+import ./samples { Case, commute, one_zone, plausible_case, wild_case, with_fleet }
 
 fn is_close(found: F64, expected: F64) -> Bool {
   (found - expected).abs() <= 1e-3 * (expected.abs() + 1.0)
@@ -37,4 +37,157 @@ test "spare drivers go offline, until the rest earn the least that they accept" 
 
 test "numbers that overflow a float are a failure" {
   expect solve(Market(one_zone(500.0), with_fleet(10), [1])) fails NoBalance {}
+}
+
+// The audit below checks an answer against the city's own numbers. It's written from the model in
+// README.md, and shares no formula with the solver.
+
+fn share_going(case: Case, from: Int, to: Int) -> F64 {
+  all = case.city.routes[from].sum(route => route.trips_per_hour)
+  if all == 0.0 { 0.0 } else { case.city.routes[from][to].trips_per_hour / all }
+}
+
+fn ride_minutes(case: Case, from: Int) -> F64 {
+  var minutes: F64 = case.conditions.pickup_minutes
+  for to, route in case.city.routes[from] { minutes += share_going(case, from, to) * route.minutes }
+  minutes
+}
+
+fn empty_minutes(case: Case, from: Int, to: Int) -> F64 {
+  if from == to { 0.0 } else { case.city.routes[from][to].minutes }
+}
+
+// Whether one driver, who finds everyone else where `found` puts them, has a way to earn more than
+// `rate` a minute in the long run. `gains` is the most that she can be ahead of that rate by
+// working on from each zone, if she may stop at any drop-off. It has a limit just if there's no
+// such way.
+fn can_beat(case: Case, found: Equilibrium, rate: F64) -> Bool {
+  size = found.zones.size
+  moving_cost = rate + case.conditions.fuel_per_hour / 60.0
+  margins = List.filled_by(size, at => {
+    zone = found.zones[at]
+    idle = if zone.rides > 0.0 { zone.waiting / zone.rides } else { 0.0 }
+    F64(case.fares[at]) - rate * idle - moving_cost * ride_minutes(case, at)
+  })
+
+  // This is policy iteration. `plan` has where she goes next from each zone, or none to stop.
+  var plan = List<Int?>.filled(size, none), gains = List.filled(size, 0.0)
+  loop {
+    var has_changed = false
+    for from in 0..size {
+      var best = gains[from] + 1e-3
+      for to in 0..size {
+        if found.zones[to].requests == 0.0 { continue }
+        gain = margins[to]
+          - moving_cost * empty_minutes(case, from, to)
+          + List.filled_by(size, end => share_going(case, to, end) * gains[end]).sum()
+        if gain > best { (best, plan[from], has_changed) = (gain, to, true) }
+      }
+    }
+
+    if not has_changed { return false }
+
+    // Each row says that a zone's gain is that of the next ride, plus the gain where it ends.
+    var rows = List.filled(size, List.filled(size + 1, 0.0))
+    for from, edit row in rows {
+      row[from] = 1.0
+      to = plan[from] else continue
+      for end in 0..size { row[end] -= share_going(case, to, end) }
+      row[size] = margins[to] - moving_cost * empty_minutes(case, from, to)
+    }
+
+    gains = eliminate(rows) else return true  // The plan never stops, and gains on every round.
+  }
+}
+
+// Solves linear equations whose last column is their right side, or returns none if they're
+// singular.
+fn eliminate(take rows: List<List<F64>>) -> List<F64>? {
+  for at in 0..rows.size {
+    if rows[at][at] < 1e-12 { return none }
+    pivot = rows[at].map(entry => entry / rows[at][at])
+    for edit row in rows {
+      factor = row[at]
+      for column, edit entry in row { entry -= factor * pivot[column] }
+    }
+
+    rows[at] = pivot
+  }
+
+  rows.map(row => row[rows.size])
+}
+
+// Earnings count as equal within 0.1% and a rupiah an hour. The rupiah matters only where fuel
+// takes almost all of a fare, since the solver's error goes by the whole fare.
+fn just_above(rate: F64) -> F64 { 1.001 * rate + 1.0 / 60.0 }
+
+fn audit(case: Case) {
+  found = solve(Market(case.city, case.conditions, case.fares))
+  all_rides = found.zones.sum(zone => zone.rides)
+  var waiting = 0.0, moving = 0.0, takings = 0.0
+  for at, zone in found.zones {
+    // Riders answer to the fare, and then to the search.
+    given = case.city.zones[at]
+    counted = case.city.routes[at].sum(route => route.trips_per_hour)
+    markup = F64(case.fares[at]) / F64(given.base_fare)
+    expect is_close(zone.requests * 60.0, counted * markup.pow(-given.price_sensitivity))
+    search = case.city.routes[at][at].minutes / zone.waiting.sqrt()
+    expect is_close(zone.rides, zone.requests / (1.0 + search / case.conditions.patience_minutes))
+
+    // Each ride has a driver who came for it, and everyone who's dropped off goes somewhere.
+    expect is_close(zone.arrivals.sum(), zone.rides)
+    var drop_offs = 0.0
+    for from, other in found.zones { drop_offs += other.rides * share_going(case, from, at) }
+    departures = found.zones.sum(other => other.arrivals[at])
+    expect (drop_offs - departures).abs() <= 1e-5 * all_rides + 1e-7
+
+    waiting += zone.waiting
+    takings += zone.rides * F64(case.fares[at])
+    moving += zone.rides * ride_minutes(case, at)
+    for from, flow in zone.arrivals { moving += flow * empty_minutes(case, from, at) }
+  }
+
+  expect is_close(waiting + moving + found.offline, F64(case.conditions.fleet))
+  expect is_close(found.working(), waiting + moving)
+  expect is_close(found.takings, takings)
+  expect is_close(found.fuel, moving * case.conditions.fuel_per_hour / 60.0)
+
+  // Nobody works for less than the minimum, or stays offline when work pays more.
+  least = case.conditions.min_earnings_per_hour / 60.0
+  rate = if found.working() > 0.01 { (takings - found.fuel) / found.working() } else { least }
+  expect least <= just_above(rate)
+  if found.offline > 0.01 { expect rate <= just_above(least) }
+
+  // No driver can beat the average, however she plans her morning.
+  expect not can_beat(case, found, just_above(rate))
+}
+
+type ZoneCount = Int where 1 <= it <= 7
+
+test "a plausible city's answer passes the audit" (seed: Int, size: ZoneCount) {
+  audit(plausible_case(seed, size))
+}
+
+test "a wild city's answer passes the audit" (seed: Int, size: ZoneCount) {
+  audit(wild_case(seed, size))
+}
+
+test "a large city's answer passes the audit" { audit(plausible_case(each(1, 2), 40)) }
+
+test "the audit notices a better way to work" {
+  case = plausible_case(each(0..20), 5)
+  var found = solve(Market(case.city, case.conditions, case.fares))
+  rate = (found.takings - found.fuel) / found.working()
+  expect can_beat(case, found, 0.999 * rate)
+
+  // With fewer rivals in one zone, it would pay to go there.
+  busiest = found.zones.find_max_by(zone => zone.waiting) else panic("there are zones")
+  found.zones[busiest].waiting = 0.0
+  expect can_beat(case, found, just_above(rate))
+}
+
+test "wild cities on which the solver once gave up" {
+  seeds = [11_624, 26_972, 107_904, 141_461, 146_459, 151_499, 160_474, 173_970, 176_200]
+  more_seeds = [386_066, 400_061, 497_117, 550_903, 644_751, 695_902, 862_899, 1_216_239]
+  for seed in seeds[..] + more_seeds[..] { audit(wild_case(seed, 1 + seed % 7)) }
 }

@@ -2,7 +2,7 @@
 import math
 import ./matrix { Symmetric }
 
-const max_steps = 500
+const max_steps = 100
 const max_halvings = 60
 
 // With an endless reach, rounding errors would carry the point away along any flat direction.
@@ -21,20 +21,23 @@ pub trait Convex {
   hessian(self, point: [F64]) -> Symmetric
 }
 
-// Returns a point whose sample is settled, or none if it can't find one. `scales` has about how far
-// the first step may go along each coordinate.
-pub fn minimize(function: any Convex, start: [F64], scales: [F64]) -> List<F64>? {
-  var point = copy start, sample = try function.sample(start), reach = 1.0
+pub data Descent { point: List<F64>, is_settled: Bool }
+
+// Goes down until the sample is settled, or gives up and says how far it got. `scales` has about
+// how far the first step may go along each coordinate.
+pub fn minimize(function: any Convex, start: [F64], scales: [F64]) -> Descent {
+  var point = copy start, reach = 1.0
+  var sample = function.sample(start) else return Descent { point, is_settled: false }
   for _ in 0..max_steps {
-    if sample.is_settled { return point }
-    direction = try damped_direction(function.hessian(point), sample.gradient, scales, reach)
-    step = try step_along(function, point, sample, direction)
+    if sample.is_settled { break }
+    direction = damped_direction(function.hessian(point), sample.gradient, scales, reach) else break
+    step = step_along(function, point, sample, direction) else break
     reach = if step.length == 1.0 { min(4.0 * reach, max_reach) } else { step.length * reach }
     point = step.point
     sample = step.sample
   }
 
-  none
+  Descent { point, is_settled: sample.is_settled }
 }
 
 data Step { length: F64, point: List<F64>, sample: Sample }

@@ -24,11 +24,11 @@ Bowl is Convex {
 
 test "it finds the bottom from far away" (x: i16, y: u16) {
   lowest = minimize(Bowl { tilt: 0.5 }, [F64(x), F64(y) + 0.01], [1.0, 1.0])
-    else panic("a bowl has a bottom")
-  expect lowest[0].is_near(3.0, 1e-9) and lowest[1].is_near(2.0, 1e-9)
+  expect lowest.is_settled
+  expect lowest.point[0].is_near(3.0, 1e-9) and lowest.point[1].is_near(2.0, 1e-9)
 }
 
 test "it gives up if there's no bottom, or it starts outside the domain" {
-  expect minimize(Bowl { tilt: -1.0 }, [9.0, 9.0], [1.0, 1.0]) is none
-  expect minimize(Bowl { tilt: 0.5 }, [9.0, -1.0], [1.0, 1.0]) is none
+  expect not minimize(Bowl { tilt: -1.0 }, [9.0, 9.0], [1.0, 1.0]).is_settled
+  expect not minimize(Bowl { tilt: 0.5 }, [9.0, -1.0], [1.0, 1.0]).is_settled
 }

@@ -22,15 +22,14 @@ import ./pickups { Activity }
 // A choice that's this many blurs worse than the best has no weight in a float.
 const out_of_sight = 40.0
 
-// A point is settled when no more than this share of the drivers is unaccounted for. Even the first
-// stages have to be this exact, or a small zone is left far from its answer when the blur shrinks.
-const tolerance = 1e-6
-const negligible_flow = 1e-8
+// A city with fewer rides a minute than this is held to the same tolerance as one with this many.
+const few_rides = 0.01
 
 pub data Potential {
   market: read Market,
   blur: F64,  // As a share of a driver's earnings.
   blur_minutes: F64,
+  tolerance: F64,  // The share of the drivers that a settled point may leave unaccounted for.
 }
 
 // How drivers respond to one zone's job.
@@ -138,8 +137,8 @@ pub Potential is newton.Convex {
 
     stray_flow = gradient[..last].sum(slope => slope.abs())
     stray_drivers = gradient[last].abs() * rate
-    is_settled = stray_flow <= tolerance * rides + negligible_flow
-      and stray_drivers <= tolerance * @market.fleet
+    is_settled =
+      stray_flow <= @tolerance * (rides + few_rides) and stray_drivers <= @tolerance * @market.fleet
     newton.Sample { value, gradient, is_settled }
   }
 

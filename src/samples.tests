@@ -1,4 +1,5 @@
 // Cities for the tests to share.
+import random
 import ./city { City, Route, Zone }
 import ./market { Conditions }
 
@@ -33,5 +34,60 @@ pub fn with_fleet(fleet: Int) -> Conditions {
     min_earnings_per_hour: 1_000.0,
     pickup_minutes: 2.0,
     patience_minutes: 8.0,
+  }
+}
+
+pub data Case { city: City, conditions: Conditions, fares: List<Int> }
+
+// Draws evenly on a logarithmic scale.
+fn spread(edit rng: random.Rng, low: F64, high: F64) -> F64 { low * (high / low).pow(rng.float()) }
+
+// Travel times follow a street grid, which makes many ties, and the fleet about fits the demand.
+pub fn plausible_case(seed: Int, size: Size) -> Case {
+  var rng = random.new(seed), routes = List<List<(F64, F64)>>(), all_trips = 0.0
+  spots = List.filled_by(size, _ => (rng.below(8), rng.below(8)))
+  for from in spots {
+    busyness = spread(edit rng, 200.0, 3_000.0) / F64(size)
+    routes.push(spots.map(to => {
+      minutes = F64(6 + 2 * ((from.0 - to.0).abs() + (from.1 - to.1).abs()))
+      (busyness * spread(edit rng, 1.0, 20.0) / minutes, minutes)
+    }))
+
+    all_trips += routes[routes.size - 1].sum(route => route.0)
+  }
+
+  fleet = (all_trips * spread(edit rng, 0.2, 0.8)).ceil().to_int() else panic("the fleet is small")
+  Case {
+    city: city_of(routes, 1.5 * rng.float()),
+    conditions: with_fleet(fleet),
+    fares: List.filled_by(size, _ => 500 * rng.between(16, 40)),
+  }
+}
+
+// Every number spans several powers of ten, many routes have no trips, and a detour may be quicker
+// than the direct way.
+pub fn wild_case(seed: Int, size: Size) -> Case {
+  var rng = random.new(seed)
+  used_share = rng.float()
+  routes = List.filled_by(size, _ => {
+    busyness = spread(edit rng, 0.01, 10_000.0)
+    List.filled_by(size, _ => {
+      (
+        if rng.chance(used_share) { busyness * rng.float() } else { 0.0 },
+        spread(edit rng, 0.5, 200.0),
+      )
+    })
+  })
+
+  Case {
+    city: city_of(routes, 2.0 * rng.float()),
+    conditions: Conditions {
+      fleet: 1 + rng.below(Int(10).pow(rng.below(7))),
+      fuel_per_hour: spread(edit rng, 100.0, 100_000.0),
+      min_earnings_per_hour: spread(edit rng, 10.0, 100_000.0),
+      pickup_minutes: 4.0 * rng.float(),
+      patience_minutes: spread(edit rng, 1.0, 200.0),
+    },
+    fares: List.filled_by(size, _ => Int(2).pow(rng.below(8)) * rng.between(500, 1_000)),
   }
 }
