@@ -1,0 +1,80 @@
+// Adjusts fares until pickup waits meet the target.
+import ./city { City, Rupiah }
+import ./equilibrium { Equilibrium, NoBalance, ZoneState }
+import ./market { Conditions, Market }
+import ./tariff { Tariff }
+
+pub type Minutes = Decimal(1)
+
+// A wait is rounded up before it's compared with the target, so the verdict agrees with what's
+// shown.
+pub type Wait = no_riders | no_drivers | minutes(Minutes)
+
+pub data Problem { city: City, conditions: Conditions, tariff: Tariff, target: Minutes }
+
+// A set of fares, and what comes of them.
+pub type Plan {
+  pub readonly fares: List<Rupiah>,
+  pub readonly waits: List<Wait>,
+  pub readonly outcome: Equilibrium,
+}
+  claim @waits.size == @fares.size
+
+pub fn Wait.misses(self, target: Minutes) -> Bool {
+  match self {
+    :no_riders => false
+    :no_drivers => true
+    :minutes(minutes) => minutes > target
+  }
+}
+
+fn wait_in(zone: ZoneState, conditions: Conditions) -> Wait {
+  if zone.requests == 0.0 { return :no_riders }
+  if zone.waiting < equilibrium.negligible_drivers { return :no_drivers }
+  minutes = conditions.pickup_minutes + zone.search_minutes
+  :minutes(Minutes.from_float(minutes, :up) else fail NoBalance {})
+}
+
+fn Problem.try_fares(self, take fares: List<Rupiah>) -> Plan {
+  claim if succeeds { result.fares == old fares }
+
+  outcome = equilibrium.solve(Market(@city, @conditions, fares))
+  waits = List.filled_by(fares.size, zone => wait_in(outcome.zones[zone], @conditions))
+  Plan { fares, waits, outcome }
+}
+
+pub spec fn Problem.allows(self, fares: [Rupiah]) -> Bool {
+  fares.size == @city.zones.size and every fare in fares { @tariff.allows(fare) }
+}
+
+// Whether every zone meets the target, apart from those whose fares can go no higher.
+pub fn Problem.is_finished(self, plan: Plan) -> Bool {
+  every zone in 0..plan.fares.size {
+    not plan.waits[zone].misses(@target) or @tariff.is_highest(plan.fares[zone])
+  }
+}
+
+// Raises the fare of each zone that misses the target, over and over. That draws drivers to the
+// zone and puts off some of its riders. It has to end, since fares only go up.
+fn Problem.climb(self, take fares: List<Rupiah>, stride: Int) -> Plan {
+  proved require @allows(fares) and stride >= 1
+  claim if succeeds { @allows(result.fares) and @is_finished(result) }
+
+  loop {
+    invariant @allows(fares)
+
+    plan = @try_fares(fares)
+    if @is_finished(plan) { return plan }
+    for zone, wait in plan.waits {
+      invariant @allows(fares)
+
+      if wait.misses(@target) { fares[zone] = @tariff.raised(fares[zone], stride) }
+    }
+  }
+}
+
+pub fn Problem.find_fares(self) -> Plan {
+  claim if succeeds { @allows(result.fares) and @is_finished(result) }
+
+  @climb(List.filled(@city.zones.size, @tariff.lowest()), 1)
+}

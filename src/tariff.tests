@@ -1,0 +1,12 @@
+test "a floor or a ceiling between two steps is rounded inward" {
+  tariff = Tariff { floor: 8_200, ceiling: 9_900, step: 500 }
+  expect tariff.lowest() == 8_500
+  expect tariff.raised(8_500, 1) == 9_000 and tariff.raised(8_500, 7) == 9_500
+  expect tariff.is_highest(9_500) and not tariff.is_highest(9_000)
+}
+
+test "the largest fares don't overflow" {
+  top = Int.max_value()
+  expect Tariff { floor: 1, ceiling: top, step: 1 }.raised(top - 1, top) == top
+  expect Tariff { floor: top, ceiling: top, step: top }.lowest() == top
+}
