@@ -35,9 +35,9 @@ pub data Equilibrium {
 
 pub data NoBalance {}
 
-pub fn Equilibrium.working(self) -> F64 {
-  @zones.sum(zone => zone.waiting + zone.with_rider + zone.riding_in)
-}
+pub fn ZoneState.drivers(self) -> F64 { @waiting + @with_rider + @riding_in }
+
+pub fn Equilibrium.working(self) -> F64 { @zones.sum(zone => zone.drivers()) }
 
 pub fn solve(market: Market) -> Equilibrium {
   var start = List.filled(market.jobs.size, 0.0) + [first_guess(market)], previous = copy start
