@@ -48,5 +48,5 @@ test "a wait that's only just over the target misses it" {
   }
 
   expect fixed.find_fares().waits == [:minutes(4.1)]
-  expect Problem { ..fixed, conditions: with_fleet(74) }.find_fares().waits == [:minutes(4.0)]
+  expect Problem { ..fixed, conditions: with_fleet(73) }.find_fares().waits == [:minutes(4.0)]
 }

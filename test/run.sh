@@ -1,8 +1,9 @@
 #!/bin/sh
-# Tries the built program, $PROGRAM, in an empty folder.
+# Runs the built program, $PROGRAM, on the example city. It runs in an empty folder.
 set -eu
 
-printf 'zone,base_fare,price_sensitivity\nKota,10000,1\n' > zones.csv
-printf 'from,to,trips_per_hour,minutes\nKota,Kota,600,10\n' > trips.csv
-"$PROGRAM" zones.csv trips.csv > out
-grep -q '1 zone' out
+example=$(dirname "$0")/../example
+"$PROGRAM" "$example/zones.csv" "$example/trips.csv" \
+  --fleet 4500 --fuel 6000 --floor 10000 --ceiling 35000 --step 500 --target-wait 5 > out
+grep -q '^Fleet .* 4,500$' out
+grep -q '^Short of drivers:  Tangerang$' out
