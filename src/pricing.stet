@@ -75,8 +75,44 @@ fn Problem.climb(self, take fares: List<Rupiah>, stride: Int) -> Plan {
   }
 }
 
+// Whether a cheaper plan will do in place of `plan`. It mustn't leave another zone short of
+// drivers.
+fn Problem.can_replace(self, plan: Plan, cheaper: Plan) -> Bool {
+  @is_finished(cheaper) and every zone in 0..plan.waits.size {
+    plan.waits[zone].misses(@target) or not cheaper.waits[zone].misses(@target)
+  }
+}
+
+// A climb can overshoot, since one zone's rise may free the drivers that another was raised to get.
+// So this takes a step off each fare in turn, until it has been round all the zones without a cut.
+fn Problem.trim(self, take plan: Plan) -> Plan {
+  proved require @allows(plan.fares) and @is_finished(plan)
+  claim if succeeds { @allows(result.fares) and @is_finished(result) }
+
+  var zone = 0, refusals = 0
+  while refusals < plan.fares.size {
+    invariant @allows(plan.fares) and @is_finished(plan)
+
+    var fares = copy plan.fares
+    fares[zone] = @tariff.lowered(fares[zone], 1)
+    if fares != plan.fares {
+      cheaper = @try_fares(fares)
+      if @can_replace(plan, cheaper) {
+        plan = cheaper
+        refusals = 0
+        continue
+      }
+    }
+
+    refusals += 1
+    zone = (zone + 1) % plan.fares.size
+  }
+
+  plan
+}
+
 pub fn Problem.find_fares(self) -> Plan {
   claim if succeeds { @allows(result.fares) and @is_finished(result) }
 
-  @climb(List.filled(@city.zones.size, @tariff.lowest()), 1)
+  @trim(@climb(List.filled(@city.zones.size, @tariff.lowest()), 1))
 }

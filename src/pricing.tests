@@ -1,4 +1,4 @@
-import ./samples { city_of, one_zone, with_fleet }
+import ./samples { Case, city_of, one_zone, plausible_case, wild_case, with_fleet }
 
 const usual = Tariff { floor: 5_000, ceiling: 30_000, step: 500 }
 
@@ -49,4 +49,70 @@ test "a wait that's only just over the target misses it" {
 
   expect fixed.find_fares().waits == [:minutes(4.1)]
   expect Problem { ..fixed, conditions: with_fleet(73) }.find_fares().waits == [:minutes(4.0)]
+}
+
+type ZoneCount = Int where 1 <= it <= 4
+
+table Step | rupiah: Int {
+  coarse   | 5_000
+  usual    | 700
+}
+
+fn problem_of(case: Case, step: Step) -> Problem {
+  tariff = Tariff { floor: 8_000, ceiling: 30_000, step: step.rupiah }
+  Problem { city: case.city, conditions: case.conditions, tariff, target: 6.0 }
+}
+
+// Solves the market afresh, and works each wait out from the drivers who are waiting.
+fn waits_at(problem: Problem, fares: [Int]) -> List<F64> {
+  zones = equilibrium.solve(Market(problem.city, problem.conditions, fares)).zones
+  List.filled_by(fares.size, at => {
+    search = problem.city.routes[at][at].minutes / zones[at].waiting.sqrt()
+    if zones[at].requests == 0.0 { 0.0 } else { problem.conditions.pickup_minutes + search }
+  })
+}
+
+fn check_plan(problem: Problem) {
+  plan = problem.find_fares()
+  fares = plan.fares.map(fare => Int(fare))
+  waits = waits_at(problem, fares)
+  for at, wait in plan.waits {
+    if wait is :minutes(shown) {
+      expect 0.999 * waits[at] <= F64(shown.units) / 10.0 < waits[at] + 0.1
+    }
+
+    if wait.misses(6.0) { expect waits[at] > 6.0 } else { expect waits[at] < 6.001 }
+  }
+
+  // After any one cut, that zone misses the target, or one that met it before does.
+  for cut, fare in fares {
+    var cheaper = copy fares
+    cheaper[cut] = fare - problem.tariff.step
+    if cheaper[cut] < problem.tariff.floor { continue }
+    after = waits_at(problem, cheaper)
+    expect any at in 0..after.size { after[at] > 6.0 and (at == cut or waits[at] < 6.001) }
+  }
+}
+
+test "in a plausible city, the waits belong to the fares, and no fare could be a step lower" (
+  seed: Int,
+  size: ZoneCount,
+  step: Step,
+) {
+  check_plan(problem_of(plausible_case(seed, size), step))
+}
+
+test "in a wild city, the waits belong to the fares, and no fare could be a step lower" (
+  seed: Int,
+  size: ZoneCount,
+  step: Step,
+) {
+  check_plan(problem_of(wild_case(seed, size), step))
+}
+
+test "cities in which a climb overshoots are trimmed" {
+  problem = problem_of(plausible_case(each(57, 74, 162, 264), 4), :usual)
+  climbed = problem.climb(List.filled(4, problem.tariff.lowest()), 1)
+  expect problem.find_fares().fares.sum() < climbed.fares.sum()
+  check_plan(problem)
 }

@@ -29,3 +29,12 @@ pub fn Tariff.raised(self, fare: Rupiah, steps: Int) -> Rupiah {
 
   (fare / @step + min(steps, @ceiling / @step - fare / @step)) * @step
 }
+
+// Goes down by this many steps, or as far as the floor allows.
+pub fn Tariff.lowered(self, fare: Rupiah, steps: Int) -> Rupiah {
+  proved require @allows(fare) and steps >= 1
+  claim @allows(result)
+  claim result < fare or fare - @step < @floor
+
+  max(fare / @step - steps, @floor.ceil_div(@step)) * @step
+}

@@ -2,6 +2,7 @@ test "a floor or a ceiling between two steps is rounded inward" {
   tariff = Tariff { floor: 8_200, ceiling: 9_900, step: 500 }
   expect tariff.lowest() == 8_500
   expect tariff.raised(8_500, 1) == 9_000 and tariff.raised(8_500, 7) == 9_500
+  expect tariff.lowered(9_500, 1) == 9_000 and tariff.lowered(9_500, 7) == 8_500
   expect tariff.is_highest(9_500) and not tariff.is_highest(9_000)
 }
 
