@@ -4,6 +4,15 @@ import ./equilibrium { Equilibrium, NoBalance, ZoneState }
 import ./market { Conditions, Market }
 import ./tariff { Tariff }
 
+// The first climb raises a fare by about this fraction of itself, if that's more than one step.
+// Longer strides could leap past the fares that work, to ones with too few riders to be worth
+// waiting for.
+const first_fineness = 64
+
+// Each later climb takes strides this many times shorter, and starts this many of them lower down.
+const refinement = 4
+const retreat = 16
+
 pub type Minutes = Decimal(1)
 
 // A wait is rounded up before it's compared with the target, so the verdict agrees with what's
@@ -56,10 +65,18 @@ pub fn Problem.is_finished(self, plan: Plan) -> Bool {
   }
 }
 
+// The number of steps by which to move a fare.
+fn Problem.stride(self, fare: Rupiah, fineness: Int) -> Int {
+  require fineness >= 1
+  claim result >= 1
+
+  max(fare / @tariff.step / fineness, 1)
+}
+
 // Raises the fare of each zone that misses the target, over and over. That draws drivers to the
 // zone and puts off some of its riders. It has to end, since fares only go up.
-fn Problem.climb(self, take fares: List<Rupiah>, stride: Int) -> Plan {
-  proved require @allows(fares) and stride >= 1
+fn Problem.climb(self, take fares: List<Rupiah>, fineness: Int) -> Plan {
+  proved require @allows(fares) and fineness >= 1
   claim if succeeds { @allows(result.fares) and @is_finished(result) }
 
   loop {
@@ -70,8 +87,28 @@ fn Problem.climb(self, take fares: List<Rupiah>, stride: Int) -> Plan {
     for zone, wait in plan.waits {
       invariant @allows(fares)
 
-      if wait.misses(@target) { fares[zone] = @tariff.raised(fares[zone], stride) }
+      if wait.misses(@target) {
+        fares[zone] = @tariff.raised(fares[zone], @stride(fares[zone], fineness))
+      }
     }
+  }
+}
+
+fn Plan.total(self) -> i128 { @fares.sum(fare => i128(fare)) }
+
+// Backs every fare off and climbs again, for as long as that ends lower. Zones compete for drivers,
+// so fares that can't come down one at a time often can together.
+fn Problem.refine(self, take plan: Plan, fineness: Int) -> Plan {
+  proved require @allows(plan.fares) and @is_finished(plan) and fineness >= 1
+  claim if succeeds { @allows(result.fares) and @is_finished(result) }
+
+  loop {
+    invariant @allows(plan.fares) and @is_finished(plan)
+
+    lower = plan.fares.map(fare => @tariff.lowered(fare, retreat * @stride(fare, fineness)))
+    again = @climb(lower, fineness)
+    if again.total() >= plan.total() { return plan }
+    plan = again
   }
 }
 
@@ -114,5 +151,14 @@ fn Problem.trim(self, take plan: Plan) -> Plan {
 pub fn Problem.find_fares(self) -> Plan {
   claim if succeeds { @allows(result.fares) and @is_finished(result) }
 
-  @trim(@climb(List.filled(@city.zones.size, @tariff.lowest()), 1))
+  var fineness = first_fineness
+  var plan = @climb(List.filled(@city.zones.size, @tariff.lowest()), fineness)
+  while plan.fares.any(fare => @stride(fare, fineness) > 1) {
+    invariant @allows(plan.fares) and @is_finished(plan) and fineness >= 1
+
+    fineness *= refinement
+    plan = @refine(plan, fineness)
+  }
+
+  @trim(plan)
 }

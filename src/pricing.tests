@@ -1,6 +1,7 @@
 import ./samples { Case, city_of, one_zone, plausible_case, wild_case, with_fleet }
 
 const usual = Tariff { floor: 5_000, ceiling: 30_000, step: 500 }
+const single_steps = Int.max_value()
 
 fn problem_in(take city: City, fleet: Int) -> Problem {
   Problem { city, conditions: with_fleet(fleet), tariff: usual, target: 4.0 }
@@ -56,6 +57,7 @@ type ZoneCount = Int where 1 <= it <= 4
 table Step | rupiah: Int {
   coarse   | 5_000
   usual    | 700
+  fine     | 1
 }
 
 fn problem_of(case: Case, step: Step) -> Problem {
@@ -112,7 +114,28 @@ test "in a wild city, the waits belong to the fares, and no fare could be a step
 
 test "cities in which a climb overshoots are trimmed" {
   problem = problem_of(plausible_case(each(57, 74, 162, 264), 4), :usual)
-  climbed = problem.climb(List.filled(4, problem.tariff.lowest()), 1)
+  climbed = problem.climb(List.filled(4, problem.tariff.lowest()), single_steps)
   expect problem.find_fares().fares.sum() < climbed.fares.sum()
   check_plan(problem)
+}
+
+test "a step of one rupiah finds the exact fare, however high the ceiling is" {
+  tariff = Tariff { floor: 1, ceiling: each(30_000, 1_000_000, Int.max_value()), step: 1 }
+  plan = Problem { ..problem_in(one_zone(price_sensitivity: 1.0), 50), tariff }.find_fares()
+  expect (plan.fares[0] - 19_200).abs() <= 10
+}
+
+test "long strides end within 2% of where single steps do" {
+  case = plausible_case(each(0..20), 4)
+  problem = Problem { ..problem_of(case, :usual), tariff: Tariff { ..usual, step: 50 } }
+  plain = problem.trim(problem.climb(List.filled(4, problem.tariff.lowest()), single_steps))
+  expect problem.find_fares().total() * 100 <= plain.total() * 102
+}
+
+test "a ceiling that's never reached makes no difference" {
+  problem = problem_of(plausible_case(each(0..20), 4), :usual)
+  plan = problem.find_fares()
+  if plan.fares.any(fare => fare > 25_000) { return }
+  endless = Problem { ..problem, tariff: Tariff { ..problem.tariff, ceiling: 1_000_000_000 } }
+  expect endless.find_fares().fares == plan.fares
 }
