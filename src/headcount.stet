@@ -4,8 +4,9 @@ import ./market { Fleet }
 
 type Whole = Decimal(0)
 
-// The weight of the largest amount. It's fine enough that rounding the weights moves no driver.
-const top_weight = 1e12
+// The weight of the largest amount. It's near the top of an Int, so that even in the largest fleet,
+// a small zone's weight doesn't round to nothing.
+const top_weight = 9e18
 
 pub data ZoneCount { waiting: Int, with_rider: Int, riding_in: Int }
 

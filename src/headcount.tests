@@ -8,6 +8,7 @@ test "drivers who are left over go to the largest remainders, and then to the fi
   expect apportion(10, [1.4, 0.0, 2.7, 5.9]) == [1, 0, 3, 6]
   expect apportion(2, [0.5, 0.5, 0.5]) == [1, 1, 0]
   expect apportion(0, [0.0, 0.0]) == [0, 0]
+  expect apportion(1_000_000_000_000_040, [40.0, 1e15]) == [40, 1_000_000_000_000_000]
   expect apportion(Int.max_value(), [1e-300, 1e300]) == [0, Int.max_value()]
 }
 

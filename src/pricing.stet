@@ -39,7 +39,7 @@ pub fn Wait.misses(self, target: Minutes) -> Bool {
 
 fn wait_in(zone: ZoneState, conditions: Conditions) -> Wait {
   if zone.requests == 0.0 { return :no_riders }
-  if zone.waiting < equilibrium.negligible_drivers { return :no_drivers }
+  if zone.waiting < equilibrium.negligible_drivers and zone.drivers() < 0.5 { return :no_drivers }
 
   // The solver's own error mustn't round a wait of exactly 4 minutes up to 4.1.
   minutes = (conditions.pickup_minutes + zone.search_minutes) * 0.9999

@@ -139,3 +139,8 @@ test "a ceiling that's never reached makes no difference" {
   endless = Problem { ..problem, tariff: Tariff { ..problem.tariff, ceiling: 1_000_000_000 } }
   expect endless.find_fares().fares == plan.fares
 }
+
+test "a zone whose drivers are all busy has a long wait, and isn't said to have no drivers" {
+  swamped = problem_in(city_of([[(30_000.0, 10.0)]]), 60)
+  expect swamped.find_fares().waits[0] is :minutes(wait) and wait > 700.0
+}

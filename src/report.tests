@@ -1,5 +1,5 @@
 import ./city { City }
-import ./samples { commute, one_zone, with_fleet }
+import ./samples { city_of, commute, one_zone, with_fleet }
 import ./tariff { Tariff }
 
 fn report_at(take city: City, fleet: Int, fare: Int) -> Report {
@@ -31,4 +31,5 @@ test "when nobody works, there are no earnings and every request is unserved" {
 
 test "numbers that are too large to show are a failure" {
   expect report_at(one_zone(), 73, Int.max_value()) fails TooLarge {}
+  expect report_at(city_of([[(1e17, 10.0)]]), 1_000_000, 10_000) fails TooLarge {}
 }
