@@ -1,0 +1,43 @@
+#!/bin/sh
+# Runs the built program, $PROGRAM, on a city of 81 zones, and checks the rules on what it prints.
+set -eu
+
+# The zones are on a 9 by 9 grid, and most trips head for the middle.
+awk 'function abs(x) { return x < 0 ? -x : x }
+function blocks(a, b) { return abs(a % 9 - b % 9) + abs(int(a / 9) - int(b / 9)) }
+BEGIN {
+  print "zone,base_fare,price_sensitivity" > "zones.csv"
+  print "from,to,trips_per_hour,minutes" > "trips.csv"
+  for (from = 0; from < 81; from++) {
+    print "z" from "," 12000 + 1000 * blocks(from, 40) "," 0.5 + from % 7 / 10 > "zones.csv"
+    for (to = 0; to < 81; to++) {
+      trips = (40 + from * 37 % 90) * exp(-blocks(to, 40) / 2 - blocks(from, to) / 5)
+      print "z" from ",z" to "," trips "," 8 + 4 * blocks(from, to) > "trips.csv"
+    }
+  }
+}'
+
+"$PROGRAM" zones.csv trips.csv \
+  --fleet 9001 --fuel 6000 --floor 8200 --ceiling 30300 --step 500 --target-wait 5 > report
+
+tr -d , < report | awk 'function check(holds, rule) { if (!holds) { print rule ": " $0; bad = 1 } }
+/^Zone/ { table++ }
+/^z/ && table == 1 {
+  zones++
+  is_short = /short of drivers$/
+  short += is_short
+  check($2 % 500 == 0 && 8200 <= $2 && $2 <= 30300, "the fare is allowed")
+  check(is_short == ($3 == "no" || $3 > 5), "short means missing the target")
+  check(!is_short || $2 == 30000, "a short zone is at the highest fare")
+}
+/^z/ && table == 2 {
+  check($2 + $3 + $4 == $5, "a row adds up")
+  drivers += $5
+}
+/^Offline/ { drivers += $2 }
+/^Fleet/ { check($5 == 9001, "the total is the fleet") }
+END {
+  check(drivers == 9001, "the rows add up to the fleet")
+  check(zones == 81 && 0 < short && short < 81, "some zones are short and some are not")
+  exit bad
+}'
