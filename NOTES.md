@@ -10,6 +10,8 @@
   fare. If there is one, the printed earnings are too high.
 - **Must every driver work?** When there are far too many, or fares don't cover fuel, nobody would.
   So drivers go offline rather than earn less than `--min-earnings`, and are counted as offline.
+- **Are earnings wanted for each zone?** There's one figure for the city, since drivers move from zone
+  to zone until no choice pays better than another.
 
 ## Rules that must always hold
 1. Every fare is a whole multiple of the step, and is between the floor and the ceiling.
@@ -20,3 +22,19 @@
 5. Drivers don't appear or vanish: as many leave each zone as are dropped off in it.
 6. Riders aren't overcharged: no fare could be a step lower without a zone missing its target.
 7. Bad input, or a market that couldn't be balanced, gives an error and never a table of numbers.
+
+## Other rules
+- A floor or a ceiling that isn't a multiple of the step is rounded inward, so "at the ceiling" means
+  the highest multiple under it. If no multiple is between them, the options are refused.
+- The target is given to a tenth of a minute, and has to be longer than `--pickup`.
+- A wait is rounded up to a tenth of a minute, and the rounded wait is compared with the target. One
+  that equals the target meets it. An excess of under 0.01% is the solver's error, and is ignored.
+- A zone with no requests shows "no riders", and is never short. One with requests but next to no
+  drivers shows "no drivers" in place of a wait.
+- A fare below the base fare brings more requests than were counted, and prices nobody out.
+- Drivers burn fuel on pickups, trips and empty rides, but not while they wait. Earnings are averaged
+  over all of that time, for the drivers who aren't offline.
+- Driver counts are rounded by largest remainder, zones first, with ties going to the earlier one. So a
+  zone can show 0 waiting and still have a long wait.
+- Zone names match whatever their case or the spaces around them. A repeated zone or pair, an unknown
+  zone, and a missing pair are all refused. Other columns are ignored.

@@ -1,3 +1,93 @@
 # fares
 
-Finds zone fares for motorbike rides. SPEC.md says what it is for.
+Finds the zone fares at which riders' demand for motorbike rides balances drivers' own choices of
+where to wait, so that a team can test morning fares without experimenting on drivers.
+
+    stet build -o tmp/fares
+    tmp/fares example/zones.csv example/trips.csv --fleet 4500 --fuel 6000 \
+      --floor 10000 --ceiling 35000 --step 500 --target-wait 5
+
+The example's numbers are made up. It prints:
+
+    Zone       Fare (Rp)  Wait (min)  Requests/h  Served/h  Unserved/h  Priced out/h
+    Sudirman      10,000         2.8         734       698          36             0
+    Kuningan      10,000         3.0         822       774          48             0
+    Kota Tua      18,000         4.3         736       641          95           164
+    Kemang        15,500         4.1       1,265     1,116         149            80
+    Cawang        16,500         4.6       1,298     1,110         188           207
+    Depok         31,000         4.6       1,231     1,050         181           564
+    Bekasi        32,000         4.9       1,291     1,083         208           659
+    Tangerang     35,000        92.4         450        64         386           300  short of drivers
+    All zones                              7,827     6,536       1,291         1,974
+
+    Zone       Waiting  On a ride  Riding in empty  Drivers
+    Sudirman       169        175                0      344
+    Kuningan       120        205                0      325
+    Kota Tua        20        261               46      327
+    Kemang          30        400              121      551
+    Cawang          19        414              121      554
+    Depok           29        687              440    1,156
+    Bekasi          23        724              444    1,191
+    Tangerang        0         52                0       52
+    Fleet          410      2,918            1,172    4,500
+
+    Driver earnings:   Rp 23,725 an hour, after Rp 5,452 of fuel
+    Unserved demand:   1,291 of 7,827 requests an hour
+    Short of drivers:  Tangerang
+
+Unserved riders asked for a ride and gave up waiting. Those who are priced out would have asked at
+the base fare, but don't at this one. Drivers are counted under the zone whose riders they're
+waiting for, carrying or riding empty to reach.
+
+It exits with 0 even if zones are short, with 1 if the market couldn't be balanced or its numbers are
+too large to show, with 2 for bad input, and with 3 if the report couldn't be written. 44 zones take
+about a second, 100 take six, and 200 take about a minute.
+
+## Input
+Both files are CSV with a header. Write numbers without thousands marks.
+
+| File | Column | Meaning |
+|-|-|-|
+| zones | `zone` | Its name |
+| | `base_fare` | The fare in rupiah at which its trips were counted |
+| | `price_sensitivity` | The percent of its requests that's lost when the fare rises by 1% |
+| trips | `from`, `to` | Every pair of zones needs a row in each direction, and so does a zone to itself |
+| | `trips_per_hour` | Requests at the base fare, which may be 0 |
+| | `minutes` | The travel time, with a rider or without |
+
+`--fuel` is rupiah for an hour on the road, and `--target-wait` is minutes. `--help` lists the rest.
+
+## The model
+It describes a steady hour. A zone's fare is one flat price for any ride that starts there.
+- **Requests** are `trips × (base fare / fare) ^ sensitivity`.
+- **A wait** is the search for a driver, and then the driver's ride to the rider (`--pickup`, 2
+  minutes). The search takes `minutes inside the zone / √(drivers waiting there)`.
+- **Riders give up** as they search, so a share of `patience / (patience + search)` is served
+  (`--patience`, 15 minutes). The wait that's shown is for a rider who holds on.
+- **Drivers** stay where they drop a rider off, or ride empty to any other zone, whichever earns most
+  in the long run. They weigh the fare, the fuel, the idle time and where the next ride will leave
+  them. In balance they all earn the same, so there's one figure for earnings. They go offline rather
+  than earn less than `--min-earnings` (Rp 1,000 an hour).
+- **Fares** start at the floor, and rise in each zone that misses the target until it meets it or
+  reaches the ceiling. Then any fare that can come down a step does.
+
+Set `--pickup` and `--patience` from your own data before you rely on the waits.
+
+## What's proved, and what's only tested
+Proved of every report that's made, before it's laid out as text:
+- Each fare is a multiple of the step, between the floor and the ceiling.
+- A zone is short of drivers exactly when its reported wait is over the target or it's reported to have
+  no drivers, and then one more step would take its fare past the ceiling.
+- The driver counts add up exactly to the fleet.
+
+Checked on every run: each equilibrium's flows of drivers balance in each zone, and its drivers come
+to the fleet within 0.01% before rounding. If not, the program fails and prints no report.
+
+Only tested:
+- The waits, demand and earnings follow from the fares as the model says, and no driver could earn
+  more than 0.1% above the others by a different plan. An audit that's written apart from the solver
+  checks this on generated cities, beside cases worked by hand.
+- No single fare could be a step lower without that zone, or one that met the target, missing it.
+  That doesn't make them the cheapest fares of all.
+- The solver finds an answer.
+- Reading the files and options, and printing the tables.
