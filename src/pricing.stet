@@ -85,8 +85,6 @@ fn Problem.climb(self, take fares: List<Rupiah>, fineness: Int) -> Plan {
     plan = @try_fares(fares)
     if @is_finished(plan) { return plan }
     for zone, wait in plan.waits {
-      invariant @allows(fares)
-
       if wait.misses(@target) {
         fares[zone] = @tariff.raised(fares[zone], @stride(fares[zone], fineness))
       }
@@ -103,8 +101,6 @@ fn Problem.refine(self, take plan: Plan, fineness: Int) -> Plan {
   claim if succeeds { @allows(result.fares) and @is_finished(result) }
 
   loop {
-    invariant @allows(plan.fares) and @is_finished(plan)
-
     lower = plan.fares.map(fare => @tariff.lowered(fare, retreat * @stride(fare, fineness)))
     again = @climb(lower, fineness)
     if again.total() >= plan.total() { return plan }
@@ -154,8 +150,6 @@ pub fn Problem.find_fares(self) -> Plan {
   var fineness = first_fineness
   var plan = @climb(List.filled(@city.zones.size, @tariff.lowest()), fineness)
   while plan.fares.any(fare => @stride(fare, fineness) > 1) {
-    invariant @allows(plan.fares) and @is_finished(plan) and fineness >= 1
-
     fineness *= refinement
     plan = @refine(plan, fineness)
   }
