@@ -85,7 +85,7 @@ to the fleet within 0.01% before rounding. If not, the program fails and prints 
 
 Only tested:
 - The waits, demand and earnings follow from the fares as the model says, and no driver could earn
-  more than 0.1% above the others by a different plan. An audit that's written apart from the solver
+  more by a different plan, to within 0.1% and Rp 1 an hour. An audit that's apart from the solver
   checks this on generated cities, beside cases worked by hand.
 - No single fare could be a step lower without that zone, or one that met the target, missing it.
   That doesn't make them the cheapest fares of all.
