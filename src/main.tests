@@ -1,5 +1,7 @@
 // These tests run the real main on a simulated machine.
+import random
 import server/scenarios { CommandResult, run_command, start_command, write_file }
+import ./samples { plausible_case, twinned }
 
 // Everyone rides from Depok to Kota, as in the case that equilibrium.tests works by hand.
 const zones = "zone,base_fare,price_sensitivity\nDepok,10000,0\nKota,10000,0\n"
@@ -118,14 +120,14 @@ test "a reader that goes away ends the tool with 141" with scenarios {
   })
 }
 
-fn run_city(zone_rows: [Str], trip_rows: [Str], options: Str) -> CommandResult {
+fn run_city(zone_rows: [Text], trip_rows: [Text], options: Str) -> CommandResult {
   write_file("zones", "zone,base_fare,price_sensitivity\n" + zone_rows.join("\n"))
   write_file("trips", "from,to,trips_per_hour,minutes\n" + trip_rows.join("\n"))
   run_command("zones trips {options}")
 }
 
 // To save room, a semicolon ends a row too.
-fn rows_of(text: Str) -> List<Str> { text.lines().flat_map(line => line.split_text("; ").list()) }
+fn rows_of(text: Str) -> List<Text> { text.replace("; ", "\n").lines().map(row => "{row}") }
 
 test "a city gets the same fares whether or not its files are sorted" with scenarios {
   zone_rows = """
@@ -276,5 +278,53 @@ test "four zones out of order get the answer for the order of their names" with 
     """
   with_tool(() => {
     expect run_city(rows_of(zone_rows), rows_of(trip_rows), options) == CommandResult { stdout }
+  })
+}
+
+type ZoneTotal = Int where 1 <= it <= 3
+
+// What a report looks like with its zones in another order, and nothing else changed.
+fn rearranged(output: Str, order: [Int]) -> Text {
+  lines = output.lines()
+  var moved = lines.map(line => "{line}")
+  for header, line in lines {
+    if not line.starts_with("Zone  ") { continue }
+    for at, zone in order { moved[header + 1 + at] = lines[header + 1 + zone] }
+  }
+
+  short = order.filter(zone => lines[1 + zone].ends_with("short of drivers"))
+  if not short.is_empty() {
+    names = short.map(zone => lines[1 + zone].cut_text("  ").0)
+    moved[lines.size - 1] = "Short of drivers:  {names.join(", ")}"
+  }
+
+  moved.join("\n") + "\n"
+}
+
+test "reordering the rows of the files changes only the order in which zones are printed" (
+  seed: Int,
+  size: ZoneTotal,
+) with scenarios {
+  case = twinned(plausible_case(seed, size))
+  options = "--fleet {case.conditions.fleet} --fuel 6000 --floor 8000 --ceiling 20000 --step 500"
+    + " --target-wait 5"
+  var zone_rows = List<Text>(), trip_rows = List<Text>()
+  for from, zone in case.city.zones {
+    zone_rows.push("{zone.name},{zone.base_fare},{zone.price_sensitivity}")
+    for to, route in case.city.routes[from] {
+      trip_rows.push(
+        "{zone.name},{case.city.zones[to].name},{route.trips_per_hour},{route.minutes}"
+      )
+    }
+  }
+
+  var rng = random.new(seed)
+  order = rng.sample(List.filled_by(zone_rows.size, at => at), zone_rows.size)
+  shuffled_trips = rng.sample(trip_rows, trip_rows.size)
+  with_tool(() => {
+    first = run_city(zone_rows, trip_rows, options)
+    expect first.exit_code == 0
+    expect run_city(order.map(zone => zone_rows[zone]), shuffled_trips, options)
+      == CommandResult { stdout: rearranged(first.stdout, order) }
   })
 }

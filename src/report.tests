@@ -1,5 +1,9 @@
+import random
 import ./city { City }
-import ./samples { city_of, commute, one_zone, with_fleet }
+import ./pricing { Minutes }
+import ./samples {
+  Case, city_of, commute, one_zone, plausible_case, rival_case, twinned, wild_case, with_fleet,
+}
 import ./tariff { Tariff }
 
 fn report_at(take city: City, fleet: Int, fare: Int) -> Report {
@@ -32,4 +36,73 @@ test "when nobody works, there are no earnings and every request is unserved" {
 test "numbers that are too large to show are a failure" {
   expect report_at(one_zone(), 73, Int.max_value()) fails TooLarge {}
   expect report_at(city_of([[(1e17, 10.0)]]), 1_000_000, 10_000) fails TooLarge {}
+}
+
+// These are in order of name. Capitals and outer spaces don't count, a digit is just a character,
+// and an accented letter is one character however it was typed.
+const names_in_order: List<Text> = [
+  "ancol",
+  "Blok 10",
+  "blok 2",
+  "\u{a0}Depok",
+  "kota",
+  "Kota Tua",
+  "KOTABARU",
+  "Tebet",
+  "E\u{301}co Park",
+]
+
+type ZoneTotal = Int where 1 <= it <= 3
+
+// Gives the city's zones names that are in order, and lists them in a drawn order. The report has
+// to agree with a search of the city as it was.
+fn check_any_listing(case: Case, target: Minutes, seed: Int) {
+  tariff = Tariff { floor: 8_000, ceiling: 30_000, step: 500 }
+  var problem = Problem { city: case.city, conditions: case.conditions, tariff, target }
+  var rng = random.new(seed)
+  size = problem.city.zones.size
+  names = rng.sample(List.filled_by(names_in_order.size, at => at), size).sorted()
+  for at, edit zone in problem.city.zones { zone.name = names_in_order[names[at]] }
+  plan = problem.find_fares()
+  drivers = headcount.count_drivers(plan.outcome, problem.conditions.fleet)
+
+  order = rng.sample(List.filled_by(size, at => at), size)
+  listed = City {
+    zones: order.map(at => problem.city.zones[at]),
+    routes: order.map(from => order.map(to => problem.city.routes[from][to])),
+  }
+
+  report = Report(Problem { ..problem, city: listed })
+  expect report.drivers.offline == drivers.offline
+  for row, at in order {
+    line = report.zones[row]
+    expect line.name == listed.zones[row].name
+    expect line.fare == plan.fares[at] and line.wait == plan.waits[at]
+    expect report.drivers.zones[row] == drivers.zones[at]
+  }
+}
+
+test "however twin zones are listed, the answer is the one for the order of their names" (
+  seed: Int,
+  size: ZoneTotal,
+  is_wild: Bool,
+) {
+  case = if is_wild { wild_case(seed, size) } else { plausible_case(seed, size) }
+  check_any_listing(twinned(case), 6.0, seed)
+}
+
+test "however rival zones are listed, the answer is the one for the order of their names" (
+  seed: Int,
+) {
+  check_any_listing(rival_case(seed, 6), 4.0, seed)
+}
+
+test "between twin zones, the earlier name gets the driver who's left over" {
+  (first, second) = (each(0..names_in_order.size), each(0..names_in_order.size))
+  if first == second { return }
+  var twins = city_of([[(300.0, 10.0), (0.0, 60.0)], [(0.0, 60.0), (300.0, 10.0)]])
+  twins.zones[0].name = names_in_order[first]
+  twins.zones[1].name = names_in_order[second]
+  totals = report_at(twins, 147, 10_000).drivers.zones.map(count => count.total())
+  expect totals == if first < second { [74, 73] } else { [73, 74] }
 }

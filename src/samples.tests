@@ -91,3 +91,44 @@ pub fn wild_case(seed: Int, size: Size) -> Case {
     fares: List.filled_by(size, _ => Int(2).pow(rng.below(8)) * rng.between(500, 1_000)),
   }
 }
+
+// Far-flung zones that compete for too few drivers, so that a lower fare in one can rule out a
+// lower fare in another.
+pub fn rival_case(seed: Int, size: Size) -> Case {
+  var rng = random.new(seed)
+  routes = List.filled_by(size, from => {
+    busyness = spread(edit rng, 20.0, 200.0)
+    List.filled_by(size, to => {
+      if from == to { return (busyness, spread(edit rng, 6.0, 12.0)) }
+      (2.0 * busyness * rng.float() / F64(size), spread(edit rng, 20.0, 60.0))
+    })
+  })
+
+  all_trips = routes.sum(row => row.sum(route => route.0))
+  fleet = (0.45 * all_trips).ceil().to_int() else panic("the fleet is small")
+  Case {
+    city: city_of(routes, 1.2),
+    conditions: with_fleet(fleet),
+    fares: List.filled(size, 10_000),
+  }
+}
+
+// Two copies of a city, an hour apart, which share an odd number of drivers. Each zone ties with
+// its twin, so the driver who's left over could go to either.
+pub fn twinned(case: Case) -> Case {
+  size = case.city.zones.size
+  routes = List.filled_by(2 * size, from => List.filled_by(2 * size, to => {
+    route = case.city.routes[from % size][to % size]
+    if from / size == to / size {
+      (F64(route.trips_per_hour), F64(route.minutes))
+    } else {
+      (0.0, 60.0)
+    }
+  }))
+
+  Case {
+    city: city_of(routes, case.city.zones[0].price_sensitivity),
+    conditions: Conditions { ..case.conditions, fleet: 2 * case.conditions.fleet + 1 },
+    fares: case.fares + case.fares,
+  }
+}
