@@ -22,6 +22,7 @@
 5. Drivers don't appear or vanish: as many leave each zone as are dropped off in it.
 6. Riders aren't overcharged: no fare could be a step lower without a zone missing its target.
 7. Bad input, or a market that couldn't be balanced, gives an error and never a table of numbers.
+8. Reordering the rows of either file changes only the order in which zones are printed.
 
 ## Other rules
 - A floor or a ceiling that isn't a multiple of the step is rounded inward, so "at the ceiling" means
@@ -34,7 +35,7 @@
 - A fare below the base fare brings more requests than were counted, and prices nobody out.
 - Drivers burn fuel on pickups, trips and empty rides, but not while they wait. Earnings are averaged
   over all of that time, for the drivers who aren't offline.
-- Driver counts are rounded by largest remainder, zones first, with ties going to the earlier one. So a
+- Driver counts are rounded by largest remainder, zones first, with ties going to the earlier name. So a
   zone can show 0 waiting and still have a long wait.
 - Zone names match whatever their case or the spaces around them. A repeated zone or pair, an unknown
   zone, and a missing pair are all refused. Other columns are ignored.

@@ -71,10 +71,17 @@ It describes a steady hour. A zone's fare is one flat price for any ride that st
 - **Fares** start at the floor, and rise in each zone that misses the target until it meets it or
   reaches the ceiling. Then any fare that can come down a step does.
 
+Several sets of fares can keep all of these rules, and the zones' names settle the choice. Everything
+is worked out with the zones in order of name, compared character by character, ignoring case and the
+spaces around them. So the order of the rows changes only the order in which zones are printed, which
+is that of the zones file. But renaming a zone can change the fares, and a different set of fares
+might be cheaper or leave fewer zones short.
+
 Set `--pickup` and `--patience` from your own data before you rely on the waits.
 
 ## What's proved, and what's only tested
 Proved of every report that's made, before it's laid out as text:
+- It has a line for each zone, and their names are in the order that the zones were read in.
 - Each fare is a multiple of the step, between the floor and the ceiling.
 - A zone is short of drivers exactly when its reported wait is over the target or it's reported to have
   no drivers, and then one more step would take its fare past the ceiling.
@@ -89,5 +96,7 @@ Only tested:
   checks this on generated cities, beside cases worked by hand.
 - No single fare could be a step lower without that zone, or one that met the target, missing it.
   That doesn't make them the cheapest fares of all.
+- However the rows are ordered, each zone gets the numbers and the verdict that it gets in order of
+  name.
 - The solver finds an answer.
 - Reading the files and options, and printing the tables.

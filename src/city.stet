@@ -97,3 +97,18 @@ pub fn read_trips(take zones: List<Zone>, text: Str) -> City {
 pub fn City.base_requests(self, zone: Int) -> F64 {
   @routes[zone].sum(route => route.trips_per_hour)
 }
+
+// The positions of the zones, in order of name. Names are compared as they're matched, so none tie.
+pub fn City.name_order(self) -> List<Int> {
+  claim is_permutation(result, range_list(0, @zones.size))
+
+  List.filled_by(@zones.size, at => at).sorted_by(at => unicode.name_key(@zones[at].name))
+}
+
+// The same city, with the zone at `order[0]` first, and so on.
+pub fn City.reordered(self, order: [Int]) -> City {
+  City {
+    zones: order.map(at => @zones[at]),
+    routes: order.map(from => order.map(to => @routes[from][to])),
+  }
+}

@@ -40,6 +40,8 @@ pub fn ZoneState.drivers(self) -> F64 { @waiting + @with_rider + @riding_in }
 pub fn Equilibrium.working(self) -> F64 { @zones.sum(zone => zone.drivers()) }
 
 pub fn solve(market: Market) -> Equilibrium {
+  claim if succeeds { result.zones.size == market.jobs.size }
+
   var start = List.filled(market.jobs.size, 0.0) + [first_guess(market)], previous = copy start
   var stage = 0
   for _ in 0..max_descents {

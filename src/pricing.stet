@@ -27,7 +27,7 @@ pub type Plan {
   pub readonly waits: List<Wait>,
   pub readonly outcome: Equilibrium,
 }
-  claim @waits.size == @fares.size
+  claim @waits.size == @fares.size and @outcome.zones.size == @fares.size
 
 pub fn Wait.misses(self, target: Minutes) -> Bool {
   match self {

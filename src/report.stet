@@ -31,6 +31,10 @@ pub fn Report.new(problem: Problem) -> Report {
   spec tariff = problem.tariff
   claim if succeeds { result.zones.size == problem.city.zones.size }
   claim if succeeds {
+    every at, zone in result.zones { zone.name == problem.city.zones[at].name }
+  }
+
+  claim if succeeds {
     every zone in result.zones {
       zone.fare % tariff.step == 0 and tariff.floor <= zone.fare <= tariff.ceiling
     }
@@ -55,12 +59,18 @@ pub fn Report.new(problem: Problem) -> Report {
     headcount.drivers_in(result.drivers.zones) + result.drivers.offline == problem.conditions.fleet
   }
 
-  plan = problem.find_fares()
-  demands = demands_of(problem, plan.outcome)
+  // The order of the zones decides which fare is trimmed first, who wins a tie, and how floats
+  // round. So every number is worked out in order of name, and only then put in the file's order.
+  order = problem.city.name_order()
+  by_name = Problem { ..problem, city: problem.city.reordered(order) }
+  plan = by_name.find_fares()
+  demands = demands_of(by_name, plan.outcome)
   drivers = headcount.count_drivers(plan.outcome, problem.conditions.fleet)
+
+  file_order = inverse(order)
   Report {
-    zones: List.filled_by(plan.fares.size, at => ZoneLine {
-      name: problem.city.zones[at].name,
+    zones: file_order.map(at => ZoneLine {
+      name: by_name.city.zones[at].name,
       fare: plan.fares[at],
       wait: plan.waits[at],
       is_short: plan.waits[at].misses(problem.target),
@@ -71,8 +81,24 @@ pub fn Report.new(problem: Problem) -> Report {
     } else {
       none
     },
-    drivers,
+    drivers: Headcount { ..drivers, zones: file_order.map(at => drivers.zones[at]) },
   }
+}
+
+// Where each of the positions 0, 1, 2 and so on has gone in `order`.
+fn inverse(order: [Int]) -> List<Int> {
+  spec positions = range_list(0, order.size)
+  proved require is_permutation(order, positions)
+  claim is_permutation(result, positions)
+  claim every at in 0..order.size { order[result[at]] == at }
+
+  places = List.filled_by(order.size, at => at).sorted_by(at => order[at])
+  prove List.filled_by(order.size, at => at) == positions
+  prove positions.map(at => order[at]) == order
+  proof permutation_map(places, positions, at => order[at])
+  proof permutation_transitive(places.map(at => order[at]), order, positions)
+  proof permutation_sorted(places.map(at => order[at]), positions, (a, b) => a < b)
+  places
 }
 
 // It fails unless the zones' numbers can be added up.
