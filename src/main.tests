@@ -328,3 +328,45 @@ test "reordering the rows of the files changes only the order in which zones are
       == CommandResult { stdout: rearranged(first.stdout, order) }
   })
 }
+
+fn run_kota(fuel: Str, min_earnings: Str) -> CommandResult {
+  run_city(
+    ["Kota,10000,0"],
+    ["Kota,Kota,300,10"],
+    "--fleet 73 --fuel {fuel} --floor 10000 --ceiling 10000 --step 500 --target-wait 4"
+      + " --pickup 2 --patience 8 --min-earnings {min_earnings}",
+  )
+}
+
+test "fuel and the minimum earnings have to be whole rupiah" with scenarios {
+  (fuel, min_earnings, option) = each(
+    ("6.000", "1000", "--fuel"),
+    ("6000", "20.000", "--min-earnings"),
+    ("6000.5", "1000", "--fuel"),
+    ("6000", "1000.5", "--min-earnings"),
+  )
+  with_tool(() => {
+    expect run_kota(fuel, min_earnings) == refused("{option} has to be an integer (see --help)")
+  })
+}
+
+test "fuel may be free, and the minimum earnings as low as 1" with scenarios {
+  stdout = """
+    Zone       Fare (Rp)  Wait (min)  Requests/h  Served/h  Unserved/h  Priced out/h
+    Kota          10,000         4.0         300       240          60             0
+    All zones                                300       240          60             0
+
+    Zone   Waiting  On a ride  Riding in empty  Drivers
+    Kota        25         48                0       73
+    Fleet       25         48                0       73
+
+    Driver earnings:   Rp 32,877 an hour, after Rp 0 of fuel
+    Unserved demand:   60 of 300 requests an hour
+    Short of drivers:  no zones
+
+    """
+  min_earnings = each("20000", "1")
+  with_tool(() => {
+    expect run_kota("0", min_earnings) == CommandResult { stdout }
+  })
+}
