@@ -370,3 +370,27 @@ test "fuel may be free, and the minimum earnings as low as 1" with scenarios {
     expect run_kota("0", min_earnings) == CommandResult { stdout }
   })
 }
+
+type Thousands = Int where 1_000 <= it <= 999_999_999
+
+// The options come from --help, so this covers any that's added later with RP as its value.
+test "rupiah with a thousands mark are refused, wherever they're given" (amount: Thousands)
+    with scenarios {
+  mark = each(".", ",", " ", "'", "_")
+  marked = each(amount, amount / 1_000 * 1_000).with_commas().replace(",", mark)
+  with_tool(() => {
+    help = run_command("--help").stdout
+    options = help.lines().filter(line => line.contains(" RP ")).map(line => line.trim().cut(' ').0)
+    expect options.size >= 5
+    for option in options {
+      expect run_command("zones trips {usual} {option} \"{marked}\"")
+        == refused("{option} has to be an integer (see --help)")
+    }
+
+    for cell in [marked, "\"{marked}\""] {
+      result = run_city(["Kota,{cell},0"], ["Kota,Kota,300,10"], usual)
+      expect result.exit_code == 2 and result.stdout == ""
+      expect result.stderr.starts_with("fares: zones: ") and result.stderr.ends_with("on line 2\n")
+    }
+  })
+}
