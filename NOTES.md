@@ -23,6 +23,8 @@
 6. Riders aren't overcharged: no fare could be a step lower without a zone missing its target.
 7. Bad input, or a market that couldn't be balanced, gives an error and never a table of numbers.
 8. Reordering the rows of either file changes only the order in which zones are printed.
+9. An amount of rupiah that's written with a thousands mark is refused, and never read as a smaller
+   amount.
 
 ## Other rules
 - A floor or a ceiling that isn't a multiple of the step is rounded inward, so "at the ceiling" means

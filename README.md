@@ -44,7 +44,9 @@ too large to show, with 2 for bad input, and with 3 if the report couldn't be wr
 about a second, 100 take six, and 200 take about a minute.
 
 ## Input
-Both files are CSV with a header. Write numbers without thousands marks.
+Both files are CSV with a header. Write numbers without thousands marks, there and in the options.
+Rupiah are whole numbers, so 6.000 and 6000.5 are refused. Trips, minutes and sensitivities may have
+decimals, and a dot in those is always a decimal point: 1.295 trips is a little over one trip.
 
 | File | Column | Meaning |
 |-|-|-|
@@ -55,7 +57,8 @@ Both files are CSV with a header. Write numbers without thousands marks.
 | | `trips_per_hour` | Requests at the base fare, which may be 0 |
 | | `minutes` | The travel time, with a rider or without |
 
-`--fuel` is rupiah for an hour on the road, and `--target-wait` is minutes. `--help` lists the rest.
+`--fuel` is rupiah for an hour on the road, and may be 0. Any other amount of rupiah has to be 1 or
+more. `--target-wait` is minutes, and `--help` lists the rest.
 
 ## The model
 It describes a steady hour. A zone's fare is one flat price for any ride that starts there.
@@ -99,4 +102,5 @@ Only tested:
 - However the rows are ordered, each zone gets the numbers and the verdict that it gets in order of
   name.
 - The solver finds an answer.
-- Reading the files and options, and printing the tables.
+- Reading the files and options, which includes refusing a thousands mark in rupiah, and printing the
+  tables.

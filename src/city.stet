@@ -2,7 +2,10 @@
 import csv
 import unicode
 
+// Money is read as an integer, since a float would take 6.000, which is six thousand, for 6.
 pub type Rupiah = Int where it >= 1, "must be 1 or more"
+pub type RupiahOrZero = Int where it >= 0, "must be 0 or more"
+
 pub type Positive = F64 where it.is_finite() and it > 0.0, "must be a number above 0"
 pub type NonNegative = F64 where it.is_finite() and it >= 0.0, "must be a number, 0 or more"
 type Name = Text where not it.is_blank(), "can't be blank"

@@ -1,7 +1,7 @@
 import cli
 import io
 import system
-import ./city { City, NonNegative, Positive, Rupiah }
+import ./city { City, NonNegative, Positive, Rupiah, RupiahOrZero }
 import ./equilibrium { NoBalance }
 import ./layout
 import ./market { Conditions, Fleet }
@@ -11,17 +11,17 @@ import ./tariff { Tariff }
 
 // Finds zone fares at which riders' demand and drivers' choices of where to wait balance.
 data Options {
-  zones: cli.File,  // a CSV file with the columns zone, base_fare and price_sensitivity
-  trips: cli.File,  // a CSV file with the columns from, to, trips_per_hour and minutes
-  fleet: Fleet,  // the number of drivers
-  fuel: NonNegative,  // the cost of fuel for an hour on the road
-  floor: Rupiah,  // the lowest fare
-  ceiling: Rupiah,  // the highest fare
-  step: Rupiah,  // fares are multiples of this
-  target_wait: Minutes,  // the longest acceptable pickup wait, to a tenth of a minute
-  pickup: NonNegative = 2.0,  // the ride to a rider, once a driver is found
-  patience: Positive = 15.0,  // the search for a driver at which half of the riders give up
-  min_earnings: Positive = 1000.0,  // drivers go offline rather than earn less in an hour
+  zones: cli.File,              // a CSV file with the columns zone, base_fare and price_sensitivity
+  trips: cli.File,              // a CSV file with the columns from, to, trips_per_hour and minutes
+  fleet: Fleet,                 // the number of drivers
+  fuel: RupiahOrZero,           // the cost of fuel for an hour on the road
+  floor: Rupiah,                // the lowest fare
+  ceiling: Rupiah,              // the highest fare
+  step: Rupiah,                 // fares are multiples of this
+  target_wait: Minutes,         // the longest acceptable pickup wait, to a tenth of a minute
+  pickup: NonNegative = 2.0,    // the ride to a rider, once a driver is found
+  patience: Positive = 15.0,    // the search for a driver at which half of the riders give up
+  min_earnings: Rupiah = 1000,  // drivers go offline rather than earn less in an hour
 }
   where floor <= ceiling, "--floor is above --ceiling",
     floor <= ceiling / step * step, "no multiple of --step is between --floor and --ceiling",
@@ -63,8 +63,8 @@ fn read_problem(options: Options) -> Problem {
     city: read_city(options),
     conditions: Conditions {
       fleet: options.fleet,
-      fuel_per_hour: options.fuel,
-      min_earnings_per_hour: options.min_earnings,
+      fuel_per_hour: F64(options.fuel),
+      min_earnings_per_hour: F64(options.min_earnings),
       pickup_minutes: options.pickup,
       patience_minutes: options.patience,
     },
