@@ -1,17 +1,7 @@
 # Notes
 
 ## Open questions about the spec
-- **What is a zone fare?** The team supplies no distances, so it's taken to be one flat price for any
-  ride that starts in the zone. For the same reason, fuel is priced by the hour on the road.
-- **How do waits follow from drivers?** The spec gives no law. README.md states the one that was
-  chosen. Its two settings, `--pickup` and `--patience`, have defaults that are guesses, and nothing
-  has been fitted to real waits.
-- **Does the platform take a commission?** None is listed among the inputs, so drivers keep the whole
-  fare. If there is one, the printed earnings are too high.
-- **Must every driver work?** When there are far too many, or fares don't cover fuel, nobody would.
-  So drivers go offline rather than earn less than `--min-earnings`, and are counted as offline.
-- **Are earnings wanted for each zone?** There's one figure for the city, since drivers move from zone
-  to zone until no choice pays better than another.
+None.
 
 ## Rules that must always hold
 1. Every fare is a whole multiple of the step, and is between the floor and the ceiling.
@@ -27,6 +17,15 @@
    amount.
 
 ## Other rules
+The owner has decided these, where the spec is silent:
+- A zone's fare is one flat price for any ride that starts there.
+- Fuel is priced by the hour on the road.
+- Waits follow the law in README.md, with its defaults for `--pickup` and `--patience`.
+- There's no commission, so drivers keep the whole fare.
+- Drivers go offline rather than earn less than `--min-earnings`, and are counted as offline.
+- Earnings are one figure for the whole city.
+
+The rest:
 - A floor or a ceiling that isn't a multiple of the step is rounded inward, so "at the ceiling" means
   the highest multiple under it. If no multiple is between them, the options are refused.
 - The target is given to a tenth of a minute, and has to be longer than `--pickup`.
@@ -37,7 +36,7 @@
 - A fare below the base fare brings more requests than were counted, and prices nobody out.
 - Drivers burn fuel on pickups, trips and empty rides, but not while they wait. Earnings are averaged
   over all of that time, for the drivers who aren't offline.
-- Driver counts are rounded by largest remainder, zones first, with ties going to the earlier name. So a
-  zone can show 0 waiting and still have a long wait.
+- Driver counts are rounded by largest remainder, zones first, with ties going to the earlier name.
+  So a zone can show 0 waiting and still have a long wait.
 - Zone names match whatever their case or the spaces around them. A repeated zone or pair, an unknown
   zone, and a missing pair are all refused. Other columns are ignored.
