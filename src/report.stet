@@ -93,10 +93,8 @@ fn inverse(order: [Int]) -> List<Int> {
   claim every at in 0..order.size { order[result[at]] == at }
 
   places = List.filled_by(order.size, at => at).sorted_by(at => order[at])
-  prove List.filled_by(order.size, at => at) == positions
   prove positions.map(at => order[at]) == order
   proof permutation_map(places, positions, at => order[at])
-  proof permutation_transitive(places.map(at => order[at]), order, positions)
   proof permutation_sorted(places.map(at => order[at]), positions, (a, b) => a < b)
   places
 }
