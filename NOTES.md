@@ -1,7 +1,9 @@
 # Notes
 
 ## Open questions about the spec
-None.
+- **Should a very small base fare be refused?** An unquoted `12,000` is two CSV cells, so its row is
+  refused for having too many. But if that row also leaves out a cell, it's a valid row with a base
+  fare of Rp 12, and is read as one. Refusing it would take a lowest base fare, and none is given.
 
 ## Rules that must always hold
 1. Every fare is a whole multiple of the step, and is between the floor and the ceiling.
