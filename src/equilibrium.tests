@@ -1,4 +1,4 @@
-import ./samples { Case, commute, one_zone, plausible_case, wild_case, with_fleet }
+import ./samples { Case, Riders, commute, one_zone, plausible_case, wild_case, with_fleet }
 
 fn is_close(found: F64, expected: F64) -> Bool {
   (found - expected).abs() <= 1e-3 * (expected.abs() + 1.0)
@@ -165,14 +165,17 @@ fn audit(case: Case) {
 type ZoneCount = Int where 1 <= it <= 7
 
 test "a plausible city's answer passes the audit" (seed: Int, size: ZoneCount) {
-  audit(plausible_case(seed, size))
+  audit(plausible_case(seed, size).with_riders(each(Riders.all), seed))
 }
 
 test "a wild city's answer passes the audit" (seed: Int, size: ZoneCount) {
-  audit(wild_case(seed, size))
+  audit(wild_case(seed, size).with_riders(each(Riders.all), seed))
 }
 
-test "a large city's answer passes the audit" { audit(plausible_case(each(1, 2), 40)) }
+test "a large city's answer passes the audit" {
+  seed = each(1, 2)
+  audit(plausible_case(seed, 40).with_riders(each(Riders.all), seed))
+}
 
 test "the audit notices a better way to work" {
   case = plausible_case(each(0..20), 5)

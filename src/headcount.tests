@@ -1,6 +1,6 @@
 import ./equilibrium
 import ./market { Market }
-import ./samples { commute, wild_case, with_fleet }
+import ./samples { Riders, commute, wild_case, with_fleet }
 
 type ZoneTotal = Int where 1 <= it <= 7
 
@@ -20,7 +20,7 @@ test "each count is in its own column" {
 }
 
 test "each count is close to the average that it stands for" (seed: Int, size: ZoneTotal) {
-  case = wild_case(seed, size)
+  case = wild_case(seed, size).with_riders(each(Riders.all), seed)
   outcome = equilibrium.solve(Market(case.city, case.conditions, case.fares))
   counts = count_drivers(outcome, case.conditions.fleet)
   expect (F64(counts.offline) - outcome.offline).abs() <= 1.0 + 1e-3 * outcome.offline

@@ -1,7 +1,7 @@
 // These tests run the real main on a simulated machine.
 import random
 import server/scenarios { CommandResult, run_command, start_command, write_file }
-import ./samples { plausible_case, twinned }
+import ./samples { Riders, plausible_case, twinned }
 
 // Everyone rides from Depok to Kota, as in the case that equilibrium.tests works by hand.
 const zones = "zone,base_fare,price_sensitivity\nDepok,10000,0\nKota,10000,0\n"
@@ -305,7 +305,7 @@ test "reordering the rows of the files changes only the order in which zones are
   seed: Int,
   size: ZoneTotal,
 ) with scenarios {
-  case = twinned(plausible_case(seed, size))
+  case = twinned(plausible_case(seed, size).with_riders(each(Riders.all), seed))
   options = "--fleet {case.conditions.fleet} --fuel 6000 --floor 8000 --ceiling 20000 --step 500"
     + " --target-wait 5"
   var zone_rows = List<Text>(), trip_rows = List<Text>()

@@ -1,4 +1,4 @@
-import ./samples { Case, city_of, one_zone, plausible_case, wild_case, with_fleet }
+import ./samples { Case, Riders, city_of, one_zone, plausible_case, wild_case, with_fleet }
 
 const usual = Tariff { floor: 5_000, ceiling: 30_000, step: 500 }
 const single_steps = Int.max_value()
@@ -101,7 +101,7 @@ test "in a plausible city, the waits belong to the fares, and no fare could be a
   size: ZoneCount,
   step: Step,
 ) {
-  check_plan(problem_of(plausible_case(seed, size), step))
+  check_plan(problem_of(plausible_case(seed, size).with_riders(each(Riders.all), seed), step))
 }
 
 test "in a wild city, the waits belong to the fares, and no fare could be a step lower" (
@@ -109,7 +109,7 @@ test "in a wild city, the waits belong to the fares, and no fare could be a step
   size: ZoneCount,
   step: Step,
 ) {
-  check_plan(problem_of(wild_case(seed, size), step))
+  check_plan(problem_of(wild_case(seed, size).with_riders(each(Riders.all), seed), step))
 }
 
 test "cities in which a climb overshoots are trimmed" {

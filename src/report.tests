@@ -2,7 +2,8 @@ import random
 import ./city { City }
 import ./pricing { Minutes }
 import ./samples {
-  Case, city_of, commute, one_zone, plausible_case, rival_case, twinned, wild_case, with_fleet,
+  Case, Riders, city_of, commute, one_zone, plausible_case, rival_case, twinned, wild_case,
+  with_fleet,
 }
 import ./tariff { Tariff }
 
@@ -88,13 +89,13 @@ test "however twin zones are listed, the answer is the one for the order of thei
   is_wild: Bool,
 ) {
   case = if is_wild { wild_case(seed, size) } else { plausible_case(seed, size) }
-  check_any_listing(twinned(case), 6.0, seed)
+  check_any_listing(twinned(case.with_riders(each(Riders.all), seed)), 6.0, seed)
 }
 
 test "however rival zones are listed, the answer is the one for the order of their names" (
   seed: Int,
 ) {
-  check_any_listing(rival_case(seed, 6), 4.0, seed)
+  check_any_listing(rival_case(seed, 6).with_riders(each(Riders.all), seed), 4.0, seed)
 }
 
 test "between twin zones, the earlier name gets the driver who's left over" {

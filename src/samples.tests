@@ -113,6 +113,21 @@ pub fn rival_case(seed: Int, size: Size) -> Case {
   }
 }
 
+// Whether a city's zones share one base fare and one price sensitivity, which makes for ties, or
+// each has its own. The cases above are all alike, and tests rely on what some of their seeds draw.
+pub type Riders = alike | varied
+
+pub fn Case.with_riders(self, riders: Riders, seed: Int) -> Case {
+  var case = self, rng = random.new(~seed)
+  if riders is :alike { return case }
+  for edit zone in case.city.zones {
+    zone.base_fare = rng.between(5_000, 25_000)
+    zone.price_sensitivity = if rng.chance(0.2) { 0.0 } else { 2.0 * rng.float() }
+  }
+
+  case
+}
+
 // Two copies of a city, an hour apart, which share an odd number of drivers. Each zone ties with
 // its twin, so the driver who's left over could go to either.
 pub fn twinned(case: Case) -> Case {
@@ -126,8 +141,13 @@ pub fn twinned(case: Case) -> Case {
     }
   }))
 
+  var city = city_of(routes)
+  for at, edit zone in city.zones {
+    zone = Zone { ..case.city.zones[at % size], name: zone.name }
+  }
+
   Case {
-    city: city_of(routes, case.city.zones[0].price_sensitivity),
+    city,
     conditions: Conditions { ..case.conditions, fleet: 2 * case.conditions.fleet + 1 },
     fares: case.fares + case.fares,
   }
