@@ -12,6 +12,9 @@ const max_descents = 40
 // The share of the fleet that the blur may leave unaccounted for.
 const fleet_tolerance = 1e-4
 
+// The share of the rides that may be unaccounted for. A settled descent is well inside it.
+const flow_tolerance = 1e-5
+
 // The solver can't tell fewer drivers than this from none.
 pub const negligible_drivers = 1e-3
 
@@ -39,8 +42,40 @@ pub fn ZoneState.drivers(self) -> F64 { @waiting + @with_rider + @riding_in }
 
 pub fn Equilibrium.working(self) -> F64 { @zones.sum(zone => zone.drivers()) }
 
+// The checks below read only the market and the answer, so they hold the solver to account however
+// it works. A NaN fails each of them.
+
+// Every driver is working or offline.
+pub fn Equilibrium.fills_fleet(self, market: Market) -> Bool {
+  stray = @working() + @offline - market.fleet
+  stray.abs() <= fleet_tolerance * market.fleet + negligible_drivers
+}
+
+// As many drivers leave each zone as are dropped off in it, and each ride has one who came for it.
+pub fn Equilibrium.balances_flows(self, market: Market) -> Bool {
+  var stray = 0.0
+  for at, zone in @zones {
+    var drop_offs = 0.0, departures = 0.0
+    for other, job in market.jobs {
+      drop_offs += @zones[other].rides * job.destinations[at]
+      departures += @zones[other].arrivals[at]
+    }
+
+    stray += (drop_offs - departures).abs() + (zone.arrivals.sum() - zone.rides).abs()
+  }
+
+  stray <= flow_tolerance * (@zones.sum(zone => zone.rides) + potential.few_rides)
+}
+
+// Nobody rides without asking to.
+pub fn Equilibrium.keeps_to_requests(self) -> Bool {
+  @zones.all(zone => 0.0 <= zone.rides <= zone.requests)
+}
+
 pub fn solve(market: Market) -> Equilibrium {
   claim if succeeds { result.zones.size == market.jobs.size }
+  claim if succeeds { result.fills_fleet(market) and result.balances_flows(market) }
+  claim if succeeds { result.keeps_to_requests() }
 
   var start = List.filled(market.jobs.size, 0.0) + [first_guess(market)], previous = copy start
   var stage = 0
@@ -57,8 +92,9 @@ pub fn solve(market: Market) -> Equilibrium {
 
     if stage >= sharp_stage {
       found = describe(blurred, descent.point)
-      stray = found.working() + found.offline - market.fleet
-      if stray.abs() <= fleet_tolerance * market.fleet + negligible_drivers { return found }
+      if found.fills_fleet(market) and found.balances_flows(market) and found.keeps_to_requests() {
+        return found
+      }
     }
 
     start = if stage == 0 { descent.point } else { follow(previous, descent.point) }

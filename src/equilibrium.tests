@@ -39,6 +39,43 @@ test "numbers that overflow a float are a failure" {
   expect solve(Market(one_zone(500.0), with_fleet(10), [1])) fails NoBalance {}
 }
 
+test "the check of the flows notices a driver who appears or vanishes" {
+  case = plausible_case(each(0..5), 4)
+  market = Market(case.city, case.conditions, case.fares)
+  found = solve(market)
+  expect found.balances_flows(market)
+  (at, from) = (each(0..4), each(0..4))
+  slip = each(2e-5, -2e-5, 0.0 / 0.0) * found.zones.sum(zone => zone.rides)
+
+  // The zone gets as many drivers as before, but from the wrong places.
+  var misplaced = copy found
+  misplaced.zones[at].arrivals[from] += slip
+  misplaced.zones[at].arrivals[(from + 1) % 4] -= slip
+  expect not misplaced.balances_flows(market)
+
+  // As many leave each zone as before, but they go where there's no ride for them.
+  var misdirected = copy found
+  misdirected.zones[at].arrivals[from] += slip
+  misdirected.zones[(at + 1) % 4].arrivals[from] -= slip
+  expect not misdirected.balances_flows(market)
+}
+
+test "the check of the fleet allows 0.01%" {
+  market = Market(one_zone(), with_fleet(10_000), [10_000])
+  var found = solve(market)
+  (stray, is_allowed) = each((0.9, true), (-0.9, true), (1.1, false), (-1.1, false))
+  found.offline = 10_000.0 - found.working() + stray
+  expect found.fills_fleet(market) == is_allowed
+}
+
+test "the check of the rides notices more than were asked for, or fewer than none" {
+  var found = solve(Market(commute(), with_fleet(173), [10_000, 10_000]))
+  expect found.keeps_to_requests()
+  at = each(0, 1)
+  found.zones[at].rides = each(found.zones[at].requests + 1e-9, -1e-9, 0.0 / 0.0)
+  expect not found.keeps_to_requests()
+}
+
 // The audit below checks an answer against the city's own numbers. It's written from the model in
 // README.md, and shares no formula with the solver.
 

@@ -23,7 +23,7 @@ import ./pickups { Activity }
 const out_of_sight = 40.0
 
 // A city with fewer rides a minute than this is held to the same tolerance as one with this many.
-const few_rides = 0.01
+pub const few_rides = 0.01
 
 pub data Potential {
   market: read Market,
