@@ -37,7 +37,7 @@ pub fn Wait.misses(self, target: Minutes) -> Bool {
   }
 }
 
-fn wait_in(zone: ZoneState, conditions: Conditions) -> Wait {
+pub fn wait_in(zone: ZoneState, conditions: Conditions) -> Wait {
   if zone.requests == 0.0 { return :no_riders }
   if zone.waiting < equilibrium.negligible_drivers and zone.drivers() < 0.5 { return :no_drivers }
 
@@ -46,8 +46,18 @@ fn wait_in(zone: ZoneState, conditions: Conditions) -> Wait {
   :minutes(Minutes.from_float(minutes, :up) else fail NoBalance {})
 }
 
-fn Problem.try_fares(self, take fares: List<Rupiah>) -> Plan {
-  claim if succeeds { result.fares == old fares }
+// Whether a plan's outcome and waits are those of its own fares, and not of some that were tried on
+// the way.
+pub spec fn Problem.explains(self, plan: Plan) -> Bool {
+  equilibrium.solve(Market(@city, @conditions, plan.fares)) returns outcome
+    and identical(outcome, plan.outcome)
+    and every zone, wait in plan.waits {
+      wait_in(plan.outcome.zones[zone], @conditions) returns found and found == wait
+    }
+}
+
+pub fn Problem.try_fares(self, take fares: List<Rupiah>) -> Plan {
+  claim if succeeds { result.fares == old fares and @explains(result) }
 
   outcome = equilibrium.solve(Market(@city, @conditions, fares))
   waits = List.filled_by(fares.size, zone => wait_in(outcome.zones[zone], @conditions))
@@ -65,6 +75,11 @@ pub fn Problem.is_finished(self, plan: Plan) -> Bool {
   }
 }
 
+// What's true of every plan that the search keeps.
+pub spec fn Problem.accepts(self, plan: Plan) -> Bool {
+  @allows(plan.fares) and @is_finished(plan) and @explains(plan)
+}
+
 // The number of steps by which to move a fare.
 fn Problem.stride(self, fare: Rupiah, fineness: Int) -> Int {
   require fineness >= 1
@@ -77,7 +92,7 @@ fn Problem.stride(self, fare: Rupiah, fineness: Int) -> Int {
 // zone and puts off some of its riders. It has to end, since fares only go up.
 fn Problem.climb(self, take fares: List<Rupiah>, fineness: Int) -> Plan {
   proved require @allows(fares) and fineness >= 1
-  claim if succeeds { @allows(result.fares) and @is_finished(result) }
+  claim if succeeds { @accepts(result) }
 
   loop {
     invariant @allows(fares)
@@ -97,8 +112,8 @@ fn Plan.total(self) -> i128 { @fares.sum(fare => i128(fare)) }
 // Backs every fare off and climbs again, for as long as that ends lower. Zones compete for drivers,
 // so fares that can't come down one at a time often can together.
 fn Problem.refine(self, take plan: Plan, fineness: Int) -> Plan {
-  proved require @allows(plan.fares) and @is_finished(plan) and fineness >= 1
-  claim if succeeds { @allows(result.fares) and @is_finished(result) }
+  proved require @accepts(plan) and fineness >= 1
+  claim if succeeds { @accepts(result) }
 
   loop {
     lower = plan.fares.map(fare => @tariff.lowered(fare, retreat * @stride(fare, fineness)))
@@ -119,12 +134,12 @@ fn Problem.can_replace(self, plan: Plan, cheaper: Plan) -> Bool {
 // A climb can overshoot, since one zone's rise may free the drivers that another was raised to get.
 // So this takes a step off each fare in turn, until it has been round all the zones without a cut.
 fn Problem.trim(self, take plan: Plan) -> Plan {
-  proved require @allows(plan.fares) and @is_finished(plan)
-  claim if succeeds { @allows(result.fares) and @is_finished(result) }
+  proved require @accepts(plan)
+  claim if succeeds { @accepts(result) }
 
   var zone = 0, refusals = 0
   while refusals < plan.fares.size {
-    invariant @allows(plan.fares) and @is_finished(plan)
+    invariant @accepts(plan)
 
     var fares = copy plan.fares
     fares[zone] = @tariff.lowered(fares[zone], 1)
@@ -145,7 +160,7 @@ fn Problem.trim(self, take plan: Plan) -> Plan {
 }
 
 pub fn Problem.find_fares(self) -> Plan {
-  claim if succeeds { @allows(result.fares) and @is_finished(result) }
+  claim if succeeds { @accepts(result) }
 
   var fineness = first_fineness
   var plan = @climb(List.filled(@city.zones.size, @tariff.lowest()), fineness)
