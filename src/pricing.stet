@@ -131,15 +131,38 @@ fn Problem.can_replace(self, plan: Plan, cheaper: Plan) -> Bool {
   }
 }
 
+// Whether a zone's fare is as low as it can be by itself. A step lower, it would be under the
+// floor, or the zone would miss the target, or another that meets it now would.
+pub spec fn Problem.needs_fare(self, plan: Plan, zone: Int) -> Bool {
+  if not (0 <= zone < plan.fares.size) { return false }
+  lower = plan.fares[zone] - @tariff.step
+  if lower < @tariff.floor { return true }
+  @try_fares(plan.fares.with_item_at(zone, lower)) returns cheaper
+    and any at in 0..plan.fares.size {
+      cheaper.waits[at].misses(@target) and (at == zone or not plan.waits[at].misses(@target))
+    }
+}
+
 // A climb can overshoot, since one zone's rise may free the drivers that another was raised to get.
 // So this takes a step off each fare in turn, until it has been round all the zones without a cut.
 fn Problem.trim(self, take plan: Plan) -> Plan {
   proved require @accepts(plan)
   claim if succeeds { @accepts(result) }
+  claim if succeeds {
+    every at in 0..result.fares.size { @needs_fare(result, at) }
+  }
 
   var zone = 0, refusals = 0
   while refusals < plan.fares.size {
     invariant @accepts(plan)
+    invariant 0 <= zone and (zone < plan.fares.size or plan.fares.size == 0)
+
+    // The refusals were of the zones just before this one, going round from the last to the first.
+    invariant every at in 0..plan.fares.size {
+      if zone - refusals <= at < zone or at >= zone - refusals + plan.fares.size {
+        @needs_fare(plan, at)
+      }
+    }
 
     var fares = copy plan.fares
     fares[zone] = @tariff.lowered(fares[zone], 1)
@@ -152,6 +175,7 @@ fn Problem.trim(self, take plan: Plan) -> Plan {
       }
     }
 
+    prove @needs_fare(plan, zone)
     refusals += 1
     zone = (zone + 1) % plan.fares.size
   }
@@ -161,6 +185,9 @@ fn Problem.trim(self, take plan: Plan) -> Plan {
 
 pub fn Problem.find_fares(self) -> Plan {
   claim if succeeds { @accepts(result) }
+  claim if succeeds {
+    every at in 0..result.fares.size { @needs_fare(result, at) }
+  }
 
   var fineness = first_fineness
   var plan = @climb(List.filled(@city.zones.size, @tariff.lowest()), fineness)

@@ -35,6 +35,8 @@ pub fn Tariff.lowered(self, fare: Rupiah, steps: Int) -> Rupiah {
   proved require @allows(fare) and steps >= 1
   claim @allows(result)
   claim result < fare or fare - @step < @floor
+  claim if fare - steps * @step >= @floor { result == fare - steps * @step }
+  claim result <= fare
 
   max(fare / @step - steps, @floor.ceil_div(@step)) * @step
 }
