@@ -110,6 +110,13 @@ pub fn City.name_order(self) -> List<Int> {
 
 // The same city, with the zone at `order[0]` first, and so on.
 pub fn City.reordered(self, order: [Int]) -> City {
+  claim result.zones.size == order.size and result.routes.size == order.size
+  claim every at, from in order { identical(result.zones[at], @zones[from]) }
+  claim every at, from in order {
+    result.routes[at].size == order.size
+      and every end, to in order { identical(result.routes[at][end], @routes[from][to]) }
+  }
+
   City {
     zones: order.map(at => @zones[at]),
     routes: order.map(from => order.map(to => @routes[from][to])),

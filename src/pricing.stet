@@ -28,6 +28,12 @@ pub type Plan {
   pub readonly outcome: Equilibrium,
 }
   claim @waits.size == @fares.size and @outcome.zones.size == @fares.size
+  claim @outcome.keeps_to_requests()
+
+// The same problem, with its zones in order of name.
+pub fn Problem.in_name_order(self) -> Problem {
+  Problem { ..self, city: @city.reordered(@city.name_order()) }
+}
 
 pub fn Wait.misses(self, target: Minutes) -> Bool {
   match self {

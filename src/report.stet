@@ -1,7 +1,7 @@
 // The numbers that the team sees, rounded as they're shown.
-import ./equilibrium { Equilibrium }
+import ./equilibrium { Equilibrium, ZoneState }
 import ./headcount { Headcount }
-import ./pricing { Problem, Wait }
+import ./pricing { Plan, Problem, Wait }
 
 // Above this, a float doesn't hold every whole number.
 const max_exact = 9e15
@@ -24,7 +24,55 @@ pub data Report {
   earnings: Earnings?,  // It's none if the whole fleet is offline.
 }
 
-fn whole(amount: F64) -> Int { amount.round().to_int() else fail TooLarge {} }
+pub spec fn rounds_to(amount: F64, shown: Int) -> Bool {
+  amount.round().to_int() is some(nearest) and nearest == shown
+}
+
+// Whether this is an hour's worth of a zone's riders. `base` is its requests at the base fare.
+pub spec fn Demand.counts(self, zone: ZoneState, base: F64) -> Bool {
+  rounds_to(zone.requests * 60.0, @requests)
+    and rounds_to(zone.rides * 60.0, @served)
+    and base.round().to_int() is some(counted)
+    and @priced_out == max(counted - @requests, 0)
+}
+
+pub spec fn Earnings.averages(self, outcome: Equilibrium) -> Bool {
+  rounds_to((outcome.takings - outcome.fuel) / outcome.working() * 60.0, @after_fuel)
+    and rounds_to(outcome.fuel / outcome.working() * 60.0, @fuel)
+}
+
+// Whether every number in the report comes from `plan`, whose first zone is on the line at
+// `lines[0]`, and so on.
+pub spec fn Report.describes(self, problem: Problem, plan: Plan, lines: [Int]) -> Bool {
+  size = plan.fares.size
+  drivers = headcount.count_drivers(plan.outcome, problem.conditions.fleet)
+  [lines.size, @zones.size, @drivers.zones.size, problem.city.zones.size].all(n => n == size)
+    and @drivers.offline == drivers.offline
+    and (every at, line in lines {
+      0 <= line < size
+        and @zones[line].name == problem.city.zones[at].name
+        and @zones[line].fare == plan.fares[at]
+        and @zones[line].wait == plan.waits[at]
+        and @zones[line].demand.counts(plan.outcome.zones[at], problem.city.base_requests(at))
+        and @drivers.zones[line] == drivers.zones[at]
+    })
+    and match @earnings {
+      some(earnings) =>
+        drivers.offline < problem.conditions.fleet and earnings.averages(plan.outcome)
+      none => drivers.offline == problem.conditions.fleet
+    }
+}
+
+fn whole(amount: F64) -> Int {
+  claim if succeeds { rounds_to(amount, result) }
+
+  amount.round().to_int() else fail TooLarge {}
+}
+
+proof fn rounding_keeps_order(low: F64, high: F64) {
+  require 0.0 <= low <= high
+  claim if low.round().to_int() is some(a) and high.round().to_int() is some(b) { 0 <= a <= b }
+}
 
 // Finds the fares, and reports on them.
 pub fn Report.new(problem: Problem) -> Report {
@@ -59,10 +107,23 @@ pub fn Report.new(problem: Problem) -> Report {
     headcount.drivers_in(result.drivers.zones) + result.drivers.offline == problem.conditions.fleet
   }
 
+  // The fares are those that the search ends on, and all the other numbers are what comes of them.
+  claim if succeeds {
+    problem.in_name_order().find_fares() returns plan
+      and result.describes(problem.in_name_order(), plan, problem.city.name_order())
+  }
+
+  // No count of riders is negative, and that includes those who are unserved.
+  claim if succeeds {
+    every zone in result.zones {
+      0 <= zone.demand.served <= zone.demand.requests and zone.demand.priced_out >= 0
+    }
+  }
+
   // The order of the zones decides which fare is trimmed first, who wins a tie, and how floats
   // round. So every number is worked out in order of name, and only then put in the file's order.
   order = problem.city.name_order()
-  by_name = Problem { ..problem, city: problem.city.reordered(order) }
+  by_name = problem.in_name_order()
   plan = by_name.find_fares()
   demands = demands_of(by_name, plan.outcome)
   drivers = headcount.count_drivers(plan.outcome, problem.conditions.fleet)
@@ -90,7 +151,7 @@ fn inverse(order: [Int]) -> List<Int> {
   spec positions = range_list(0, order.size)
   proved require is_permutation(order, positions)
   claim is_permutation(result, positions)
-  claim every at in 0..order.size { order[result[at]] == at }
+  claim every at in 0..order.size { order[result[at]] == at and result[order[at]] == at }
 
   places = List.filled_by(order.size, at => at).sorted_by(at => order[at])
   prove positions.map(at => order[at]) == order
@@ -101,20 +162,40 @@ fn inverse(order: [Int]) -> List<Int> {
 
 // It fails unless the zones' numbers can be added up.
 fn demands_of(problem: Problem, outcome: Equilibrium) -> List<Demand> {
+  proved require outcome.keeps_to_requests()
+  claim if succeeds {
+    result.size == outcome.zones.size and every at, demand in result {
+      demand.counts(outcome.zones[at], problem.city.base_requests(at))
+    }
+  }
+
+  claim if succeeds {
+    every demand in result { 0 <= demand.served <= demand.requests }
+  }
+
   var demands = List<Demand>(), everyone = 0.0
   for at, zone in outcome.zones {
+    invariant demands.size == at
+    invariant every demand in demands { 0 <= demand.served <= demand.requests }
+
     base = problem.city.base_requests(at)
     everyone += max(base, zone.requests * 60.0)
     if everyone > max_exact { fail TooLarge {} }
     requests = whole(zone.requests * 60.0)
     priced_out = max(whole(base) - requests, 0)
-    demands.push(Demand { requests, served: whole(zone.rides * 60.0), priced_out })
+    served = whole(zone.rides * 60.0)
+    prove 0.0 <= zone.rides <= zone.requests
+    prove 0.0 <= zone.rides * 60.0 <= zone.requests * 60.0
+    proof rounding_keeps_order(zone.rides * 60.0, zone.requests * 60.0)
+    demands.push(Demand { requests, served, priced_out })
   }
 
   demands
 }
 
 fn earnings_of(outcome: Equilibrium) -> Earnings {
+  claim if succeeds { result.averages(outcome) }
+
   Earnings {
     after_fuel: whole((outcome.takings - outcome.fuel) / outcome.working() * 60.0),
     fuel: whole(outcome.fuel / outcome.working() * 60.0),
