@@ -1,14 +1,18 @@
-// Lays out a report as plain text.
+// Lays out a report as plain text. The claims say what's in each cell, as a reader would take it.
 import unicode
 import ./headcount { ZoneCount }
 import ./pricing { Wait }
-import ./report { Demand, Report }
+import ./report { Demand, Report, ZoneLine }
 
 pub fn render(report: Report) -> Text {
-  [fares_table(report), drivers_table(report), summary(report)].join("\n")
-}
+  proved require report.drivers.zones.size == report.zones.size and report.drivers.offline >= 0
 
-fn numbers(counts: [Int]) -> List<Text> { counts.map(count => count.with_commas()) }
+  [
+    table_of(fare_rows(report), 6),
+    table_of(driver_rows(report), 4),
+    table_of(summary_rows(report), 0),
+  ].join("\n")
+}
 
 // The first column has names, and the next `number_columns` have numbers.
 fn table_of(rows: [List<Text>], number_columns: Size) -> Text {
@@ -18,7 +22,32 @@ fn table_of(rows: [List<Text>], number_columns: Size) -> Text {
   )
 }
 
+// The number in a cell, if it has one.
+spec fn number_in(cell: [u8]) -> Int? {
+  opaque
+  parsed_int(cell.filter(c => c != ','))
+}
+
+spec fn reads_as(cell: [u8], number: Int) -> Bool { number_in(cell) is some(n) and n == number }
+
+fn number_cell(number: Int) -> Text {
+  claim reads_as(result, number)
+
+  proof decimal_without_commas(number)
+  number.with_commas()
+}
+
+spec fn shows_wait(cell: [u8], wait: Wait) -> Bool {
+  match wait {
+    :no_riders => cell == "no riders"
+    :no_drivers => cell == "no drivers"
+    :minutes(minutes) => cell == fixed_point_text(minutes.units, 1)
+  }
+}
+
 fn wait_cell(wait: Wait) -> Text {
+  claim shows_wait(result, wait)
+
   match wait {
     :no_riders => "no riders"
     :no_drivers => "no drivers"
@@ -26,34 +55,124 @@ fn wait_cell(wait: Wait) -> Text {
   }
 }
 
-fn demand_cells(demand: Demand) -> List<Text> {
-  numbers([demand.requests, demand.served, demand.unserved(), demand.priced_out])
+spec fn shows_demand(row: [Text], requests: Int, served: Int, priced_out: Int) -> Bool {
+  row.size >= 7
+    and reads_as(row[3], requests)
+    and reads_as(row[4], served)
+    and reads_as(row[5], requests - served)
+    and reads_as(row[6], priced_out)
 }
 
-fn fares_table(report: Report) -> Text {
+fn demand_cells(demand: Demand) -> List<Text> {
+  [
+    number_cell(demand.requests),
+    number_cell(demand.served),
+    number_cell(demand.unserved()),
+    number_cell(demand.priced_out),
+  ]
+}
+
+spec fn shows_zone(row: [Text], zone: ZoneLine) -> Bool {
+  shows_demand(row, zone.demand.requests, zone.demand.served, zone.demand.priced_out)
+    and row[0] == zone.name
+    and reads_as(row[1], zone.fare)
+    and shows_wait(row[2], zone.wait)
+    and if zone.is_short { row.size == 8 and row[7] == "short of drivers" } else { row.size == 7 }
+}
+
+fn zone_row(zone: ZoneLine) -> List<Text> {
+  claim shows_zone(result, zone)
+
+  var row: List<Text> = [zone.name, number_cell(zone.fare), wait_cell(zone.wait)]
+  row += demand_cells(zone.demand)
+  if zone.is_short { row.push("short of drivers") }
+  row
+}
+
+fn fare_rows(report: Report) -> List<List<Text>> {
+  claim result.size == report.zones.size + 2
+  claim every at, zone in report.zones { shows_zone(result[at + 1], zone) }
+  claim shows_demand(
+    result[result.size - 1],
+    report.zones.sum(zone => zone.demand.requests),
+    report.zones.sum(zone => zone.demand.served),
+    report.zones.sum(zone => zone.demand.priced_out),
+  )
+
   var rows: List<List<Text>> = [
     ["Zone", "Fare (Rp)", "Wait (min)", "Requests/h", "Served/h", "Unserved/h", "Priced out/h"],
   ]
 
-  for zone in report.zones {
-    var row: List<Text> = [zone.name, zone.fare.with_commas(), wait_cell(zone.wait)]
-    row += demand_cells(zone.demand)
-    if zone.is_short { row.push("short of drivers") }
-    rows.push(row)
+  for zone in report.zones { rows.push(zone_row(zone)) }
+  rows.push(["All zones", "", ""] + demand_cells(report.total_demand()))
+  rows
+}
+
+spec fn shows_drivers(
+  row: [Text],
+  waiting: Int,
+  with_rider: Int,
+  riding_in: Int,
+  all: Int,
+) -> Bool {
+  row.size == 5
+    and reads_as(row[1], waiting)
+    and reads_as(row[2], with_rider)
+    and reads_as(row[3], riding_in)
+    and reads_as(row[4], all)
+}
+
+// What a reader gets by adding up the last column.
+spec fn drivers_shown(rows: [List<Text>]) -> Int {
+  rows.sum(row => if row.size == 5 { number_in(row[4]) else 0 } else { 0 })
+}
+
+fn count_row(name: Str, count: ZoneCount, all: Int) -> List<Text> {
+  claim shows_drivers(result, count.waiting, count.with_rider, count.riding_in, all)
+  claim result[0] == name
+
+  [
+    name,
+    number_cell(count.waiting),
+    number_cell(count.with_rider),
+    number_cell(count.riding_in),
+    number_cell(all),
+  ]
+}
+
+fn driver_rows(report: Report) -> List<List<Text>> {
+  spec zones = report.drivers.zones
+  spec fleet = headcount.drivers_in(zones) + report.drivers.offline
+  proved require zones.size == report.zones.size and report.drivers.offline >= 0
+  claim result.size == zones.size + if report.drivers.offline == 0 { 2 } else { 3 }
+  claim every at, count in zones {
+    shows_drivers(
+      result[at + 1],
+      count.waiting,
+      count.with_rider,
+      count.riding_in,
+      count.waiting + count.with_rider + count.riding_in,
+    ) and result[at + 1][0] == report.zones[at].name
   }
 
-  rows.push(["All zones", "", ""] + demand_cells(report.total_demand()))
-  table_of(rows, 6)
-}
+  claim shows_drivers(
+    result[result.size - 1],
+    zones.sum(count => count.waiting),
+    zones.sum(count => count.with_rider),
+    zones.sum(count => count.riding_in),
+    fleet,
+  )
 
-fn count_cells(count: ZoneCount) -> List<Text> {
-  numbers([count.waiting, count.with_rider, count.riding_in, count.total()])
-}
+  // Every driver is in one of the rows between the heading and the total.
+  claim drivers_shown(result[1..result.size - 1]) == fleet
 
-fn drivers_table(report: Report) -> Text {
   counts = report.drivers.zones
   var rows: List<List<Text>> = [["Zone", "Waiting", "On a ride", "Riding in empty", "Drivers"]]
-  for at, zone in report.zones { rows.push([zone.name] + count_cells(counts[at])) }
+  for at, count in counts {
+    invariant rows.size == at + 1 and drivers_shown(rows[1..]) == headcount.drivers_in(counts[..at])
+
+    rows.push(count_row(report.zones[at].name, count, count.total()))
+  }
 
   working = ZoneCount {
     waiting: counts.sum(count => count.waiting),
@@ -62,15 +181,17 @@ fn drivers_table(report: Report) -> Text {
   }
 
   offline = report.drivers.offline
-  if offline > 0 { rows.push(["Offline", "", "", "", offline.with_commas()]) }
-  rows.push(
-    ["Fleet"]
-      + numbers([working.waiting, working.with_rider, working.riding_in, working.total() + offline])
-  )
-  table_of(rows, 4)
+  if offline > 0 { rows.push(["Offline", "", "", "", number_cell(offline)]) }
+  rows.push(count_row("Fleet", working, working.total() + offline))
+  rows
 }
 
-fn summary(report: Report) -> Text {
+fn summary_rows(report: Report) -> List<List<Text>> {
+  // The last row names each zone that's short, and no other.
+  spec names = report.zones.filter(zone => zone.is_short).map(zone => zone.name)
+  claim result.size == 3 and result[2].size == 2
+  claim if names.is_empty() { result[2][1] == "no zones" } else { result[2][1] == names.join(", ") }
+
   earnings = match report.earnings {
     some(hour) =>
       "Rp {hour.after_fuel.with_commas()} an hour, after Rp {hour.fuel.with_commas()} of fuel"
@@ -80,12 +201,9 @@ fn summary(report: Report) -> Text {
   demand = report.total_demand()
   unserved = "{demand.unserved().with_commas()} of {demand.requests.with_commas()} requests an hour"
   short = report.zones.filter(zone => zone.is_short).map(zone => zone.name)
-  table_of(
-    [
-      ["Driver earnings:", earnings],
-      ["Unserved demand:", unserved],
-      ["Short of drivers:", if short.is_empty() { "no zones" } else { short.join(", ") }],
-    ],
-    0,
-  )
+  [
+    ["Driver earnings:", earnings],
+    ["Unserved demand:", unserved],
+    ["Short of drivers:", if short.is_empty() { "no zones" } else { short.join(", ") }],
+  ]
 }

@@ -107,6 +107,14 @@ pub fn Report.new(problem: Problem) -> Report {
     headcount.drivers_in(result.drivers.zones) + result.drivers.offline == problem.conditions.fleet
   }
 
+  claim if succeeds {
+    result.drivers.zones.size == result.zones.size
+      and result.drivers.offline >= 0
+      and every count in result.drivers.zones {
+        count.waiting >= 0 and count.with_rider >= 0 and count.riding_in >= 0
+      }
+  }
+
   // The fares are those that the search ends on, and all the other numbers are what comes of them.
   claim if succeeds {
     problem.in_name_order().find_fares() returns plan
