@@ -58,7 +58,24 @@ fn read_city(options: Options) -> City {
   city.read_trips(zones, trips_text) catch e { fail bad_file(options.trips, e) }
 }
 
+// Whether each of the problem's settings is the one that was asked for.
+spec fn follows(problem: Problem, options: Options) -> Bool {
+  conditions = problem.conditions
+  conditions.fleet == options.fleet
+    and conditions.fuel_per_hour == F64(options.fuel)
+    and conditions.min_earnings_per_hour == F64(options.min_earnings)
+    and conditions.pickup_minutes == options.pickup
+    and conditions.patience_minutes == options.patience
+    and problem.tariff.floor == options.floor
+    and problem.tariff.ceiling == options.ceiling
+    and problem.tariff.step == options.step
+    and problem.target == options.target_wait
+}
+
 fn read_problem(options: Options) -> Problem {
+  claim if succeeds { follows(result, options) }
+  claim if fails failure { failure.exit_code == 2 }
+
   Problem {
     city: read_city(options),
     conditions: Conditions {
@@ -74,6 +91,15 @@ fn read_problem(options: Options) -> Problem {
 }
 
 fn run(options: Options) {
+  // What's printed is the report on the problem that was read, and nothing else.
+  claim if succeeds {
+    any read_problem(asked) returned problem {
+      identical(asked, options)
+        and Report(problem) returns found
+        and io.printed() == layout.render(found).bytes
+    }
+  }
+
   problem = read_problem(options)
   found = Report(problem) catch e {
     reason = match e {
@@ -91,6 +117,17 @@ fn run(options: Options) {
 }
 
 fn main() -> u8 {
+  claim before run(asked) {
+    any cli.read<Options>(_, _, _, _, _) returned options { identical(asked, options) }
+  }
+
+  // Bad input, or a market that couldn't be balanced, gives an error and no table.
+  claim if read_problem failed _ { result == 2 }
+  claim if Report.new failed _ { result == 1 }
+  claim if result == 1 or result == 2 { io.with_stdout never called }
+  claim never uses Stdout except [cli.read, cli.report, io.with_stdout]
+  claim never uses io.with_stdout except [run]
+
   options = cli.read<Options>("fares") catch e { return cli.report(e) }
   run(options) catch failure {
     return io.report(failure.exit_code, "fares: {system.unquoted_line(failure.message)}")

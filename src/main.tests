@@ -394,3 +394,68 @@ test "rupiah with a thousands mark are refused, wherever they're given" (amount:
     }
   })
 }
+
+// Five requests a minute for rides of 10 minutes, at a fare that can't move.
+fn run_flat(options: Str) -> CommandResult {
+  run_city(
+    ["Kota,10000,0"],
+    ["Kota,Kota,300,10"],
+    "--fuel 6000 --floor 10000 --ceiling 10000 --step 500 --target-wait 7 {options}",
+  )
+}
+
+test "the pickup adds to the wait, and keeps drivers busy" with scenarios {
+  // 25 drivers make the search 2 minutes, and 4 rides a minute of 5 + 10 minutes take 60 more.
+  stdout = """
+    Zone       Fare (Rp)  Wait (min)  Requests/h  Served/h  Unserved/h  Priced out/h
+    Kota          10,000         7.0         300       240          60             0
+    All zones                                300       240          60             0
+
+    Zone   Waiting  On a ride  Riding in empty  Drivers
+    Kota        25         60                0       85
+    Fleet       25         60                0       85
+
+    Driver earnings:   Rp 24,000 an hour, after Rp 4,235 of fuel
+    Unserved demand:   60 of 300 requests an hour
+    Short of drivers:  no zones
+
+    """
+  with_tool(() => {
+    expect run_flat("--fleet 85 --patience 8 --pickup 5") == CommandResult { stdout }
+  })
+}
+
+test "an option that's left out has the default that README.md gives" with scenarios {
+  (option, default, other) =
+    each(("--pickup", "2", "2.1"), ("--patience", "15", "14"), ("--min-earnings", "1000", "1001"))
+  fleet = if option == "--min-earnings" { "--fleet 5000" } else { "--fleet 73" }
+  with_tool(() => {
+    left_out = run_flat(fleet)
+    expect left_out.exit_code == 0
+    expect run_flat("{fleet} {option} {default}") == left_out
+    expect run_flat("{fleet} {option} {other}").stdout != left_out.stdout
+  })
+}
+
+test "even one offline driver has a row" with scenarios {
+  // 73 drivers earn Rp 28,931.5 an hour, so any more than that go offline.
+  with_tool(() => {
+    result = run_flat("--fleet 74 --patience 8 --min-earnings 28932")
+    expect result.stdout.split_text("\n\n").get(1) == """
+      Zone     Waiting  On a ride  Riding in empty  Drivers
+      Kota          25         48                0       73
+      Offline                                             1
+      Fleet         25         48                0       74
+      """
+  })
+}
+
+test "results that are too large to show print no numbers" with scenarios {
+  with_tool(() => {
+    expect run_city(["Kota,10000,0"], ["Kota,Kota,1e17,10"], "{usual} --fleet 1000000")
+      == CommandResult {
+        exit_code: 1,
+        stderr: "fares: the results are too large to show. Is an input far too large or too small?\n",
+      }
+  })
+}
