@@ -1,7 +1,9 @@
 // These tests run the real main on a simulated machine.
 import random
 import server/scenarios { CommandResult, run_command, start_command, write_file }
-import ./samples { Riders, plausible_case, twinned }
+import ./equilibrium { Equilibrium }
+import ./market { Market }
+import ./samples { Case, Riders, plausible_case, twinned, wild_case }
 
 // Everyone rides from Depok to Kota, as in the case that equilibrium.tests works by hand.
 const zones = "zone,base_fare,price_sensitivity\nDepok,10000,0\nKota,10000,0\n"
@@ -283,6 +285,19 @@ test "four zones out of order get the answer for the order of their names" with 
 
 type ZoneTotal = Int where 1 <= it <= 3
 
+// The rows of a city's zones file and of its trips file.
+fn file_rows(city: City) -> (List<Text>, List<Text>) {
+  var zone_rows = List<Text>(), trip_rows = List<Text>()
+  for from, zone in city.zones {
+    zone_rows.push("{zone.name},{zone.base_fare},{zone.price_sensitivity}")
+    for to, route in city.routes[from] {
+      trip_rows.push("{zone.name},{city.zones[to].name},{route.trips_per_hour},{route.minutes}")
+    }
+  }
+
+  (zone_rows, trip_rows)
+}
+
 // What a report looks like with its zones in another order, and nothing else changed.
 fn rearranged(output: Str, order: [Int]) -> Text {
   lines = output.lines()
@@ -308,16 +323,7 @@ test "reordering the rows of the files changes only the order in which zones are
   case = twinned(plausible_case(seed, size).with_riders(each(Riders.all), seed))
   options = "--fleet {case.conditions.fleet} --fuel 6000 --floor 8000 --ceiling 20000 --step 500"
     + " --target-wait 5"
-  var zone_rows = List<Text>(), trip_rows = List<Text>()
-  for from, zone in case.city.zones {
-    zone_rows.push("{zone.name},{zone.base_fare},{zone.price_sensitivity}")
-    for to, route in case.city.routes[from] {
-      trip_rows.push(
-        "{zone.name},{case.city.zones[to].name},{route.trips_per_hour},{route.minutes}"
-      )
-    }
-  }
-
+  (zone_rows, trip_rows) = file_rows(case.city)
   var rng = random.new(seed)
   order = rng.sample(List.filled_by(zone_rows.size, at => at), zone_rows.size)
   shuffled_trips = rng.sample(trip_rows, trip_rows.size)
@@ -458,4 +464,160 @@ test "results that are too large to show print no numbers" with scenarios {
         stderr: "fares: the results are too large to show. Is an input far too large or too small?\n",
       }
   })
+}
+
+// The audit below reads what's printed, as the team would, and checks it against the city and the
+// options that were given. It takes only the fares on trust. It shares the solver with the program,
+// which equilibrium.tests audits, but none of the pricing, the rounding or the layout.
+
+// Two spaces or more end a cell, so a row's blank cells are left out.
+fn cells_of(table: Str) -> List<List<Text>> {
+  table.lines().map(line => {
+    line.split_text("  ").filter(cell => not cell.is_blank()).map(cell => "{cell.trim()}")
+  })
+}
+
+fn number(cell: Str) -> Int {
+  cell.replace(",", "").to_int() else panic("{cell} is a number")
+}
+
+fn column_sum(rows: [List<Text>], column: Int) -> Int { rows.sum(row => number(row[column])) }
+
+// `slack` is for rounding. The rest is the solver's error, which depends on the order of the zones.
+fn is_about(cell: Str, exact: F64, slack: F64) -> Bool {
+  (F64(number(cell)) - exact).abs() <= slack + 1e-4 * (exact.abs() + 1.0)
+}
+
+fn audit_riders(case: Case, asked: Asked, rows: [List<Text>], found: Equilibrium) {
+  for at, zone in case.city.zones {
+    row = rows[at]
+    (fare, requests, served) = (number(row[1]), number(row[3]), number(row[4]))
+    expect row[0] == zone.name
+    expect fare % asked.step == 0 and asked.floor <= fare <= asked.ceiling
+
+    counted = case.city.routes[at].sum(route => route.trips_per_hour)
+    asking = counted * (F64(fare) / F64(zone.base_fare)).pow(-zone.price_sensitivity)
+    search = case.city.routes[at][at].minutes / found.zones[at].waiting.sqrt()
+    expect is_about(row[3], asking, 0.5)
+    expect is_about(row[4], asking / (1.0 + search / case.conditions.patience_minutes), 0.5)
+    expect served <= requests and number(row[5]) == requests - served
+    if fare <= zone.base_fare {
+      expect row[6] == "0"
+    } else {
+      expect F64(requests + number(row[6])) == counted.round()
+    }
+
+    misses = match row[2][..] {
+      "no riders" => false
+      "no drivers" => true
+      else => {
+        shown = row[2].to_float() else panic("a wait is a number")
+        wait = case.conditions.pickup_minutes + search
+        expect 0.999 * wait <= shown < 1.001 * wait + 0.1
+        shown > F64(asked.target_tenths) / 10.0
+      }
+    }
+
+    expect (row[2] == "no riders") == (counted == 0.0)
+    expect row[2] != "no drivers" or found.zones[at].drivers() < 0.5
+    expect row[7..].join("") == if misses { "short of drivers" } else { "" }
+    expect not misses or fare + asked.step > asked.ceiling
+  }
+
+  size = case.city.zones.size
+  expect rows[size..]
+    == [["All zones"] + [3, 4, 5, 6].map(at => column_sum(rows[..size], at).with_commas())]
+}
+
+fn audit_drivers(case: Case, rows: [List<Text>], found: Equilibrium) {
+  for at, zone in found.zones {
+    row = rows[at]
+    expect row[0] == case.city.zones[at].name
+    expect number(row[1]) + number(row[2]) + number(row[3]) == number(row[4])
+    expect is_about(row[4], zone.drivers(), 1.0)
+
+    // These are shares of a total that has been rounded already.
+    expect is_about(row[1], zone.waiting, 2.0) and is_about(row[2], zone.with_rider, 2.0)
+    expect is_about(row[3], zone.riding_in, 2.0)
+  }
+
+  size = found.zones.size
+  sums = [1, 2, 3].map(at => column_sum(rows[..size], at).with_commas())
+  expect rows[rows.size - 1] == ["Fleet"] + sums + [case.conditions.fleet.with_commas()]
+  offline = case.conditions.fleet - column_sum(rows[..size], 4)
+  expect offline >= 0 and is_about("{offline}", found.offline, 1.0)
+  expect rows.size == size + if offline == 0 { 1 } else { 2 }
+  if offline > 0 { expect rows[size] == ["Offline", offline.with_commas()] }
+}
+
+data Asked { floor: Int, ceiling: Int, step: Int, target_tenths: Int }
+
+fn audit_output(case: Case, asked: Asked, output: Str) {
+  [riders, drivers, summary] =
+    output.split_text("\n\n").map(table => cells_of(table)) else panic("there are three tables")
+  size = case.city.zones.size
+  zone_rows = riders[1..1 + size]
+  found =
+    equilibrium.solve(Market(case.city, case.conditions, zone_rows.map(row => number(row[1]))))
+  audit_riders(case, asked, riders[1..], found)
+  audit_drivers(case, drivers[1..], found)
+
+  if column_sum(drivers[1..1 + size], 4) == 0 {
+    expect summary[0][1] == "none, since the whole fleet is offline"
+  } else {
+    words = summary[0][1].words().list()
+    hours = found.working() / 60.0
+    expect is_about(words[1], (found.takings - found.fuel) / hours, 1.0)
+    expect is_about(words[6], found.fuel / hours, 1.0)
+  }
+
+  totals = riders[1 + size]
+  expect summary[1][1] == "{totals[3]} of {totals[1]} requests an hour"
+  short = zone_rows.filter(row => row.size == 8).map(row => row[0])
+  expect summary[2][1] == if short.is_empty() { "no zones" } else { short.join(", ") }
+}
+
+// Draws every option, and runs the program on the case's city.
+fn audit_run(take case: Case, seed: Int) {
+  var rng = random.new(seed)
+  edit conditions = case.conditions
+  conditions.fuel_per_hour = conditions.fuel_per_hour.round() + F64(rng.below(1_000))
+  conditions.min_earnings_per_hour =
+    conditions.min_earnings_per_hour.round() + F64(rng.below(20_000))
+  conditions.pickup_minutes = 4.0 * rng.float()
+  conditions.patience_minutes += rng.float()
+  asked = Asked {
+    floor: rng.between(4_000, 12_000),
+    ceiling: rng.between(15_000, 30_000),
+    step: rng.between(500, 3_000),
+    target_tenths: rng.between(41, 90),
+  }
+
+  options = "--fleet {conditions.fleet} --fuel {conditions.fuel_per_hour}"
+    + " --min-earnings {conditions.min_earnings_per_hour} --pickup {conditions.pickup_minutes}"
+    + " --patience {conditions.patience_minutes} --floor {asked.floor} --ceiling {asked.ceiling}"
+    + " --step {asked.step} --target-wait {F64(asked.target_tenths) / 10.0}"
+  (zone_rows, trip_rows) = file_rows(case.city)
+  with_tool(() => {
+    result = run_city(zone_rows, trip_rows, options)
+    expect result.exit_code == 0 and result.stderr == ""
+    audit_output(case, asked, result.stdout)
+  })
+}
+
+type AuditedZones = Int where 1 <= it <= 5
+
+test "every printed number follows from the files, the options and the fares" (
+  seed: Int,
+  size: AuditedZones,
+  is_wild: Bool,
+) with scenarios {
+  case = if is_wild { wild_case(seed, size) } else { plausible_case(seed, size) }
+  audit_run(case.with_riders(:varied, seed), seed)
+}
+
+// "Zone 10" comes before "Zone 2", so these aren't listed in order of name.
+test "so does every number for a city of 12 zones" with scenarios {
+  seed = each(1, 2, 3)
+  audit_run(plausible_case(seed, 12).with_riders(:varied, seed), seed)
 }
