@@ -1,3 +1,6 @@
+import random
+import ./samples { wild_case }
+
 const zones_header = "zone,base_fare,price_sensitivity\n"
 const trips_header = "from,to,trips_per_hour,minutes\n"
 
@@ -51,4 +54,48 @@ test "a bad route is refused" {
   expect trips_error("Kota,Kota,1,1e999\n") == "minutes: must be a number, on line 2"
   expect trips_error("Kota,Kota,1,1\n")
     == "there's no row from Kota to Depok, and every pair needs its minutes"
+}
+
+type ZoneTotal = Int where 1 <= it <= 12
+
+test "a city reads back exactly, with its columns in another order and among others" (
+  seed: Int,
+  size: ZoneTotal,
+) {
+  city = wild_case(seed, size).with_riders(:varied, seed).city
+  var zones = "price_sensitivity,notes,base_fare,zone\n", trips = List<Text>()
+  for from, zone in city.zones {
+    zones.add("{zone.price_sensitivity},7,{zone.base_fare},{zone.name}\n")
+    for to, route in city.routes[from] {
+      trips.push("{route.minutes},{city.zones[to].name},km,{route.trips_per_hour},{zone.name}\n")
+    }
+  }
+
+  var rng = random.new(seed)
+  rng.shuffle(edit trips)
+  expect read_trips(read_zones(zones), "minutes,to,unit,trips_per_hour,from\n" + trips.join(""))
+    == city
+}
+
+fn header_error(text: Str) -> Text {
+  _ = read_zones(text) catch e { return e.message }
+  "accepted"
+}
+
+test "a header that's missing, short of a column or ambiguous is refused" {
+  expect header_error("") == "there are no zones"
+  expect header_error("Kota,9000,1\nDepok,9000,1\n")
+    .starts_with("zone: there's no column with this name")
+  expect header_error("zone,base_fare\nKota,9000\n")
+    == "price_sensitivity: there's no column with this name, on line 2"
+  expect header_error("zone,base_fare,{each("base_fare", "Base_Fare")}\nKota,9000,8000\n")
+    == "two columns have the same name, on line 1"
+}
+
+test "a blank number is refused, and never read as 0" {
+  expect zones_error("Kota,,1\n") == "base_fare: is empty, but must be a whole number, on line 2"
+  expect zones_error("Kota,1,\n") == "price_sensitivity: is empty, but must be a number, on line 2"
+  expect trips_error("Kota,Kota,,1\n")
+    == "trips_per_hour: is empty, but must be a number, on line 2"
+  expect trips_error("Kota,Kota,1,\n") == "minutes: is empty, but must be a number, on line 2"
 }
