@@ -49,9 +49,22 @@ fn bad_line(line: Int, message: Str) -> BadInput {
   BadInput { message: "{message}, on line {line}" }
 }
 
+pub spec fn names_differ(zones: [Zone]) -> Bool {
+  every i in 0..zones.size {
+    every j in 0..i {
+      unicode.name_key(zones[i].name) != unicode.name_key(zones[j].name)
+    }
+  }
+}
+
 pub fn read_zones(text: Str) -> List<Zone> {
+  claim if succeeds { names_differ(result) }
+
   var zones = List<Zone>(), names = Set<Text>()
   each_row<Zone>(text, (line, zone) => {
+    invariant names_differ(zones)
+    invariant every listed in zones { names.has(unicode.name_key(listed.name)) }
+
     if not names.add(unicode.name_key(zone.name)) {
       fail bad_line(line, "{zone.name} is listed twice")
     }
@@ -65,6 +78,8 @@ pub fn read_zones(text: Str) -> List<Zone> {
 
 // Every pair needs a row, even one without trips, because a driver may ride it empty.
 pub fn read_trips(take zones: List<Zone>, text: Str) -> City {
+  claim if succeeds { identical(result.zones, old zones) }
+
   var positions = Map<Text, Int>()
   for at, zone in zones { positions[unicode.name_key(zone.name)] = at }
 
@@ -104,6 +119,9 @@ pub fn City.base_requests(self, zone: Int) -> F64 {
 // The positions of the zones, in order of name. Names are compared as they're matched, so none tie.
 pub fn City.name_order(self) -> List<Int> {
   claim is_permutation(result, range_list(0, @zones.size))
+  claim every at in 1..result.size {
+    unicode.name_key(@zones[result[at - 1]].name) <= unicode.name_key(@zones[result[at]].name)
+  }
 
   List.filled_by(@zones.size, at => at).sorted_by(at => unicode.name_key(@zones[at].name))
 }
@@ -121,4 +139,59 @@ pub fn City.reordered(self, order: [Int]) -> City {
     zones: order.map(at => @zones[at]),
     routes: order.map(from => order.map(to => @routes[from][to])),
   }
+}
+
+pub fn City.in_name_order(self) -> City { @reordered(@name_order()) }
+
+// However a city's zones are listed, it's the same city once they're in order of name.
+pub proof fn listing_is_ignored(city: City, listing: [Int]) {
+  spec positions = range_list(0, city.zones.size)
+
+  require names_differ(city.zones), is_permutation(listing, positions)
+  require city.reordered(listing).in_name_order() returns _, city.in_name_order() returns _
+  require every zone in city.zones { unicode.name_key(zone.name) returns _ }
+
+  claim identical(city.reordered(listing).in_name_order(), city.in_name_order())
+
+  listed = city.reordered(listing)
+  order = listed.name_order()
+  keys = city.zones.map(zone => unicode.name_key(zone.name))
+  prove every at in 0..listing.size {
+    0 <= listing[at] < listing.size and 0 <= order[at] < listing.size
+  }
+
+  prove every at in 0..listing.size { unicode.name_key(listed.zones[at].name) == keys[listing[at]] }
+  one_order_of_keys(keys, listing, city.name_order(), order)
+  prove every at in 0..listing.size { listing[order[at]] == city.name_order()[at] }
+  a = listed.reordered(order)
+  b = city.reordered(city.name_order())
+  prove identical(a.zones, b.zones)
+  prove every at in 0..listing.size {
+    every to in 0..listing.size { identical(a.routes[at][to], b.routes[at][to]) }
+  }
+
+  prove every at in 0..listing.size { identical(a.routes[at], b.routes[at]) }
+  prove identical(a.routes, b.routes)
+}
+
+// Keys that all differ have only one sorted order.
+proof fn one_order_of_keys(keys: [Text], listing: [Int], order: [Int], listed_order: [Int]) {
+  spec positions = range_list(0, keys.size)
+
+  require is_permutation(listing, positions), is_permutation(order, positions)
+  require is_permutation(listed_order, positions)
+  require every i in 0..keys.size {
+    every j in 0..i { keys[i] != keys[j] }
+  }
+
+  require every at in 1..keys.size { keys[order[at - 1]] <= keys[order[at]] }
+  require every at in 1..keys.size {
+    keys[listing[listed_order[at - 1]]] <= keys[listing[listed_order[at]]]
+  }
+
+  claim listed_order.map(at => listing[at]) == order
+
+  permutation_map(listed_order, positions, at => listing[at])
+  prove positions.map(at => listing[at]) == listing
+  permutation_sorted(listed_order.map(at => listing[at]), order, (i, j) => keys[i] < keys[j])
 }

@@ -73,7 +73,10 @@ spec fn follows(problem: Problem, options: Options) -> Bool {
 }
 
 fn read_problem(options: Options) -> Problem {
-  claim if succeeds { follows(result, options) }
+  claim if succeeds {
+    follows(result, options) and city.names_differ(result.city.zones)
+  }
+
   claim if fails failure { failure.exit_code == 2 }
 
   Problem {

@@ -31,9 +31,7 @@ pub type Plan {
   claim @outcome.keeps_to_requests()
 
 // The same problem, with its zones in order of name.
-pub fn Problem.in_name_order(self) -> Problem {
-  Problem { ..self, city: @city.reordered(@city.name_order()) }
-}
+pub fn Problem.in_name_order(self) -> Problem { Problem { ..self, city: @city.in_name_order() } }
 
 pub fn Wait.misses(self, target: Minutes) -> Bool {
   match self {
