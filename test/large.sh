@@ -21,6 +21,18 @@ BEGIN {
   --fleet 9001 --fuel 6000 --floor 8200 --ceiling 30300 --step 500 --target-wait 5 > report
 
 tr -d , < report | awk 'function check(holds, rule) { if (!holds) { print rule ": " $0; bad = 1 } }
+function rounds_to(exact, shown) { return exact - 0.501 <= shown && shown <= exact + 0.501 }
+BEGIN {
+  while ((getline line < "zones.csv") > 0) {
+    split(line, cell, ",")
+    base_fare[cell[1]] = cell[2]
+    sensitivity[cell[1]] = cell[3]
+  }
+  while ((getline line < "trips.csv") > 0) {
+    split(line, cell, ",")
+    counted[cell[1]] += cell[3]
+  }
+}
 /^Zone/ { table++ }
 /^z/ && table == 1 {
   zones++
@@ -29,6 +41,14 @@ tr -d , < report | awk 'function check(holds, rule) { if (!holds) { print rule "
   check($2 % 500 == 0 && 8200 <= $2 && $2 <= 30300, "the fare is allowed")
   check(is_short == ($3 == "no" || $3 > 5), "short means missing the target")
   check(!is_short || $2 == 30000, "a short zone is at the highest fare")
+
+  first = $3 == "no" ? 5 : 4
+  requests = $first; served = $(first + 1); unserved = $(first + 2); priced_out = $(first + 3)
+  asking = counted[$1] * (base_fare[$1] / $2) ^ sensitivity[$1]
+  check(rounds_to(asking, requests), "the requests follow the fare")
+  check(served >= 0 && unserved >= 0 && served + unserved == requests, "the riders add up")
+  check($2 <= base_fare[$1] ? priced_out == 0 : rounds_to(counted[$1], requests + priced_out),
+    "the rest are priced out")
 }
 /^z/ && table == 2 {
   check($2 + $3 + $4 == $5, "a row adds up")
