@@ -62,7 +62,6 @@ pub fn read_zones(text: Str) -> List<Zone> {
 
   var zones = List<Zone>(), names = Set<Text>()
   each_row<Zone>(text, (line, zone) => {
-    invariant names_differ(zones)
     invariant every listed in zones { names.has(unicode.name_key(listed.name)) }
 
     if not names.add(unicode.name_key(zone.name)) {
@@ -160,7 +159,6 @@ pub proof fn listing_is_ignored(city: City, listing: [Int]) {
     0 <= listing[at] < listing.size and 0 <= order[at] < listing.size
   }
 
-  prove every at in 0..listing.size { unicode.name_key(listed.zones[at].name) == keys[listing[at]] }
   one_order_of_keys(keys, listing, city.name_order(), order)
   prove every at in 0..listing.size { listing[order[at]] == city.name_order()[at] }
   a = listed.reordered(order)
@@ -169,9 +167,6 @@ pub proof fn listing_is_ignored(city: City, listing: [Int]) {
   prove every at in 0..listing.size {
     every to in 0..listing.size { identical(a.routes[at][to], b.routes[at][to]) }
   }
-
-  prove every at in 0..listing.size { identical(a.routes[at], b.routes[at]) }
-  prove identical(a.routes, b.routes)
 }
 
 // Keys that all differ have only one sorted order.

@@ -159,7 +159,6 @@ fn Problem.trim(self, take plan: Plan) -> Plan {
   var zone = 0, refusals = 0
   while refusals < plan.fares.size {
     invariant @accepts(plan)
-    invariant 0 <= zone and (zone < plan.fares.size or plan.fares.size == 0)
 
     // The refusals were of the zones just before this one, going round from the last to the first.
     invariant every at in 0..plan.fares.size {
@@ -179,6 +178,7 @@ fn Problem.trim(self, take plan: Plan) -> Plan {
       }
     }
 
+    // The fare is at the floor, or the cut left a zone missing the target.
     prove @needs_fare(plan, zone)
     refusals += 1
     zone = (zone + 1) % plan.fares.size
