@@ -32,3 +32,22 @@ test "each count is close to the average that it stands for" (seed: Int, size: Z
     expect (F64(count.riding_in) - zone.riding_in).abs() <= 1.0 + slack
   }
 }
+
+test "each total is its exact share of the fleet, rounded up or down" (seed: Int, size: ZoneTotal) {
+  case = wild_case(seed, size).with_riders(:varied, seed)
+  outcome = equilibrium.solve(Market(case.city, case.conditions, case.fares))
+  counts = count_drivers(outcome, case.conditions.fleet)
+  scale = F64(case.conditions.fleet) / (outcome.working() + outcome.offline)
+  exact = outcome.zones.map(zone => zone.drivers() * scale) + [outcome.offline * scale]
+  shown = counts.zones.map(count => count.total()) + [counts.offline]
+  errors = List.filled_by(shown.size, at => F64(shown[at]) - exact[at]).sorted_by(error => error)
+
+  // By largest remainder, moving one driver couldn't bring the counts closer.
+  expect errors[errors.size - 1] - errors[0] <= 1.0 + 1e-6
+}
+
+test "offline drivers get no more than their share of a large fleet" {
+  outcome = equilibrium.solve(Market(commute(), with_fleet(173), [10_000, 10_000]))
+  half_offline = Equilibrium { ..outcome, offline: outcome.working() }
+  expect count_drivers(half_offline, 1_000_000).offline == 500_000
+}

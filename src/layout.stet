@@ -6,6 +6,12 @@ import ./report { Demand, Report, ZoneLine }
 
 pub fn render(report: Report) -> Text {
   proved require report.drivers.zones.size == report.zones.size and report.drivers.offline >= 0
+  claim result
+    == table_of(fare_rows(report), 6)
+      + "\n"
+      + table_of(driver_rows(report), 4)
+      + "\n"
+      + table_of(summary_rows(report), 0)
 
   [
     table_of(fare_rows(report), 6),

@@ -104,6 +104,13 @@ test "an impossible option is refused" with scenarios {
   })
 }
 
+test "a target that's only just longer than the pickup is accepted" with scenarios {
+  pickup = each("3.4", "3.499")
+  with_tool(() => {
+    expect run_command("zones trips {usual} --pickup {pickup}").exit_code == 0
+  })
+}
+
 test "a market that can't be balanced prints no numbers" with scenarios {
   with_tool(() => {
     write_file("zones", "zone,base_fare,price_sensitivity\nDepok,10000,5000\nKota,10000,0\n")
