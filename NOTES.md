@@ -17,6 +17,8 @@
 8. Reordering the rows of either file changes only the order in which zones are printed.
 9. An amount of rupiah that's written with a thousands mark is refused, and never read as a smaller
    amount.
+10. Every number in a report belongs to the fares that it shows, and no zone serves more riders than
+    asked for a ride.
 
 ## Other rules
 The owner has decided these, where the spec is silent:

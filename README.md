@@ -83,24 +83,44 @@ might be cheaper or leave fewer zones short.
 Set `--pickup` and `--patience` from your own data before you rely on the waits.
 
 ## What's proved, and what's only tested
-Proved of every report that's made, before it's laid out as text:
+**Proved,** of every run that prints a report:
+- It's worked out from the value that was read for each option, and nothing else is printed.
 - It has a line for each zone, and their names are in the order that the zones were read in.
 - Each fare is a multiple of the step, between the floor and the ceiling.
 - A zone is short of drivers exactly when its reported wait is over the target or it's reported to have
   no drivers, and then one more step would take its fare past the ceiling.
-- The driver counts add up exactly to the fleet.
+- No single fare could be a step lower without going under the floor, or the solver finding that
+  this zone, or one that met the target, misses it. That doesn't make them the cheapest fares of all.
+- The waits, demand, drivers and earnings all come from the solver's answer for the fares that are
+  shown, and each zone's are on its own line. Requests, riders served and earnings are that answer's,
+  to the nearest whole number. Priced out is the requests at the base fare less those shown, or 0.
+- No driver count is negative, and they add up exactly to the fleet.
+- The cells of both tables hold those numbers and verdicts, and their totals. The Drivers column,
+  with its Offline row, adds up to the fleet. The last line names just the zones that are short.
+- No two zones have the same name, and the solver is given the same city whatever order they're in.
 
-Checked on every run: each equilibrium's flows of drivers balance in each zone, and its drivers come
-to the fleet within 0.01% before rounding. If not, the program fails and prints no report.
+It's also proved that if a file is refused, or the market can't be balanced, or its numbers are too
+large, the program exits with 2 or 1 and prints no report.
 
-Only tested:
-- The waits, demand and earnings follow from the fares as the model says, and no driver could earn
-  more by a different plan, to within 0.1% and Rp 1 an hour. An audit that's apart from the solver
-  checks this on generated cities, beside cases worked by hand.
-- No single fare could be a step lower without that zone, or one that met the target, missing it.
-  That doesn't make them the cheapest fares of all.
-- However the rows are ordered, each zone gets the numbers and the verdict that it gets in order of
-  name.
-- The solver finds an answer.
-- Reading the files and options, which includes refusing a thousands mark in rupiah, and printing the
-  tables.
+The proofs start from the options and the city as they were read, and stop at the tables' cells. They
+don't say that the solver's answer is right, or that it finds one.
+
+**Checked on every run,** for each set of fares that's tried. It's proved that the solver returns no
+answer that fails one of these, and if it can't find one that passes, the program fails:
+- As many drivers leave each zone as are dropped off in it, and each ride has a driver who came for
+  it. The errors of all the zones together are within 0.001% of the rides, plus 0.0000001 a minute.
+- The drivers come to the fleet before rounding, within 0.01% plus a thousandth of a driver.
+- No zone has more rides than requests, or fewer than none. From that, it's proved that the report
+  never shows more served than requested, or a negative number of riders.
+
+**Only tested:**
+- The solver's requests, rides and earnings follow from the fares as the model says, and no driver
+  could earn more by a different plan, to within 0.1% and Rp 1 an hour. An audit that's apart from
+  the solver checks this on generated cities, beside cases worked by hand.
+- Working out a wait from the drivers who are waiting, and that each driver count is close to the
+  average that it stands for. A second audit reads the printed report, and checks each number against
+  the files and the options.
+- The solver finds an answer, and the three checks above refuse a wrong one.
+- Reading the files and options, which includes the defaults, refusing a thousands mark in rupiah,
+  and ignoring the order of the trips' rows.
+- The headings, lining the cells up as text, and the lines for earnings and unserved demand.
