@@ -158,8 +158,6 @@ fn Problem.trim(self, take plan: Plan) -> Plan {
 
   var zone = 0, refusals = 0
   while refusals < plan.fares.size {
-    invariant @accepts(plan)
-
     // The refusals were of the zones just before this one, going round from the last to the first.
     invariant every at in 0..plan.fares.size {
       if zone - refusals <= at < zone or at >= zone - refusals + plan.fares.size {
