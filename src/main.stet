@@ -120,6 +120,7 @@ fn run(options: Options) {
 }
 
 fn main() -> u8 {
+  claim run.calls.size <= 1
   claim before run(asked) {
     any cli.read<Options>(_, _, _, _, _) returned options { identical(asked, options) }
   }
