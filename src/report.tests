@@ -27,6 +27,12 @@ test "only a fare above the base prices riders out" {
   expect cheap.total_demand() == Demand { requests: 600, served: 480, priced_out: 0 }
 }
 
+test "half a trip doesn't price a rider out at the base fare" {
+  // As floats, 61.5 / 60 * 60 is just under 61.5, so the two round different ways.
+  report = report_at(city_of([[(61.5, 10.0)]], 0.5), 200, 10_000)
+  expect report.total_demand().priced_out == 0
+}
+
 test "when nobody works, there are no earnings and every request is unserved" {
   report = report_at(commute(), 100, 3_000)
   expect report.earnings is none and report.drivers.offline == 100
