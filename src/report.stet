@@ -128,6 +128,15 @@ pub fn Report.new(problem: Problem) -> Report {
     }
   }
 
+  // It takes a fare above the base fare, and riders who mind, to price anyone out.
+  claim if succeeds {
+    every at, zone in problem.city.zones {
+      if result.zones[at].demand.priced_out > 0 {
+        result.zones[at].fare > zone.base_fare and zone.price_sensitivity > 0.0
+      }
+    }
+  }
+
   // The order of the zones decides which fare is trimmed first, who wins a tie, and how floats
   // round. So every number is worked out in order of name, and only then put in the file's order.
   order = problem.city.name_order()
