@@ -93,7 +93,8 @@ Set `--pickup` and `--patience` from your own data before you rely on the waits.
   this zone, or one that met the target, misses it. That doesn't make them the cheapest fares of all.
 - The waits, demand, drivers and earnings all come from the solver's answer for the fares that are
   shown, and each zone's are on its own line. Requests, riders served and earnings are that answer's,
-  to the nearest whole number. Priced out is the requests at the base fare less those shown, or 0.
+  to the nearest whole number. Priced out is the requests at the base fare less those shown, or 0,
+  and is always 0 unless the fare is above the base fare and the sensitivity is above 0.
 - No driver count is negative, and they add up exactly to the fleet.
 - The cells of both tables hold those numbers and verdicts, and their totals. The Drivers column,
   with its Offline row, adds up to the fleet. The last line names just the zones that are short.

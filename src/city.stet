@@ -18,6 +18,11 @@ pub data Zone {
 
 Zone is csv.Csv { name as "zone" }
 
+// Whether a fare loses any of the riders who ask for a ride at the base fare.
+pub fn Zone.is_put_off_by(self, fare: Int) -> Bool {
+  fare > @base_fare and @price_sensitivity > 0.0
+}
+
 pub data Route { trips_per_hour: NonNegative, minutes: Positive }
 
 // `routes[from][to]` is there for every pair of zones, including a zone and itself.

@@ -1,4 +1,5 @@
 // The numbers that the team sees, rounded as they're shown.
+import ./city { Rupiah }
 import ./equilibrium { Equilibrium, ZoneState }
 import ./headcount { Headcount }
 import ./pricing { Plan, Problem, Wait }
@@ -29,11 +30,11 @@ pub spec fn rounds_to(amount: F64, shown: Int) -> Bool {
 }
 
 // Whether this is an hour's worth of a zone's riders. `base` is its requests at the base fare.
-pub spec fn Demand.counts(self, zone: ZoneState, base: F64) -> Bool {
+pub spec fn Demand.counts(self, zone: ZoneState, base: F64, is_put_off: Bool) -> Bool {
   rounds_to(zone.requests * 60.0, @requests)
     and rounds_to(zone.rides * 60.0, @served)
     and base.round().to_int() is some(counted)
-    and @priced_out == max(counted - @requests, 0)
+    and @priced_out == if is_put_off { max(counted - @requests, 0) } else { 0 }
 }
 
 pub spec fn Earnings.averages(self, outcome: Equilibrium) -> Bool {
@@ -53,7 +54,11 @@ pub spec fn Report.describes(self, problem: Problem, plan: Plan, lines: [Int]) -
         and @zones[line].name == problem.city.zones[at].name
         and @zones[line].fare == plan.fares[at]
         and @zones[line].wait == plan.waits[at]
-        and @zones[line].demand.counts(plan.outcome.zones[at], problem.city.base_requests(at))
+        and @zones[line].demand.counts(
+          plan.outcome.zones[at],
+          problem.city.base_requests(at),
+          problem.city.zones[at].is_put_off_by(plan.fares[at]),
+        )
         and @drivers.zones[line] == drivers.zones[at]
     })
     and match @earnings {
@@ -142,7 +147,7 @@ pub fn Report.new(problem: Problem) -> Report {
   order = problem.city.name_order()
   by_name = problem.in_name_order()
   plan = by_name.find_fares()
-  demands = demands_of(by_name, plan.outcome)
+  demands = demands_of(by_name, plan.fares, plan.outcome)
   drivers = headcount.count_drivers(plan.outcome, problem.conditions.fleet)
 
   file_order = inverse(order)
@@ -178,11 +183,15 @@ fn inverse(order: [Int]) -> List<Int> {
 }
 
 // It fails unless the zones' numbers can be added up.
-fn demands_of(problem: Problem, outcome: Equilibrium) -> List<Demand> {
+fn demands_of(problem: Problem, fares: [Rupiah], outcome: Equilibrium) -> List<Demand> {
   proved require outcome.keeps_to_requests()
   claim if succeeds {
     result.size == outcome.zones.size and every at, demand in result {
-      demand.counts(outcome.zones[at], problem.city.base_requests(at))
+      demand.counts(
+        outcome.zones[at],
+        problem.city.base_requests(at),
+        problem.city.zones[at].is_put_off_by(fares[at]),
+      )
     }
   }
 
@@ -199,7 +208,10 @@ fn demands_of(problem: Problem, outcome: Equilibrium) -> List<Demand> {
     everyone += max(base, zone.requests * 60.0)
     if everyone > max_exact { fail TooLarge {} }
     requests = whole(zone.requests * 60.0)
-    priced_out = max(whole(base) - requests, 0)
+
+    // Even where nobody is put off, half a rider can round up in one count and down in the other.
+    lost = max(whole(base) - requests, 0)
+    priced_out = if problem.city.zones[at].is_put_off_by(fares[at]) { lost } else { 0 }
     served = whole(zone.rides * 60.0)
     prove 0.0 <= zone.rides <= zone.requests
     prove 0.0 <= zone.rides * 60.0 <= zone.requests * 60.0
