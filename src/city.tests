@@ -92,6 +92,11 @@ test "a header that's missing, short of a column or ambiguous is refused" {
     == "two columns have the same name, on line 1"
 }
 
+test "two columns of notes may have the same heading" {
+  expect read_zones("zone,base_fare,price_sensitivity,notes,notes\nKota,9000,1,a,b\n")
+    == [Zone { name: "Kota", base_fare: 9_000, price_sensitivity: 1.0 }]
+}
+
 test "a blank number is refused, and never read as 0" {
   expect zones_error("Kota,,1\n") == "base_fare: is empty, but must be a whole number, on line 2"
   expect zones_error("Kota,1,\n") == "price_sensitivity: is empty, but must be a number, on line 2"
