@@ -97,6 +97,43 @@ test "two columns of notes may have the same heading" {
     == [Zone { name: "Kota", base_fare: 9_000, price_sensitivity: 1.0 }]
 }
 
+table OtherColumn | heading: Str {
+  notes           | "notes"
+  capitals        | " NOTES"
+  quoted          | "\"km, by road\""
+  blank           | ""
+}
+
+// The rows of a file, with the other columns put in at drawn places.
+fn among_others(rows: [List<Text>], others: [OtherColumn], seed: Int) -> Text {
+  var rng = random.new(seed), widened = copy rows
+  for other in others {
+    column = rng.below(widened[0].size + 1)
+    for at, edit row in widened {
+      row.insert(column, if at == 0 { other.heading } else { "7" })
+    }
+  }
+
+  widened.map(row => row.join(",")).join("\n")
+}
+
+test "other columns make no difference, whatever their headings" (
+  others: List<OtherColumn>,
+  seed: Int,
+) {
+  zones =
+    among_others([["zone", "base_fare", "price_sensitivity"], ["Kota", "9000", "1"]], others, seed)
+  trips = among_others(
+    [["from", "to", "trips_per_hour", "minutes"], ["Kota", "Kota", "5", "8"]],
+    others,
+    seed,
+  )
+  expect read_trips(read_zones(zones), trips) == City {
+    zones: [Zone { name: "Kota", base_fare: 9_000, price_sensitivity: 1.0 }],
+    routes: [[Route { trips_per_hour: 5.0, minutes: 8.0 }]],
+  }
+}
+
 test "a blank number is refused, and never read as 0" {
   expect zones_error("Kota,,1\n") == "base_fare: is empty, but must be a whole number, on line 2"
   expect zones_error("Kota,1,\n") == "price_sensitivity: is empty, but must be a number, on line 2"
