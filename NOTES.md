@@ -43,4 +43,4 @@ The rest:
 - Driver counts are rounded by largest remainder, zones first, with ties going to the earlier name.
   So a zone can show 0 waiting and still have a long wait.
 - Zone names match whatever their case or the spaces around them. A repeated zone or pair, an unknown
-  zone, and a missing pair are all refused. Other columns are ignored.
+  zone, and a missing pair are all refused. Other columns are ignored, even if they share a heading.

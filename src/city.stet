@@ -33,12 +33,35 @@ pub data BadInput { message: Text }
 data RouteRow { from: Name, to: Name, trips_per_hour: NonNegative, minutes: Positive }
 RouteRow is csv.Csv
 
+fn column_name(heading: Str) -> Text { heading.trim().lower_ascii() }
+
+// A reader refuses any heading that's repeated, unless it's blank. So this blanks the repeats,
+// apart from those of the `needed` columns, which would be ambiguous.
+fn without_other_repeats(text: Str, needed: [Text]) -> Text {
+  var header = csv.reader(text, ','), names = Set<Text>(), changes = List<csv.Change>()
+  _ = header.next()
+  for at, heading in header.row {
+    name = column_name(heading)
+    if not names.add(name) and not needed.has(name) {
+      changes.push(:set(header.row_number, at, ""))
+    }
+  }
+
+  if changes.is_empty() {
+    text
+  } else {
+    csv.with_changes(text, csv.Writer.for_programs(','), changes)
+  }
+}
+
 // Passes each row to `visit`, with the number of its line.
 fn each_row<T: csv.Csv + Owned>(text: Str, visit: fn(Int, T) fails BadInput) {
-  var reader = csv.named_reader(text, ',') catch e { fail BadInput { message: "{e}" } }
-  reader.rename_columns(name => name.trim().lower_ascii()) catch e {
+  sheet = without_other_repeats(text, csv.column_names<T>()) catch e {
     fail BadInput { message: "{e}" }
   }
+
+  var reader = csv.named_reader(sheet, ',') catch e { fail BadInput { message: "{e}" } }
+  reader.rename_columns(column_name) catch e { fail BadInput { message: "{e}" } }
 
   while (reader.next() catch e { fail BadInput { message: "{e}" } }) {
     if reader.row.all(cell => cell.is_blank()) { continue }  // A spreadsheet saves these as ",,".
