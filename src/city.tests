@@ -141,3 +141,8 @@ test "a blank number is refused, and never read as 0" {
     == "trips_per_hour: is empty, but must be a number, on line 2"
   expect trips_error("Kota,Kota,1,\n") == "minutes: is empty, but must be a number, on line 2"
 }
+
+test "a base fare that a comma has split is refused, even if the row leaves out its notes" {
+  expect header_error("zone,base_fare,price_sensitivity,notes\nKota,12,000,0.5\n")
+    == "base_fare: 12,000 looks like one amount with a thousands mark, on line 2"
+}
