@@ -146,3 +146,34 @@ test "a base fare that a comma has split is refused, even if the row leaves out 
   expect header_error("zone,base_fare,price_sensitivity,notes\nKota,12,000,0.5\n")
     == "base_fare: 12,000 looks like one amount with a thousands mark, on line 2"
 }
+
+type Thousands = Int where 1_000 <= it <= 999_999_999
+
+test "a base fare with commas is refused, whichever other cells its row leaves out" (
+  amount: Thousands,
+  seed: Int,
+) {
+  var rng = random.new(seed)
+  var columns: List<(Text, Text)> = [
+    ("zone", "Kota"),
+    ("base_fare", amount.with_commas()),
+    ("price_sensitivity", "1"),
+    ("notes", "busy"),
+    ("id", "7"),
+  ]
+
+  rng.shuffle(edit columns)
+  header = columns.map(column => column.0).join(",")
+  left_out = [each("notes", "id", "price_sensitivity"), each("id", "")]
+  row = columns.filter(column => not left_out.has(column.0)).map(column => column.1).join(",")
+  expect read_zones("{header}\n{row}\n") fails BadInput { .. }
+}
+
+type SmallFare = Int where 1 <= it <= 999
+
+test "a small base fare is accepted where no thousands mark could have made it" (
+  base_fare: SmallFare,
+) {
+  row = each("Kota,0.5,{base_fare},12", "Kota,1, {base_fare}, 120", "Kota,1.0,{base_fare},1200")
+  expect read_zones("zone,price_sensitivity,base_fare,id\n{row}\n")[0].base_fare == base_fare
+}
