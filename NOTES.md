@@ -1,9 +1,7 @@
 # Notes
 
 ## Open questions about the spec
-- **Should a very small base fare be refused?** An unquoted `12,000` is two CSV cells, so its row is
-  refused for having too many. But if that row also leaves out a cell, it's a valid row with a base
-  fare of Rp 12, and is read as one. Refusing it would take a lowest base fare, and none is given.
+None.
 
 ## Rules that must always hold
 1. Every fare is a whole multiple of the step, and is between the floor and the ceiling.
@@ -44,3 +42,5 @@ The rest:
   So a zone can show 0 waiting and still have a long wait.
 - Zone names match whatever their case or the spaces around them. A repeated zone or pair, an unknown
   zone, and a missing pair are all refused. Other columns are ignored, even if they share a heading.
+- A base fare under Rp 1,000 is refused if it and the cell beside it spell one amount, as `12,000`
+  does. If they really are two numbers, a space after the comma says so.

@@ -54,8 +54,8 @@ fn without_other_repeats(text: Str, needed: [Text]) -> Text {
   }
 }
 
-// Passes each row to `visit`, with the number of its line.
-fn each_row<T: csv.Csv + Owned>(text: Str, visit: fn(Int, T) fails BadInput) {
+// Passes each row to `visit`, with the reader that's at it.
+fn each_row<T: csv.Csv + Owned>(text: Str, visit: fn(csv.Reader, T) fails BadInput) {
   sheet = without_other_repeats(text, csv.column_names<T>()) catch e {
     fail BadInput { message: "{e}" }
   }
@@ -69,12 +69,28 @@ fn each_row<T: csv.Csv + Owned>(text: Str, visit: fn(Int, T) fails BadInput) {
       fail BadInput { message: "{e}" }
     }
 
-    visit(reader.line, row)
+    visit(reader, row)
   }
 }
 
 fn bad_line(line: Int, message: Str) -> BadInput {
   BadInput { message: "{message}, on line {line}" }
+}
+
+// An unquoted 12,000 is two cells, and a row that also leaves one out has the right number of them.
+// So this returns the base fare and the cell beside it, if together they spell an amount.
+fn split_base_fare(reader: csv.Reader) -> Text? {
+  column = reader.names.find("base_fare") else panic("the row has been read as a zone")
+  for comma in max(column, 1)..min(column + 2, reader.row.size) {
+    (thousands, units) = (reader.row[comma - 1].trim_start(), reader.row[comma].trim_end())
+    if 1 <= thousands.size <= 3
+        and units.size == 3
+        and (thousands + units).bytes.all(c => c.is_digit()) {
+      return "{thousands},{units}"
+    }
+  }
+
+  none
 }
 
 pub spec fn names_differ(zones: [Zone]) -> Bool {
@@ -89,11 +105,15 @@ pub fn read_zones(text: Str) -> List<Zone> {
   claim if succeeds { names_differ(result) }
 
   var zones = List<Zone>(), names = Set<Text>()
-  each_row<Zone>(text, (line, zone) => {
+  each_row<Zone>(text, (reader, zone) => {
     invariant every listed in zones { names.has(unicode.name_key(listed.name)) }
 
+    if split_base_fare(reader) is some(amount) {
+      fail bad_line(reader.line, "base_fare: {amount} looks like one amount with a thousands mark")
+    }
+
     if not names.add(unicode.name_key(zone.name)) {
-      fail bad_line(line, "{zone.name} is listed twice")
+      fail bad_line(reader.line, "{zone.name} is listed twice")
     }
 
     zones.push(zone)
@@ -111,13 +131,13 @@ pub fn read_trips(take zones: List<Zone>, text: Str) -> City {
   for at, zone in zones { positions[unicode.name_key(zone.name)] = at }
 
   var listed = Map<(Int, Int), Route>()
-  each_row<RouteRow>(text, (line, row) => {
+  each_row<RouteRow>(text, (reader, row) => {
     from = positions.get(unicode.name_key(row.from))
-      else fail bad_line(line, "{row.from} isn't in the zones file")
+      else fail bad_line(reader.line, "{row.from} isn't in the zones file")
     to = positions.get(unicode.name_key(row.to))
-      else fail bad_line(line, "{row.to} isn't in the zones file")
+      else fail bad_line(reader.line, "{row.to} isn't in the zones file")
     if listed.has((from, to)) {
-      fail bad_line(line, "{row.from} to {row.to} is listed twice")
+      fail bad_line(reader.line, "{row.from} to {row.to} is listed twice")
     }
 
     listed[(from, to)] = Route { trips_per_hour: row.trips_per_hour, minutes: row.minutes }
