@@ -1,4 +1,4 @@
-import ./samples { Case, Riders, commute, one_zone, plausible_case, wild_case, with_fleet }
+import ./samples { Case, Riders, city_of, commute, one_zone, plausible_case, wild_case, with_fleet }
 
 fn is_close(found: F64, expected: F64) -> Bool {
   (found - expected).abs() <= 1e-3 * (expected.abs() + 1.0)
@@ -230,4 +230,14 @@ test "wild cities on which the solver once gave up" {
   seeds = [11_624, 26_972, 107_904, 141_461, 146_459, 151_499, 160_474, 173_970, 176_200]
   more_seeds = [386_066, 400_061, 497_117, 550_903, 644_751, 695_902, 862_899, 1_216_239]
   for seed in seeds[..] + more_seeds[..] { audit(wild_case(seed, 1 + seed % 7)) }
+}
+
+test "a fare that only just covers the fuel" {
+  var city = city_of([[(0.0, 11.0), (0.0, 66.0)], [(40.0, 66.0), (105.8, 6.0)]], 1.7)
+  city.zones[1].base_fare = 26_000
+  var conditions = with_fleet(253)
+  conditions.fuel_per_hour = 15_000.0
+  conditions.min_earnings_per_hour = 1.0
+  conditions.patience_minutes = 5.0
+  audit(Case { city, conditions, fares: [5_000, 10_644] })
 }
