@@ -241,3 +241,20 @@ test "a fare that only just covers the fuel" {
   conditions.patience_minutes = 5.0
   audit(Case { city, conditions, fares: [5_000, 10_644] })
 }
+
+type SmallCity = Int where 2 <= it <= 4
+
+test "the answer passes the audit as fuel comes to take nearly all of the fares" (
+  seed: Int,
+  size: SmallCity,
+) {
+  var case = plausible_case(seed, size).with_riders(:varied, seed)
+  case.conditions.min_earnings_per_hour = 1.0
+  for _ in 0..16 {
+    // The rise in fuel would take two thirds of the earnings, if drivers went on as they were.
+    found = solve(Market(case.city, case.conditions, case.fares))
+    if found.offline > 0.5 { break }
+    case.conditions.fuel_per_hour *= 1.0 + (found.takings / found.fuel - 1.0) / 1.5
+    audit(case)
+  }
+}
