@@ -136,7 +136,10 @@ pub Potential is newton.Convex {
     }
 
     stray_flow = gradient[..last].sum(slope => slope.abs())
-    stray_drivers = gradient[last].abs() * rate
+
+    // The slope along the point itself is the drivers who are accounted for, less the fleet. The
+    // last slope alone also has the stray flows' worth in it, which is vast if earnings are tiny.
+    stray_drivers = math.dot(gradient, point).abs()
     is_settled =
       stray_flow <= @tolerance * (rides + few_rides) and stray_drivers <= @tolerance * @market.fleet
     newton.Sample { value, gradient, is_settled }
