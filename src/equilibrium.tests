@@ -258,3 +258,10 @@ test "the answer passes the audit as fuel comes to take nearly all of the fares"
     audit(case)
   }
 }
+
+test "riders who never give up" {
+  var conditions = with_fleet(each(100_000_000, 73))
+  conditions.min_earnings_per_hour = 20_000.0
+  conditions.patience_minutes = 1e15
+  audit(Case { city: one_zone(), conditions, fares: [10_000] })
+}
