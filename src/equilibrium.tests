@@ -265,3 +265,16 @@ test "riders who never give up" {
   conditions.patience_minutes = 1e15
   audit(Case { city: one_zone(), conditions, fares: [10_000] })
 }
+
+type Power = Int where 0 <= it <= 30
+
+test "the answer passes the audit however patient riders are, and however many drivers are spare" (
+  seed: Int,
+  size: ZoneCount,
+  power: Power,
+) {
+  var case = plausible_case(seed, size).with_riders(:varied, seed)
+  case.conditions.patience_minutes = F64(10.0).powi(power)
+  case.conditions.fleet *= each(1, 1_000_000)
+  audit(case)
+}
