@@ -147,7 +147,7 @@ fn describe(stage: Potential, point: [F64]) -> Equilibrium {
   for job in market.jobs {
     response = stage.response(point, job)
     rides = response.activity.rides
-    waiting = job.stand.waiting_drivers(rides)
+    waiting = job.stand.waiting_drivers(response.activity)
     zone = ZoneState {
       requests: job.stand.requests,
       rides,

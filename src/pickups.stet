@@ -14,6 +14,7 @@ pub data Stand {
 // What happens at a stand where drivers idle for a certain time before each ride.
 pub data Activity {
   rides: F64,
+  unserved: F64,     // The requests less the rides, which a subtraction would lose if it's tiny.
   extra_rides: F64,  // The derivative of `rides` by the idle time.
   surplus: F64,      // The integral of `rides` over the idle time.
 }
@@ -30,7 +31,8 @@ pub fn Stand.activity(self, idle: F64) -> Activity {
   load = @requests * idle
   root = 2.0 * load / (half + (half * half + 4.0 * load).sqrt())
   Activity {
-    rides: @requests * root / (root + half),
+    rides: @requests * (root / (root + half)),
+    unserved: @requests * (half / (root + half)),
     extra_rides: (@requests / (root + half)).powi(2) * half / (2.0 * root + half),
     surplus: root * (root - half) + half * half * (root / half).log1p(),
   }
@@ -40,7 +42,7 @@ pub fn Stand.activity(self, idle: F64) -> Activity {
 pub fn Stand.search_time(self, waiting_drivers: F64) -> F64 { @crossing / waiting_drivers.sqrt() }
 
 // The drivers who have to be waiting for this many rides to start. It undoes `activity`.
-pub fn Stand.waiting_drivers(self, rides: F64) -> F64 {
-  if rides == 0.0 { return 0.0 }
-  (@crossing / @patience * rides / (@requests - rides)).powi(2)
+pub fn Stand.waiting_drivers(self, activity: Activity) -> F64 {
+  if activity.rides == 0.0 { return 0.0 }
+  (@crossing / @patience * activity.rides / activity.unserved).powi(2)
 }

@@ -12,17 +12,18 @@ test "a case worked by hand" {
   stand = Stand { requests: 5.0, crossing: 10.0, patience: 8.0 }
   expect stand.search_time(25.0) == 2.0
   expect is_close(stand.activity(6.25).rides, 4.0)
-  expect is_close(stand.waiting_drivers(4.0), 25.0)
+  expect is_close(stand.waiting_drivers(stand.activity(6.25)), 25.0)
 }
 
 test "nobody rides without drivers or without requests" {
   stand = stand_of(50, 100)
-  expect stand.activity(0.0).rides == 0.0 and stand.waiting_drivers(0.0) == 0.0
+  expect stand.activity(0.0).rides == 0.0 and stand.waiting_drivers(stand.activity(0.0)) == 0.0
   expect not stand.search_time(0.0).is_finite()
 
   empty = Stand { ..stand, requests: 0.0 }
-  expect empty.activity(5.0) == Activity { rides: 0.0, extra_rides: 0.0, surplus: 0.0 }
-  expect empty.waiting_drivers(0.0) == 0.0
+  expect empty.activity(5.0)
+    == Activity { rides: 0.0, unserved: 0.0, extra_rides: 0.0, surplus: 0.0 }
+  expect empty.waiting_drivers(empty.activity(5.0)) == 0.0
 }
 
 test "requests follow the fare, as far as riders are sensitive to it" {
@@ -36,7 +37,8 @@ test "the formulas agree with each other" (requests: Tenths, crossing: Tenths, t
   idle = F64(tenths) / 10.0
   now = stand.activity(idle)
   expect 0.0 < now.rides < stand.requests
-  expect is_close(stand.waiting_drivers(now.rides), now.rides * idle)
+  expect is_close(now.rides + now.unserved, stand.requests)
+  expect is_close(stand.waiting_drivers(now), now.rides * idle)
 
   before = stand.activity(idle * 0.999)
   after = stand.activity(idle * 1.001)

@@ -76,6 +76,7 @@ pub fn Potential.response(self, point: [F64], job: Job) -> Response {
   Response {
     activity: Activity {
       rides: sharp.rides * idle.slope,
+      unserved: sharp.unserved + sharp.rides * (1.0 - idle.slope),
       extra_rides: sharp.extra_rides * idle.slope.powi(2) + sharp.rides * idle.bend,
       surplus: sharp.surplus,
     },
