@@ -1,3 +1,4 @@
+import ./city { Zone }
 import ./samples { Case, Riders, city_of, one_zone, plausible_case, wild_case, with_fleet }
 
 const usual = Tariff { floor: 5_000, ceiling: 30_000, step: 500 }
@@ -143,4 +144,23 @@ test "a ceiling that's never reached makes no difference" {
 test "a zone whose drivers are all busy has a long wait, and isn't said to have no drivers" {
   swamped = problem_in(city_of([[(30_000.0, 10.0)]]), 60)
   expect swamped.find_fares().waits[0] is :minutes(wait) and wait > 700.0
+}
+
+test "a climb that's bound to end higher than the last isn't followed to its end" {
+  var city = city_of([[(60.7, 7.0), (0.0, 23.0)], [(3.4, 23.0), (36.0, 10.0)]])
+  city.zones[0] = Zone { name: "A", base_fare: 18_000, price_sensitivity: 2.2 }
+  city.zones[1] = Zone { name: "B", base_fare: 8_000, price_sensitivity: 0.9 }
+  var conditions = with_fleet(55)
+  conditions.fuel_per_hour = 30_000.0
+  conditions.patience_minutes = 15.0
+  tariff = Tariff { floor: 6_000, ceiling: 1_000_000_000_000, step: 1 }
+  plan = Problem { city, conditions, tariff, target: 3.8 }.find_fares()
+  expect plan.waits == [:minutes(3.8), :minutes(3.8)]
+}
+
+test "a fare that's far too high isn't trimmed a rupiah at a time" {
+  tariff = Tariff { floor: 1, ceiling: 1_000_000_000, step: 1 }
+  problem = Problem { ..problem_in(one_zone(price_sensitivity: 1.0), 50), tariff }
+  plan = problem.trim(problem.try_fares([tariff.ceiling]))
+  expect (plan.fares[0] - 19_200).abs() <= 10
 }
