@@ -13,6 +13,10 @@ const first_fineness = 64
 const refinement = 4
 const retreat = 16
 
+// The search gives up after this many sets of fares. With a step of one rupiah, the slowest of
+// thousands of plausible cities took a quarter as many.
+const max_tries = 100_000
+
 pub type Minutes = Decimal(1)
 
 // A wait is rounded up before it's compared with the target, so the verdict agrees with what's
@@ -190,6 +194,8 @@ pub fn Problem.find_fares(self) -> Plan {
   claim if succeeds {
     every at in 0..result.fares.size { @needs_fare(result, at) }
   }
+
+  claim Problem.try_fares.calls.size <= max_tries
 
   var fineness = first_fineness
   var plan = @climb(List.filled(@city.zones.size, @tariff.lowest()), fineness)
