@@ -96,8 +96,30 @@ fn Problem.stride(self, fare: Rupiah, fineness: Int) -> Int {
   max(fare / @tariff.step / fineness, 1)
 }
 
-// Raises the fare of each zone that misses the target, over and over. That draws drivers to the
-// zone and puts off some of its riders. It has to end, since fares only go up.
+// Raises the fare of each zone that misses the target. That draws drivers to the zone, and puts off
+// some of its riders.
+fn Problem.raised(self, plan: Plan, fineness: Int) -> List<Rupiah> {
+  proved require @allows(plan.fares) and fineness >= 1
+  claim @allows(result)
+
+  List.filled_by(plan.fares.size, zone => {
+    fare = plan.fares[zone]
+    if plan.waits[zone].misses(@target) {
+      @tariff.raised(fare, @stride(fare, fineness))
+    } else {
+      fare
+    }
+  })
+}
+
+fn Problem.backed_off(self, plan: Plan, fineness: Int) -> List<Rupiah> {
+  proved require @allows(plan.fares) and fineness >= 1
+  claim @allows(result)
+
+  plan.fares.map(fare => @tariff.lowered(fare, retreat * @stride(fare, fineness)))
+}
+
+// Raises fares until none needs to go higher, or can.
 fn Problem.climb(self, take fares: List<Rupiah>, fineness: Int) -> Plan {
   proved require @allows(fares) and fineness >= 1
   claim if succeeds { @accepts(result) }
@@ -107,15 +129,11 @@ fn Problem.climb(self, take fares: List<Rupiah>, fineness: Int) -> Plan {
 
     plan = @try_fares(fares)
     if @is_finished(plan) { return plan }
-    for zone, wait in plan.waits {
-      if wait.misses(@target) {
-        fares[zone] = @tariff.raised(fares[zone], @stride(fares[zone], fineness))
-      }
-    }
+    fares = @raised(plan, fineness)
   }
 }
 
-fn Plan.total(self) -> i128 { @fares.sum(fare => i128(fare)) }
+fn total(fares: [Rupiah]) -> i128 { fares.sum(fare => i128(fare)) }
 
 // Backs every fare off and climbs again, for as long as that ends lower. Zones compete for drivers,
 // so fares that can't come down one at a time often can together.
@@ -123,12 +141,21 @@ fn Problem.refine(self, take plan: Plan, fineness: Int) -> Plan {
   proved require @accepts(plan) and fineness >= 1
   claim if succeeds { @accepts(result) }
 
-  loop {
-    lower = plan.fares.map(fare => @tariff.lowered(fare, retreat * @stride(fare, fineness)))
-    again = @climb(lower, fineness)
-    if again.total() >= plan.total() { return plan }
-    plan = again
+  // A climb only goes up, so once it's as high as the plan, it can't end lower.
+  var fares = @backed_off(plan, fineness)
+  while total(fares) < total(plan.fares) {
+    invariant @allows(fares) and @accepts(plan)
+
+    again = @try_fares(fares)
+    if @is_finished(again) {
+      plan = again
+      fares = @backed_off(plan, fineness)
+    } else {
+      fares = @raised(again, fineness)
+    }
   }
+
+  plan
 }
 
 // Whether a cheaper plan will do in place of `plan`. It mustn't leave another zone short of

@@ -130,7 +130,7 @@ test "long strides end within 2% of where single steps do" {
   case = plausible_case(each(0..20), 4)
   problem = Problem { ..problem_of(case, :usual), tariff: Tariff { ..usual, step: 50 } }
   plain = problem.trim(problem.climb(List.filled(4, problem.tariff.lowest()), single_steps))
-  expect problem.find_fares().total() * 100 <= plain.total() * 102
+  expect total(problem.find_fares().fares) * 100 <= total(plain.fares) * 102
 }
 
 test "a ceiling that's never reached makes no difference" {
