@@ -13,6 +13,10 @@ const first_fineness = 64
 const refinement = 4
 const retreat = 16
 
+// A fare is trimmed by about this fraction of how far it has just fallen, if that's more than a
+// step.
+const trim_fineness = 32
+
 // The search gives up after this many sets of fares. With a step of one rupiah, the slowest of
 // thousands of plausible cities took a quarter as many.
 const max_tries = 100_000
@@ -88,12 +92,12 @@ pub spec fn Problem.accepts(self, plan: Plan) -> Bool {
   @allows(plan.fares) and @is_finished(plan) and @explains(plan)
 }
 
-// The number of steps by which to move a fare.
-fn Problem.stride(self, fare: Rupiah, fineness: Int) -> Int {
+// The number of steps in a fraction of an amount, or one if that's less.
+fn Problem.stride(self, amount: Int, fineness: Int) -> Int {
   require fineness >= 1
   claim result >= 1
 
-  max(fare / @tariff.step / fineness, 1)
+  max(amount / @tariff.step / fineness, 1)
 }
 
 // Raises the fare of each zone that misses the target. That draws drivers to the zone, and puts off
@@ -179,7 +183,7 @@ pub spec fn Problem.needs_fare(self, plan: Plan, zone: Int) -> Bool {
 }
 
 // A climb can overshoot, since one zone's rise may free the drivers that another was raised to get.
-// So this takes a step off each fare in turn, until it has been round all the zones without a cut.
+// So this cuts each fare in turn, until it has been round all the zones without taking a step off.
 fn Problem.trim(self, take plan: Plan) -> Plan {
   proved require @accepts(plan)
   claim if succeeds { @accepts(result) }
@@ -187,7 +191,7 @@ fn Problem.trim(self, take plan: Plan) -> Plan {
     every at in 0..result.fares.size { @needs_fare(result, at) }
   }
 
-  var zone = 0, refusals = 0
+  var zone = 0, refusals = 0, fallen = 0
   while refusals < plan.fares.size {
     // The refusals were of the zones just before this one, going round from the last to the first.
     invariant every at in 0..plan.fares.size {
@@ -196,16 +200,22 @@ fn Problem.trim(self, take plan: Plan) -> Plan {
       }
     }
 
+    steps = @stride(fallen, trim_fineness)
     var fares = copy plan.fares
-    fares[zone] = @tariff.lowered(fares[zone], 1)
+    fares[zone] = @tariff.lowered(fares[zone], steps)
     if fares != plan.fares {
       cheaper = @try_fares(fares)
       if @can_replace(plan, cheaper) {
+        fallen += plan.fares[zone] - cheaper.fares[zone]
         plan = cheaper
         refusals = 0
         continue
       }
     }
+
+    // A long cut may have gone too far, where a single step wouldn't.
+    fallen = 0
+    if steps > 1 { continue }
 
     // The fare is at the floor, or the cut left a zone missing the target.
     prove @needs_fare(plan, zone)
