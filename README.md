@@ -39,9 +39,11 @@ Unserved riders asked for a ride and gave up waiting. Those who are priced out w
 the base fare, but don't at this one. Drivers are counted under the zone whose riders they're
 waiting for, carrying or riding empty to reach.
 
-It exits with 0 even if zones are short, with 1 if the market couldn't be balanced or its numbers are
-too large to show, with 2 for bad input, and with 3 if the report couldn't be written. 44 zones take
-about a second, 100 take six, and 200 take about a minute.
+It exits with 0 even if zones are short, with 2 for bad input, and with 3 if the report couldn't be
+written. It exits with 1 if the market couldn't be balanced, its numbers are too large to show, or
+the fares haven't settled after 100,000 sets of them were tried. With options like the example's, 44
+zones take about a second, 100 take six, and 200 take about a minute. A fine step or a high ceiling
+can take 50 times as long, or more.
 
 ## Input
 Both files are CSV with a header. Write numbers without thousands marks, there and in the options.
@@ -100,8 +102,9 @@ Set `--pickup` and `--patience` from your own data before you rely on the waits.
   with its Offline row, adds up to the fleet. The last line names just the zones that are short.
 - No two zones have the same name, and the solver is given the same city whatever order they're in.
 
-It's also proved that if a file is refused, or the market can't be balanced, or its numbers are too
-large, the program exits with 2 or 1 and prints no report.
+It's also proved that the search tries at most 100,000 sets of fares. If it runs out of them, or a
+file is refused, or the market can't be balanced, or its numbers are too large, the program is proved
+to exit with 1 or 2 and print no report.
 
 The proofs start from the options and the city as they were read, and stop at the tables' cells. They
 don't say that the solver's answer is right, or that it finds one.

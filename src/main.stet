@@ -5,7 +5,7 @@ import ./city { City, NonNegative, Positive, Rupiah, RupiahOrZero }
 import ./equilibrium { NoBalance }
 import ./layout
 import ./market { Conditions, Fleet }
-import ./pricing { Minutes, Problem }
+import ./pricing { Minutes, OutOfTries, Problem }
 import ./report { Report, TooLarge }
 import ./tariff { Tariff }
 
@@ -105,12 +105,14 @@ fn run(options: Options) {
 
   problem = read_problem(options)
   found = Report(problem) catch e {
-    reason = match e {
-      NoBalance(_) => "the market couldn't be balanced"
-      TooLarge(_) => "the results are too large to show"
+    hint = "Is an input far too large or too small?"
+    message = match e {
+      NoBalance(_) => "the market couldn't be balanced. {hint}"
+      TooLarge(_) => "the results are too large to show. {hint}"
+      OutOfTries(_) => "the fares didn't settle. Try a larger --step or a lower --ceiling"
     }
 
-    fail Failure { exit_code: 1, message: "{reason}. Is an input far too large or too small?" }
+    fail Failure { exit_code: 1, message }
   }
 
   output = layout.render(found)

@@ -27,6 +27,8 @@ pub type Minutes = Decimal(1)
 // shown.
 pub type Wait = no_riders | no_drivers | minutes(Minutes)
 
+pub data OutOfTries {}
+
 pub data Problem { city: City, conditions: Conditions, tariff: Tariff, target: Minutes }
 
 // A set of fares, and what comes of them.
@@ -74,6 +76,20 @@ pub fn Problem.try_fares(self, take fares: List<Rupiah>) -> Plan {
   outcome = equilibrium.solve(Market(@city, @conditions, fares))
   waits = List.filled_by(fares.size, zone => wait_in(outcome.zones[zone], @conditions))
   Plan { fares, waits, outcome }
+}
+
+// Whether each set of fares that has been tried came out of the tries that were left.
+spec fn spends(had: Int, left: Int) -> Bool {
+  0 <= left and Problem.try_fares.calls.size + left <= had
+}
+
+fn Problem.spend_try(self, take fares: List<Rupiah>, edit tries_left: Size) -> Plan {
+  claim if succeeds { result.fares == old fares and @explains(result) }
+  claim spends(old tries_left, tries_left)
+
+  if tries_left == 0 { fail OutOfTries {} }
+  tries_left -= 1
+  @try_fares(fares)
 }
 
 pub spec fn Problem.allows(self, fares: [Rupiah]) -> Bool {
@@ -124,14 +140,16 @@ fn Problem.backed_off(self, plan: Plan, fineness: Int) -> List<Rupiah> {
 }
 
 // Raises fares until none needs to go higher, or can.
-fn Problem.climb(self, take fares: List<Rupiah>, fineness: Int) -> Plan {
+fn Problem.climb(self, take fares: List<Rupiah>, fineness: Int, edit tries_left: Size) -> Plan {
   proved require @allows(fares) and fineness >= 1
   claim if succeeds { @accepts(result) }
+  claim spends(old tries_left, tries_left)
 
   loop {
+    invariant spends(old tries_left, tries_left)
     invariant @allows(fares)
 
-    plan = @try_fares(fares)
+    plan = @spend_try(fares, edit tries_left)
     if @is_finished(plan) { return plan }
     fares = @raised(plan, fineness)
   }
@@ -141,16 +159,18 @@ fn total(fares: [Rupiah]) -> i128 { fares.sum(fare => i128(fare)) }
 
 // Backs every fare off and climbs again, for as long as that ends lower. Zones compete for drivers,
 // so fares that can't come down one at a time often can together.
-fn Problem.refine(self, take plan: Plan, fineness: Int) -> Plan {
+fn Problem.refine(self, take plan: Plan, fineness: Int, edit tries_left: Size) -> Plan {
   proved require @accepts(plan) and fineness >= 1
   claim if succeeds { @accepts(result) }
+  claim spends(old tries_left, tries_left)
 
   // A climb only goes up, so once it's as high as the plan, it can't end lower.
   var fares = @backed_off(plan, fineness)
   while total(fares) < total(plan.fares) {
+    invariant spends(old tries_left, tries_left)
     invariant @allows(fares) and @accepts(plan)
 
-    again = @try_fares(fares)
+    again = @spend_try(fares, edit tries_left)
     if @is_finished(again) {
       plan = again
       fares = @backed_off(plan, fineness)
@@ -182,10 +202,25 @@ pub spec fn Problem.needs_fare(self, plan: Plan, zone: Int) -> Bool {
     }
 }
 
+// Cuts one zone's fare, and returns none if that won't do.
+fn Problem.cut(self, plan: Plan, zone: Int, steps: Int, edit tries_left: Size) -> Plan? {
+  proved require @accepts(plan) and 0 <= zone < plan.fares.size and steps >= 1
+  claim spends(old tries_left, tries_left)
+  claim if succeeds and result is some(cheaper) { @accepts(cheaper) }
+  claim if succeeds and result is none and steps == 1 { @needs_fare(plan, zone) }
+
+  var fares = copy plan.fares
+  fares[zone] = @tariff.lowered(fares[zone], steps)
+  if fares == plan.fares { return none }
+  cheaper = @spend_try(fares, edit tries_left)
+  if @can_replace(plan, cheaper) { cheaper } else { none }
+}
+
 // A climb can overshoot, since one zone's rise may free the drivers that another was raised to get.
 // So this cuts each fare in turn, until it has been round all the zones without taking a step off.
-fn Problem.trim(self, take plan: Plan) -> Plan {
+fn Problem.trim(self, take plan: Plan, edit tries_left: Size) -> Plan {
   proved require @accepts(plan)
+  claim spends(old tries_left, tries_left)
   claim if succeeds { @accepts(result) }
   claim if succeeds {
     every at in 0..result.fares.size { @needs_fare(result, at) }
@@ -193,6 +228,9 @@ fn Problem.trim(self, take plan: Plan) -> Plan {
 
   var zone = 0, refusals = 0, fallen = 0
   while refusals < plan.fares.size {
+    invariant @accepts(plan)
+    invariant spends(old tries_left, tries_left)
+
     // The refusals were of the zones just before this one, going round from the last to the first.
     invariant every at in 0..plan.fares.size {
       if zone - refusals <= at < zone or at >= zone - refusals + plan.fares.size {
@@ -201,24 +239,16 @@ fn Problem.trim(self, take plan: Plan) -> Plan {
     }
 
     steps = @stride(fallen, trim_fineness)
-    var fares = copy plan.fares
-    fares[zone] = @tariff.lowered(fares[zone], steps)
-    if fares != plan.fares {
-      cheaper = @try_fares(fares)
-      if @can_replace(plan, cheaper) {
-        fallen += plan.fares[zone] - cheaper.fares[zone]
-        plan = cheaper
-        refusals = 0
-        continue
-      }
+    if @cut(plan, zone, steps, edit tries_left) is some(cheaper) {
+      fallen += plan.fares[zone] - cheaper.fares[zone]
+      plan = cheaper
+      refusals = 0
+      continue
     }
 
     // A long cut may have gone too far, where a single step wouldn't.
     fallen = 0
     if steps > 1 { continue }
-
-    // The fare is at the floor, or the cut left a zone missing the target.
-    prove @needs_fare(plan, zone)
     refusals += 1
     zone = (zone + 1) % plan.fares.size
   }
@@ -226,20 +256,23 @@ fn Problem.trim(self, take plan: Plan) -> Plan {
   plan
 }
 
-pub fn Problem.find_fares(self) -> Plan {
+pub fn Problem.find_fares(self, tries: Size = max_tries) -> Plan {
   claim if succeeds { @accepts(result) }
   claim if succeeds {
     every at in 0..result.fares.size { @needs_fare(result, at) }
   }
 
-  claim Problem.try_fares.calls.size <= max_tries
+  // However fine the step and however high the ceiling, the market is solved only so many times.
+  claim Problem.try_fares.calls.size <= tries
 
-  var fineness = first_fineness
-  var plan = @climb(List.filled(@city.zones.size, @tariff.lowest()), fineness)
+  var fineness = first_fineness, tries_left = tries
+  var plan = @climb(List.filled(@city.zones.size, @tariff.lowest()), fineness, edit tries_left)
   while plan.fares.any(fare => @stride(fare, fineness) > 1) {
+    invariant spends(tries, tries_left)
+
     fineness *= refinement
-    plan = @refine(plan, fineness)
+    plan = @refine(plan, fineness, edit tries_left)
   }
 
-  @trim(plan)
+  @trim(plan, edit tries_left)
 }

@@ -115,7 +115,8 @@ test "in a wild city, the waits belong to the fares, and no fare could be a step
 
 test "cities in which a climb overshoots are trimmed" {
   problem = problem_of(plausible_case(each(57, 74, 162, 264), 4), :usual)
-  climbed = problem.climb(List.filled(4, problem.tariff.lowest()), single_steps)
+  var tries: Size = max_tries
+  climbed = problem.climb(List.filled(4, problem.tariff.lowest()), single_steps, edit tries)
   expect problem.find_fares().fares.sum() < climbed.fares.sum()
   check_plan(problem)
 }
@@ -129,7 +130,9 @@ test "a step of one rupiah finds the exact fare, however high the ceiling is" {
 test "long strides end within 2% of where single steps do" {
   case = plausible_case(each(0..20), 4)
   problem = Problem { ..problem_of(case, :usual), tariff: Tariff { ..usual, step: 50 } }
-  plain = problem.trim(problem.climb(List.filled(4, problem.tariff.lowest()), single_steps))
+  var tries: Size = max_tries
+  climbed = problem.climb(List.filled(4, problem.tariff.lowest()), single_steps, edit tries)
+  plain = problem.trim(climbed, edit tries)
   expect total(problem.find_fares().fares) * 100 <= total(plain.fares) * 102
 }
 
@@ -154,13 +157,21 @@ test "a climb that's bound to end higher than the last isn't followed to its end
   conditions.fuel_per_hour = 30_000.0
   conditions.patience_minutes = 15.0
   tariff = Tariff { floor: 6_000, ceiling: 1_000_000_000_000, step: 1 }
-  plan = Problem { city, conditions, tariff, target: 3.8 }.find_fares()
+  plan = Problem { city, conditions, tariff, target: 3.8 }.find_fares(tries: 3_000)
   expect plan.waits == [:minutes(3.8), :minutes(3.8)]
 }
 
 test "a fare that's far too high isn't trimmed a rupiah at a time" {
   tariff = Tariff { floor: 1, ceiling: 1_000_000_000, step: 1 }
   problem = Problem { ..problem_in(one_zone(price_sensitivity: 1.0), 50), tariff }
-  plan = problem.trim(problem.try_fares([tariff.ceiling]))
+  var tries: Size = 2_000
+  plan = problem.trim(problem.try_fares([tariff.ceiling]), edit tries)
   expect (plan.fares[0] - 19_200).abs() <= 10
+}
+
+test "a search that runs out of tries fails, and never ends on other fares" {
+  // It climbs from Rp 5,000 to Rp 19,500 in steps of 500, and then tries one cut.
+  problem = problem_in(one_zone(price_sensitivity: 1.0), 50)
+  expect problem.find_fares(tries: 31).fares == [19_500]
+  expect problem.find_fares(tries: each(0..31)) fails OutOfTries {}
 }
