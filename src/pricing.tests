@@ -175,3 +175,18 @@ test "a search that runs out of tries fails, and never ends on other fares" {
   expect problem.find_fares(tries: 31).fares == [19_500]
   expect problem.find_fares(tries: each(0..31)) fails OutOfTries {}
 }
+
+test "two drivers for a trillion requests" {
+  var city = city_of([[(4.6, 7_418.0), (0.0, 0.02)], [(4.6e11, 171.0), (9.4e11, 0.13)]])
+  city.zones[0] = Zone { name: "A", base_fare: 787, price_sensitivity: 0.13 }
+  conditions = Conditions {
+    fleet: 2,
+    fuel_per_hour: 9_604.0,
+    min_earnings_per_hour: 23.0,
+    pickup_minutes: 0.0,
+    patience_minutes: 0.39,
+  }
+
+  tariff = Tariff { floor: 4_554, ceiling: 467_292, step: 207 }
+  expect Problem { city, conditions, tariff, target: 5.3 }.find_fares().waits[1].misses(5.3)
+}
