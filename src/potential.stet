@@ -139,8 +139,9 @@ pub Potential is newton.Convex {
     stray_flow = gradient[..last].sum(slope => slope.abs())
 
     // The slope along the point itself is the drivers who are accounted for, less the fleet. The
-    // last slope alone also has the stray flows' worth in it, which is vast if earnings are tiny.
-    stray_drivers = math.dot(gradient, point).abs()
+    // last slope says the same, but for the worth of the stray flows. Where worths are vast, as
+    // when earnings are tiny, rounding can keep either one from vanishing, so either will do.
+    stray_drivers = min(math.dot(gradient, point).abs(), gradient[last].abs() * rate)
     is_settled =
       stray_flow <= @tolerance * (rides + few_rides) and stray_drivers <= @tolerance * @market.fleet
     newton.Sample { value, gradient, is_settled }
