@@ -104,7 +104,7 @@ Set `--pickup` and `--patience` from your own data before you rely on the waits.
 
 It's also proved that the search tries at most 100,000 sets of fares. If it runs out of them, or a
 file is refused, or the market can't be balanced, or its numbers are too large, the program is proved
-to exit with 1 or 2 and print no report.
+to exit with 1 or 2 and print no report. If writing the report fails, it's proved not to exit with 0.
 
 The proofs start from the options and the city as they were read, and stop at the tables' cells. They
 don't say that the solver's answer is right, or that it finds one.

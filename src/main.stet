@@ -103,6 +103,8 @@ fn run(options: Options) {
     }
   }
 
+  claim if fails failure { failure.exit_code != 0 }
+
   problem = read_problem(options)
   found = Report(problem) catch e {
     hint = "Is an input far too large or too small?"
@@ -131,6 +133,10 @@ fn main() -> u8 {
   claim if read_problem failed _ { result == 2 }
   claim if Report.new failed _ { result == 1 }
   claim if result == 1 or result == 2 { io.with_stdout never called }
+
+  // A report that's missing or cut short is never passed off as a success.
+  claim if run failed _ { result != 0 }
+
   claim never uses Stdout except [cli.read, cli.report, io.with_stdout]
   claim never uses io.with_stdout except [run]
 

@@ -41,7 +41,12 @@ pub type Plan {
   claim @outcome.keeps_to_requests()
 
 // The same problem, with its zones in order of name.
-pub fn Problem.in_name_order(self) -> Problem { Problem { ..self, city: @city.in_name_order() } }
+pub fn Problem.in_name_order(self) -> Problem {
+  claim identical(result.city, @city.in_name_order()) and identical(result.conditions, @conditions)
+  claim result.tariff == @tariff and result.target == @target
+
+  Problem { ..self, city: @city.in_name_order() }
+}
 
 pub fn Wait.misses(self, target: Minutes) -> Bool {
   match self {
