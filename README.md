@@ -82,6 +82,10 @@ spaces around them. So the order of the rows changes only the order in which zon
 is that of the zones file. But renaming a zone can change the fares, and a different set of fares
 might be cheaper or leave fewer zones short.
 
+The solver's error goes by the whole city's rides and by the whole fare. So a wait can be off by a
+few percent, or more, in a zone with a tiny share of the rides or where fuel takes nearly all of the
+fares.
+
 Set `--pickup` and `--patience` from your own data before you rely on the waits.
 
 ## What's proved, and what's only tested
