@@ -290,6 +290,199 @@ test "four zones out of order get the answer for the order of their names" with 
   })
 }
 
+test "a zone that the lowest fare would serve isn't called short" with scenarios {
+  zone_rows = """
+    Gambir,18000,1.3; Menteng,19000,2.0; Pulogadung,15000,0.8; Serpong,17000,1.2
+    """
+  trip_rows = """
+    Gambir,Gambir,1320,11; Gambir,Menteng,342,12
+    Gambir,Pulogadung,48,29; Gambir,Serpong,23,36
+    Menteng,Gambir,0,9; Menteng,Menteng,24,11
+    Menteng,Pulogadung,1,31; Menteng,Serpong,1,35
+    Pulogadung,Gambir,741,30; Pulogadung,Menteng,677,27
+    Pulogadung,Pulogadung,0,11; Pulogadung,Serpong,66,42
+    Serpong,Gambir,1000,34; Serpong,Menteng,995,29
+    Serpong,Pulogadung,0,47; Serpong,Serpong,0,11
+    """
+  options = "--fleet 5800 --fuel 6000 --floor 10000 --ceiling 60000 --step 500 --target-wait 4"
+    + " --pickup 2 --patience 30 --min-earnings 15000"
+  stdout = """
+    Zone        Fare (Rp)  Wait (min)  Requests/h  Served/h  Unserved/h  Priced out/h
+    Gambir         10,000         2.4       3,721     3,684          37             0
+    Menteng        10,000         3.9          94        88           6             0
+    Pulogadung     21,500         3.7       1,113     1,055          58           371
+    Serpong        24,000         4.0       1,319     1,237          82           676
+    All zones                               6,247     6,064         183         1,047
+
+    Zone        Waiting  On a ride  Riding in empty  Drivers
+    Gambir        1,323        861                0    2,184
+    Menteng          34         21                0       55
+    Pulogadung       45        548              481    1,074
+    Serpong          31        691              664    1,386
+    Offline                                            1,101
+    Fleet         1,433      2,121            1,145    5,800
+
+    Driver earnings:   Rp 15,000 an hour, after Rp 4,171 of fuel
+    Unserved demand:   183 of 6,247 requests an hour
+    Short of drivers:  no zones
+
+    """
+  with_tool(() => {
+    expect run_city(rows_of(zone_rows), rows_of(trip_rows), options) == CommandResult { stdout }
+  })
+}
+
+test "a zone that many fares would serve gets the lowest of them" with scenarios {
+  zone_rows = """
+    Ancol,9000,2.3; Bogor,12000,2.5
+    """
+  trip_rows = """
+    Ancol,Ancol,12.7,13; Ancol,Bogor,5.7,50
+    Bogor,Ancol,159.9,50; Bogor,Bogor,0,13
+    """
+  options = "--fleet 161 --fuel 3000 --floor 8000 --ceiling 40000 --step 500 --target-wait 9.6"
+    + " --pickup 2 --patience 30 --min-earnings 15000"
+  stdout = """
+    Zone       Fare (Rp)  Wait (min)  Requests/h  Served/h  Unserved/h  Priced out/h
+    Ancol          8,000         7.2          24        21           3             0
+    Bogor         36,000         9.6          10         8           2           150
+    All zones                                 34        29           5           150
+
+    Zone     Waiting  On a ride  Riding in empty  Drivers
+    Ancol          7          9                0       16
+    Bogor          3          7                1       11
+    Offline                                           134
+    Fleet         10         16                1      161
+
+    Driver earnings:   Rp 15,000 an hour, after Rp 1,958 of fuel
+    Unserved demand:   5 of 34 requests an hour
+    Short of drivers:  no zones
+
+    """
+  with_tool(() => {
+    expect run_city(rows_of(zone_rows), rows_of(trip_rows), options) == CommandResult { stdout }
+  })
+}
+
+test "one short zone gets a lower fare, and one that no fare serves stays at the ceiling"
+    with scenarios {
+  zone_rows = """
+    Cawang,20000,1.9; Depok,21000,1.6; Kemang,18000,1.7; Pluit,20000,1.4; Tangerang,10000,1.8
+    """
+  trip_rows = """
+    Cawang,Cawang,25,10; Cawang,Depok,1,28; Cawang,Kemang,1,28
+    Cawang,Pluit,0,22; Cawang,Tangerang,2,22
+    Depok,Cawang,311,33; Depok,Depok,0,12; Depok,Kemang,82,28
+    Depok,Pluit,171,20; Depok,Tangerang,94,36
+    Kemang,Cawang,13,26; Kemang,Depok,2,30; Kemang,Kemang,16,10
+    Kemang,Pluit,7,15; Kemang,Tangerang,0,48
+    Pluit,Cawang,162,23; Pluit,Depok,32,22; Pluit,Kemang,42,18
+    Pluit,Pluit,257,11; Pluit,Tangerang,34,35
+    Tangerang,Cawang,0,23; Tangerang,Depok,52,35; Tangerang,Kemang,40,45
+    Tangerang,Pluit,0,39; Tangerang,Tangerang,0,12
+    """
+  options = "--fleet 1188 --fuel 9000 --floor 9250 --ceiling 60000 --step 1000 --target-wait 5"
+    + " --pickup 2 --patience 5 --min-earnings 20000"
+  stdout = """
+    Zone       Fare (Rp)  Wait (min)  Requests/h  Served/h  Unserved/h  Priced out/h
+    Cawang        10,000         4.9         108        69          39             0
+    Depok         28,000         4.3         415       286         129           243
+    Kemang        19,000         5.0          35        22          13             3
+    Pluit         15,000         4.1         788       558         230             0
+    Tangerang     60,000         7.7           4         2           2            88  short of drivers
+    All zones                              1,350       937         413           334
+
+    Zone       Waiting  On a ride  Riding in empty  Drivers
+    Cawang          12         17                0       29
+    Depok           28        150              125      303
+    Kemang          11          7                0       18
+    Pluit           28        181               68      277
+    Tangerang        5          1                0        6
+    Offline                                             555
+    Fleet           84        356              193    1,188
+
+    Driver earnings:   Rp 20,000 an hour, after Rp 7,796 of fuel
+    Unserved demand:   413 of 1,350 requests an hour
+    Short of drivers:  Tangerang
+
+    """
+  with_tool(() => {
+    expect run_city(rows_of(zone_rows), rows_of(trip_rows), options) == CommandResult { stdout }
+  })
+}
+
+test "two short zones both get lower fares" with scenarios {
+  zone_rows = """
+    Bekasi,20000,1.4; Cawang,19000,1.1; Grogol,13000,1.8; Tebet,13000,1.9
+    """
+  trip_rows = """
+    Bekasi,Bekasi,0,10; Bekasi,Cawang,0,27; Bekasi,Grogol,569,25; Bekasi,Tebet,277,33
+    Cawang,Bekasi,32,30; Cawang,Cawang,49,9; Cawang,Grogol,7,42; Cawang,Tebet,8,27
+    Grogol,Bekasi,22,26; Grogol,Cawang,0,40; Grogol,Grogol,0,11; Grogol,Tebet,3,41
+    Tebet,Bekasi,5,33; Tebet,Cawang,1,24; Tebet,Grogol,1,49; Tebet,Tebet,8,8
+    """
+  options = "--fleet 707 --fuel 6000 --floor 10000 --ceiling 35000 --step 1000 --target-wait 6.5"
+    + " --pickup 2 --patience 15 --min-earnings 25000"
+  stdout = """
+    Zone       Fare (Rp)  Wait (min)  Requests/h  Served/h  Unserved/h  Priced out/h
+    Bekasi        31,000         4.5         458       394          64           388
+    Cawang        13,000         5.3         146       119          27             0
+    Grogol        10,000         6.0          40        32           8             0
+    Tebet         10,000         6.0          25        20           5             0
+    All zones                                669       565         104           388
+
+    Zone     Waiting  On a ride  Riding in empty  Drivers
+    Bekasi        17        194              148      359
+    Cawang         7         44               23       74
+    Grogol         7         16                0       23
+    Tebet          4          8                0       12
+    Offline                                           239
+    Fleet         35        262              171      707
+
+    Driver earnings:   Rp 25,000 an hour, after Rp 5,536 of fuel
+    Unserved demand:   104 of 669 requests an hour
+    Short of drivers:  no zones
+
+    """
+  with_tool(() => {
+    expect run_city(rows_of(zone_rows), rows_of(trip_rows), options) == CommandResult { stdout }
+  })
+}
+
+test "a zone stays short if its lower fare would make another zone miss" with scenarios {
+  zone_rows = """
+    Cikini,19000,1.9; Kemang,21000,2.1; Senen,11000,1.8
+    """
+  trip_rows = """
+    Cikini,Cikini,23,6; Cikini,Kemang,2,18; Cikini,Senen,1,28
+    Kemang,Cikini,11,19; Kemang,Kemang,21,11; Kemang,Senen,2,26
+    Senen,Cikini,50,26; Senen,Kemang,0,28; Senen,Senen,89,8
+    """
+  options = "--fleet 100 --fuel 0 --floor 10000 --ceiling 45000 --step 500 --target-wait 4.2"
+    + " --pickup 3 --patience 5 --min-earnings 1000"
+  stdout = """
+    Zone       Fare (Rp)  Wait (min)  Requests/h  Served/h  Unserved/h  Priced out/h
+    Cikini        45,000         4.7           5         4           1            21  short of drivers
+    Kemang        45,000         6.0           7         4           3            27  short of drivers
+    Senen         16,000         4.2          71        57          14            68
+    All zones                                 83        65          18           116
+
+    Zone    Waiting  On a ride  Riding in empty  Drivers
+    Cikini       13          1                0       14
+    Kemang       13          1                1       15
+    Senen        45         17                9       71
+    Fleet        71         19               10      100
+
+    Driver earnings:   Rp 12,787 an hour, after Rp 0 of fuel
+    Unserved demand:   18 of 83 requests an hour
+    Short of drivers:  Cikini, Kemang
+
+    """
+  with_tool(() => {
+    expect run_city(rows_of(zone_rows), rows_of(trip_rows), options) == CommandResult { stdout }
+  })
+}
+
 type ZoneTotal = Int where 1 <= it <= 3
 
 // The rows of a city's zones file and of its trips file.
