@@ -195,16 +195,30 @@ fn Problem.can_replace(self, plan: Plan, cheaper: Plan) -> Bool {
   }
 }
 
+// Whether a fare doesn't work for a zone, with the other fares as they stand. The zone would miss
+// the target, or another that meets it now would.
+spec fn Problem.rules_out(self, plan: Plan, zone: Int, fare: Rupiah) -> Bool {
+  if not (0 <= zone < plan.fares.size) { return false }
+  @try_fares(plan.fares.with_item_at(zone, fare)) returns cheaper and any at in 0..plan.fares.size {
+    cheaper.waits[at].misses(@target) and (at == zone or not plan.waits[at].misses(@target))
+  }
+}
+
 // Whether a zone's fare is as low as it can be by itself. A step lower, it would be under the
-// floor, or the zone would miss the target, or another that meets it now would.
+// floor, or it wouldn't work.
 pub spec fn Problem.needs_fare(self, plan: Plan, zone: Int) -> Bool {
   if not (0 <= zone < plan.fares.size) { return false }
   lower = plan.fares[zone] - @tariff.step
-  if lower < @tariff.floor { return true }
-  @try_fares(plan.fares.with_item_at(zone, lower)) returns cheaper
-    and any at in 0..plan.fares.size {
-      cheaper.waits[at].misses(@target) and (at == zone or not plan.waits[at].misses(@target))
-    }
+  lower < @tariff.floor or @rules_out(plan, zone, lower)
+}
+
+// Whether a zone meets the target, or else none of the lower fares on the ladder works for it.
+pub spec fn Problem.is_short_only_if_needed(self, plan: Plan, zone: Int) -> Bool {
+  if not (0 <= zone < plan.fares.size) { return false }
+  if not plan.waits[zone].misses(@target) { return true }
+  @tariff.ladder() returns _ and every fare in @tariff.ladder() {
+    if fare < plan.fares[zone] { @rules_out(plan, zone, fare) }
+  }
 }
 
 // Cuts one zone's fare, and returns none if that won't do.
@@ -265,6 +279,10 @@ pub fn Problem.find_fares(self, tries: Size = max_tries) -> Plan {
   claim if succeeds { @accepts(result) }
   claim if succeeds {
     every at in 0..result.fares.size { @needs_fare(result, at) }
+  }
+
+  claim if succeeds {
+    every at in 0..result.fares.size { @is_short_only_if_needed(result, at) }
   }
 
   // However fine the step and however high the ceiling, the market is solved only so many times.

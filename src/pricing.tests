@@ -1,5 +1,7 @@
 import ./city { Zone }
-import ./samples { Case, Riders, city_of, one_zone, plausible_case, wild_case, with_fleet }
+import ./samples {
+  Case, Riders, city_of, one_zone, plausible_case, thrifty_case, wild_case, with_fleet,
+}
 
 const usual = Tariff { floor: 5_000, ceiling: 30_000, step: 500 }
 const single_steps = Int.max_value()
@@ -75,6 +77,17 @@ fn waits_at(problem: Problem, fares: [Int]) -> List<F64> {
   })
 }
 
+// From the lowest fare, each is the highest that's within 5% of the last, or else the next one.
+fn spaced_below(limit: Int, tariff: Tariff) -> List<Int> {
+  var fares = List<Int>(), fare = Int(tariff.floor).round_up(tariff.step)
+  while fare < limit {
+    fares.push(fare)
+    fare = max(fare * 105 / 100 / tariff.step * tariff.step, fare + tariff.step)
+  }
+
+  fares
+}
+
 fn check_plan(problem: Problem) {
   plan = problem.find_fares()
   fares = plan.fares.map(fare => Int(fare))
@@ -87,13 +100,18 @@ fn check_plan(problem: Problem) {
     if wait.misses(6.0) { expect waits[at] > 6.0 } else { expect waits[at] < 6.001 }
   }
 
-  // After any one cut, that zone misses the target, or one that met it before does.
+  // After any one cut, that zone misses the target, or one that met it before does. A short zone's
+  // cut may be of any length.
   for cut, fare in fares {
-    var cheaper = copy fares
-    cheaper[cut] = fare - problem.tariff.step
-    if cheaper[cut] < problem.tariff.floor { continue }
-    after = waits_at(problem, cheaper)
-    expect any at in 0..after.size { after[at] > 6.0 and (at == cut or waits[at] < 6.001) }
+    var lower_fares: List<Int> = [fare - problem.tariff.step]
+    if plan.waits[cut].misses(6.0) { lower_fares += spaced_below(fare, problem.tariff) }
+    for lower in lower_fares {
+      if lower < problem.tariff.floor { continue }
+      var cheaper = copy fares
+      cheaper[cut] = lower
+      after = waits_at(problem, cheaper)
+      expect any at in 0..after.size { after[at] > 6.0 and (at == cut or waits[at] < 6.001) }
+    }
   }
 }
 
@@ -111,6 +129,19 @@ test "in a wild city, the waits belong to the fares, and no fare could be a step
   step: Step,
 ) {
   check_plan(problem_of(wild_case(seed, size).with_riders(each(Riders.all), seed), step))
+}
+
+// Before its lower fares are tried, about one of these in six has a zone that needn't be short.
+fn thrifty_problem(seed: Int, size: Int, step: Step) -> Problem {
+  problem = problem_of(thrifty_case(seed, size), step)
+  Problem { ..problem, tariff: Tariff { ..problem.tariff, ceiling: 60_000 } }
+}
+
+test "where high fares empty a zone, it's short only if no lower fare works" (
+  seed: Int,
+  step: Step,
+) {
+  check_plan(thrifty_problem(seed, each(2..=5), step))
 }
 
 test "cities in which a climb overshoots are trimmed" {

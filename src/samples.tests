@@ -113,6 +113,32 @@ pub fn rival_case(seed: Int, size: Size) -> Case {
   }
 }
 
+// A quiet center among busy suburbs, whose riders all mind the fare a lot. The suburbs take every
+// driver until their fares have risen, and by then the center's may have put off too many riders to
+// be worth waiting for.
+pub fn thrifty_case(seed: Int, size: Size) -> Case {
+  var rng = random.new(seed)
+  routes = List.filled_by(size, from => List.filled_by(size, to => {
+    minutes = if from == to { spread(edit rng, 13.0, 18.0) } else { spread(edit rng, 25.0, 50.0) }
+    trips = if from > 0 and to == 0 { 300.0 } else if from == to { 15.0 } else { 2.0 }
+    (trips * spread(edit rng, 0.5, 2.0), minutes)
+  }))
+
+  var city = city_of(routes)
+  for edit zone in city.zones {
+    zone.base_fare = rng.between(12_000, 20_000)
+    zone.price_sensitivity = spread(edit rng, 1.5, 2.5)
+  }
+
+  fleet = size * rng.between(100, 200)
+  min_earnings_per_hour = spread(edit rng, 10_000.0, 20_000.0)
+  Case {
+    city,
+    conditions: Conditions { ..with_fleet(fleet), min_earnings_per_hour, patience_minutes: 30.0 },
+    fares: List.filled(size, 10_000),
+  }
+}
+
 // Whether a city's zones share one base fare and one price sensitivity, which makes for ties, or
 // each has its own. The cases above are all alike, and tests rely on what some of their seeds draw.
 pub type Riders = alike | varied

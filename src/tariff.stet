@@ -26,8 +26,30 @@ pub fn Tariff.raised(self, fare: Rupiah, steps: Int) -> Rupiah {
   proved require @allows(fare) and steps >= 1
   claim @allows(result)
   claim result > fare or @is_highest(fare)
+  claim result <= fare + steps * @step
 
   (fare / @step + min(steps, @ceiling / @step - fare / @step)) * @step
+}
+
+// The fares that stand for all those that are allowed. They go from the lowest to the highest, by
+// one step, or by at most 5% where that's more.
+pub fn Tariff.ladder(self) -> List<Rupiah> {
+  claim every fare in result { @allows(fare) }
+  claim result.size >= 1 and result[0] - @step < @floor and @is_highest(result[result.size - 1])
+  claim every at in 1..result.size {
+    rise = result[at] - result[at - 1]
+    rise > 0 and (rise == @step or 100 * rise <= 5 * result[at - 1])
+  }
+
+  var fare = @lowest(), fares: List<Rupiah> = [fare]
+  while not @is_highest(fare) {
+    invariant fares.size >= 1 and fare == fares[fares.size - 1]
+
+    fare = @raised(fare, max(fare / @step / 20, 1))
+    fares.push(fare)
+  }
+
+  fares
 }
 
 // Goes down by this many steps, or as far as the floor allows.

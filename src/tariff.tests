@@ -11,3 +11,11 @@ test "the largest fares don't overflow" {
   expect Tariff { floor: 1, ceiling: top, step: 1 }.raised(top - 1, top) == top
   expect Tariff { floor: top, ceiling: top, step: top }.lowest() == top
 }
+
+test "the ladder goes up by a step, or by 5% once that's more" {
+  expect Tariff { floor: 8_200, ceiling: 9_900, step: 500 }.ladder() == [8_500, 9_000, 9_500]
+  expect Tariff { floor: 19_000, ceiling: 22_500, step: 500 }.ladder()
+    == [19_000, 19_500, 20_000, 21_000, 22_000, 22_500]
+  expect Tariff { floor: 500, ceiling: 500, step: 500 }.ladder() == [500]
+  expect Tariff { floor: 1, ceiling: Int.max_value(), step: 1 }.ladder().size < 900
+}
