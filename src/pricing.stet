@@ -196,11 +196,13 @@ fn Problem.can_replace(self, plan: Plan, cheaper: Plan) -> Bool {
 }
 
 // Whether a fare doesn't work for a zone, with the other fares as they stand. The zone would miss
-// the target, or another that meets it now would.
+// the target, or another that meets it now would, or the market couldn't be balanced.
 spec fn Problem.rules_out(self, plan: Plan, zone: Int, fare: Rupiah) -> Bool {
   if not (0 <= zone < plan.fares.size) { return false }
-  @try_fares(plan.fares.with_item_at(zone, fare)) returns cheaper and any at in 0..plan.fares.size {
-    cheaper.waits[at].misses(@target) and (at == zone or not plan.waits[at].misses(@target))
+  if @try_fares(plan.fares.with_item_at(zone, fare)) returns cheaper {
+    any at in 0..plan.fares.size {
+      cheaper.waits[at].misses(@target) and (at == zone or not plan.waits[at].misses(@target))
+    }
   }
 }
 
@@ -216,22 +218,24 @@ pub spec fn Problem.needs_fare(self, plan: Plan, zone: Int) -> Bool {
 pub spec fn Problem.is_short_only_if_needed(self, plan: Plan, zone: Int) -> Bool {
   if not (0 <= zone < plan.fares.size) { return false }
   if not plan.waits[zone].misses(@target) { return true }
-  @tariff.ladder() returns _ and every fare in @tariff.ladder() {
-    if fare < plan.fares[zone] { @rules_out(plan, zone, fare) }
+  if @tariff.ladder() returns ladder {
+    every fare in ladder {
+      if fare < plan.fares[zone] { @rules_out(plan, zone, fare) }
+    }
   }
 }
 
-// Cuts one zone's fare, and returns none if that won't do.
-fn Problem.cut(self, plan: Plan, zone: Int, steps: Int, edit tries_left: Size) -> Plan? {
-  proved require @accepts(plan) and 0 <= zone < plan.fares.size and steps >= 1
+// Cuts one zone's fare to `fare`, and returns none if that won't do.
+fn Problem.cut(self, plan: Plan, zone: Int, fare: Rupiah, edit tries_left: Size) -> Plan? {
+  proved require @accepts(plan) and 0 <= zone < plan.fares.size and @tariff.allows(fare)
   claim spends(old tries_left, tries_left)
   claim if succeeds and result is some(cheaper) { @accepts(cheaper) }
-  claim if succeeds and result is none and steps == 1 { @needs_fare(plan, zone) }
+  claim if succeeds and result is none and fare < plan.fares[zone] { @rules_out(plan, zone, fare) }
 
+  if fare >= plan.fares[zone] { return none }
   var fares = copy plan.fares
-  fares[zone] = @tariff.lowered(fares[zone], steps)
-  if fares == plan.fares { return none }
-  cheaper = @spend_try(fares, edit tries_left)
+  fares[zone] = fare
+  cheaper = @spend_try(fares, edit tries_left) catch NoBalance(_) { return none }
   if @can_replace(plan, cheaper) { cheaper } else { none }
 }
 
@@ -258,7 +262,8 @@ fn Problem.trim(self, take plan: Plan, edit tries_left: Size) -> Plan {
     }
 
     steps = @stride(fallen, trim_fineness)
-    if @cut(plan, zone, steps, edit tries_left) is some(cheaper) {
+    lower = @tariff.lowered(plan.fares[zone], steps)
+    if @cut(plan, zone, lower, edit tries_left) is some(cheaper) {
       fallen += plan.fares[zone] - cheaper.fares[zone]
       plan = cheaper
       refusals = 0
@@ -273,6 +278,52 @@ fn Problem.trim(self, take plan: Plan, edit tries_left: Size) -> Plan {
   }
 
   plan
+}
+
+// Gives a short zone the lowest fare on the ladder that works, and returns none if there isn't one.
+fn Problem.relieve(self, plan: Plan, zone: Int, edit tries_left: Size) -> Plan? {
+  proved require @accepts(plan) and 0 <= zone < plan.fares.size
+  claim spends(old tries_left, tries_left)
+  claim if succeeds and result is some(cheaper) { @accepts(cheaper) }
+  claim if succeeds and result is none { @is_short_only_if_needed(plan, zone) }
+
+  if not plan.waits[zone].misses(@target) { return none }
+  ladder = @tariff.ladder()
+  for at, fare in ladder {
+    invariant spends(old tries_left, tries_left)
+    invariant every tried in ladder[..at] {
+      if tried < plan.fares[zone] { @rules_out(plan, zone, tried) }
+    }
+
+    if @cut(plan, zone, fare, edit tries_left) is some(cheaper) { return cheaper }
+  }
+
+  none
+}
+
+// A high fare can put off so many riders that drivers stop waiting for them, so a climb can go on
+// past the fares that would serve a zone. This relieves each such zone in turn, and returns none if
+// there isn't one.
+fn Problem.relieve_all(self, plan: Plan, edit tries_left: Size) -> Plan? {
+  proved require @accepts(plan)
+  claim spends(old tries_left, tries_left)
+  claim if succeeds and result is some(cheaper) { @accepts(cheaper) }
+  claim if succeeds and result is none {
+    every at in 0..plan.fares.size { @is_short_only_if_needed(plan, at) }
+  }
+
+  var relieved: Plan? = none
+  for zone in 0..plan.fares.size {
+    invariant spends(old tries_left, tries_left)
+    invariant if relieved is some(latest) { @accepts(latest) }
+    invariant if relieved is none {
+      every at in 0..zone { @is_short_only_if_needed(plan, at) }
+    }
+
+    if @relieve(relieved else plan, zone, edit tries_left) is some(cheaper) { relieved = cheaper }
+  }
+
+  relieved
 }
 
 pub fn Problem.find_fares(self, tries: Size = max_tries) -> Plan {
@@ -297,5 +348,11 @@ pub fn Problem.find_fares(self, tries: Size = max_tries) -> Plan {
     plan = @refine(plan, fineness, edit tries_left)
   }
 
-  @trim(plan, edit tries_left)
+  // Each round but the last leaves fewer zones short.
+  loop {
+    invariant @accepts(plan) and spends(tries, tries_left)
+
+    plan = @trim(plan, edit tries_left)
+    plan = @relieve_all(plan, edit tries_left) else return plan
+  }
 }

@@ -221,3 +221,44 @@ test "two drivers for a trillion requests" {
   tariff = Tariff { floor: 4_554, ceiling: 467_292, step: 207 }
   expect Problem { city, conditions, tariff, target: 5.3 }.find_fares().waits[1].misses(5.3)
 }
+
+test "a short zone's lower fares count toward the tries" {
+  // It climbs through 51 fares, tries one cut, and then the 40 lower fares on the ladder.
+  problem = problem_in(one_zone(price_sensitivity: 1.0), 30)
+  expect problem.find_fares(tries: 92).fares == [30_000]
+  expect problem.find_fares(tries: each(52..92)) fails OutOfTries {}
+}
+
+test "a lower fare that can't be balanced is passed over, for the next one that works" {
+  var city = city_of([[(8.5, 1.0), (11_000.0, 1_000.0)], [(100_000.0, 8.0), (350_000.0, 300.0)]])
+  city.zones[0] = Zone { name: "A", base_fare: 7_300, price_sensitivity: 28.0 }
+  city.zones[1] = Zone { name: "B", base_fare: 41_000, price_sensitivity: 0.17 }
+  conditions = Conditions {
+    ..with_fleet(28),
+    fuel_per_hour: 2_000.0,
+    min_earnings_per_hour: 3.0,
+    patience_minutes: 17.0,
+  }
+
+  tariff = Tariff { floor: 2_000, ceiling: 28_000, step: 2_000 }
+  problem = Problem { city, conditions, tariff, target: 20.0 }
+  expect problem.try_fares([2_000, 28_000]) fails NoBalance {}
+  expect problem.find_fares().fares == [10_000, 28_000]
+}
+
+test "a fare isn't trimmed to one that can't be balanced" {
+  var city = city_of([[(8_700.0, 0.16), (0.0029, 73.0)], [(630.0, 2_000.0), (5.3e7, 0.12)]])
+  city.zones[0] = Zone { name: "A", base_fare: 17_000, price_sensitivity: 11.0 }
+  city.zones[1] = Zone { name: "B", base_fare: 3_300, price_sensitivity: 7.9 }
+  conditions = Conditions {
+    ..with_fleet(44_000),
+    fuel_per_hour: 20_000.0,
+    min_earnings_per_hour: 1_500.0,
+    patience_minutes: 170.0,
+  }
+
+  tariff = Tariff { floor: 2_900, ceiling: 75_400, step: 2_900 }
+  problem = Problem { city, conditions, tariff, target: 8.0 }
+  expect problem.try_fares([11_600, 5_800]) fails NoBalance {}
+  expect problem.find_fares().fares == [11_600, 8_700]
+}
