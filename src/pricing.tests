@@ -262,3 +262,49 @@ test "a fare isn't trimmed to one that can't be balanced" {
   expect problem.try_fares([11_600, 5_800]) fails NoBalance {}
   expect problem.find_fares().fares == [11_600, 8_700]
 }
+
+// Gives each zone its own base fare and price sensitivity.
+fn with_zones(take city: City, zones: [(Int, F64)]) -> City {
+  for at, (base_fare, price_sensitivity) in zones {
+    city.zones[at] = Zone { ..city.zones[at], base_fare, price_sensitivity }
+  }
+
+  city
+}
+
+const roomy = Tariff { floor: 8_000, ceiling: 60_000, step: 1_000 }
+
+test "if there are drivers for only one of two short zones, the earlier one gets them" {
+  routes = city_of([
+    [(28.0, 16.0), (3.0, 21.0), (1.0, 18.0)],
+    [(194.0, 40.0), (69.0, 14.0), (88.0, 31.0)],
+    [(1.0, 15.0), (1.0, 31.0), (10.0, 15.0)],
+  ])
+  city = with_zones(routes, [(13_000, 2.2), (15_000, 1.7), (18_000, 2.1)])
+  problem = Problem { city, conditions: with_fleet(228), tariff: roomy, target: 6.0 }
+  expect problem.find_fares().fares == [12_000, 16_000, 60_000]
+  expect Problem { ..problem, city: city.reordered([2, 1, 0]) }.find_fares().fares
+    == [9_000, 16_000, 60_000]
+}
+
+test "a short zone is tried again once another's fare has come down" {
+  routes = city_of([
+    [(4.0, 18.0), (6.0, 42.0), (0.0, 15.0), (10.0, 20.0), (9.0, 22.0)],
+    [(182.0, 32.0), (112.0, 17.0), (258.0, 34.0), (276.0, 35.0), (124.0, 44.0)],
+    [(4.0, 45.0), (0.0, 35.0), (9.0, 18.0), (8.0, 26.0), (6.0, 15.0)],
+    [(0.0, 21.0), (10.0, 25.0), (8.0, 25.0), (5.0, 16.0), (10.0, 35.0)],
+    [(6.0, 32.0), (6.0, 44.0), (4.0, 38.0), (9.0, 16.0), (7.0, 14.0)],
+  ])
+  city =
+    with_zones(routes, [(15_000, 2.0), (12_000, 2.0), (16_000, 2.5), (14_000, 1.6), (12_000, 2.3)])
+  conditions = Conditions {
+    ..with_fleet(369),
+    min_earnings_per_hour: 15_000.0,
+    patience_minutes: 30.0,
+  }
+
+  // No fare works for the first zone until the last has Rp 11,000, which can then be trimmed.
+  problem = Problem { city, conditions, tariff: roomy, target: 6.0 }
+  expect problem.find_fares().fares == [11_000, 25_000, 60_000, 60_000, 10_000]
+  check_plan(problem)
+}
