@@ -577,6 +577,26 @@ test "fuel may be free, and the minimum earnings as low as 1" with scenarios {
   })
 }
 
+const kota_options = "--fleet 73 --fuel 0 --floor 10000 --ceiling 10000 --step 500 --target-wait 4"
+  + " --pickup 2 --patience 8 --min-earnings 20000"
+
+test "lines of only spaces or tabs don't change the report" with scenarios {
+  with_tool(() => {
+    plain = run_kota("0", "20000")
+    expect plain.exit_code == 0
+    write_file("zones", "  \nzone,base_fare,price_sensitivity\n   \nKota,10000,0.5\n \t\n")
+    write_file("trips", "from,to,trips_per_hour,minutes\nKota,Kota,300,10\n  ")
+    expect run_command("zones trips {kota_options}") == plain
+  })
+}
+
+test "a short row after a line of spaces is refused, on its own line" with scenarios {
+  with_tool(() => {
+    expect run_city(["Kota,10000,0.5", "   ", "  Depok", ""], ["Kota,Kota,300,10"], kota_options)
+      == refused("zones: a row has a different number of cells than the header, on line 4")
+  })
+}
+
 type Thousands = Int where 1_000 <= it <= 999_999_999
 
 // The options come from --help, so this covers any that's added later with RP as its value.
