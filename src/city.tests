@@ -177,3 +177,53 @@ test "a small base fare is accepted where no thousands mark could have made it" 
   row = each("Kota,0.5,{base_fare},12", "Kota,1, {base_fare}, 120", "Kota,1.0,{base_fare},1200")
   expect read_zones("zone,price_sensitivity,base_fare,id\n{row}\n")[0].base_fare == base_fare
 }
+
+table Blank | text: Str {
+  space     | " "
+  tab       | "\t"
+  mixed     | "  \t "
+}
+
+// Puts the blank lines in at drawn places. If they're `emptied`, they go in the same places.
+fn with_blanks(rows: [Text], blanks: [Blank], seed: Int, emptied: Bool = false) -> Text {
+  var rng = random.new(seed), lines = copy rows
+  for blank in blanks {
+    lines.insert(rng.below(lines.size + 1), if emptied { "" } else { blank.text })
+  }
+
+  mark = if rng.chance(0.5) { "\u{feff}" } else { "" }
+  ending = if rng.chance(0.5) { "\r\n" } else { "\n" }
+  mark + lines.join(ending) + if rng.chance(0.5) { ending } else { "" }
+}
+
+// The blank line in this name is between quotes, so it's part of the name.
+const odd_name = "\"Kota \"\"Tua\n \t\r\nBaru\""
+
+test "lines of spaces or tabs make no difference, anywhere in either file" (
+  blanks: List<Blank>,
+  seed: Int,
+) {
+  (name, read_as) = each(("Kota", "Kota"), (odd_name, "Kota \"Tua\n \t\r\nBaru"))
+  zones = with_blanks(
+    ["zone,base_fare,price_sensitivity,notes,notes", "{name},9000,1,\"a,b\",\"\""],
+    blanks,
+    seed,
+  )
+  trips = with_blanks(["from,to,trips_per_hour,minutes", "{name},{name},5,8"], blanks, ~seed)
+  expect read_trips(read_zones(zones), trips) == City {
+    zones: [Zone { name: read_as, base_fare: 9_000, price_sensitivity: 1.0 }],
+    routes: [[Route { trips_per_hour: 5.0, minutes: 8.0 }]],
+  }
+}
+
+test "a bad row among lines of spaces is refused just as it is among empty ones" (
+  blanks: List<Blank>,
+  seed: Int,
+) {
+  row = each("  Depok", " , ", "\" \"", "\"\"", "\u{a0}", " \r ", "De\"pok,1,1", "kota,1,1")
+  rows: List<Text> = ["zone,base_fare,price_sensitivity", "Kota,9000,1", row, "Bogor,9000,1"]
+  among_empty = with_blanks(rows, blanks, seed, emptied: true)
+  line = 1 + (among_empty.lines().find(row) else panic("the row is there"))
+  expect "{header_error(among_empty)} ".contains("on line {line} ")
+  expect header_error(with_blanks(rows, blanks, seed)) == header_error(among_empty)
+}
