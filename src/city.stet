@@ -35,6 +35,20 @@ RouteRow is csv.Csv
 
 fn column_name(heading: Str) -> Text { heading.trim().lower_ascii() }
 
+// A reader skips an empty line, but takes one of spaces or tabs for a row. So this empties those,
+// unless they're inside a quoted cell. Every line keeps its number.
+fn with_blank_lines_emptied(text: Str) -> Text {
+  var lines = List<Text>(), quotes = 0
+  for line in text.split('\n') {
+    content = line.trim_prefix("\u{feff}").trim_suffix("\r")
+    is_blank = quotes % 2 == 0 and content.bytes.all(c => c is ' ' | '\t')
+    lines.push(if is_blank { line.replace(content, "") } else { line })
+    quotes += line.count("\"")
+  }
+
+  lines.join("\n")
+}
+
 // A reader refuses any heading that's repeated, unless it's blank. So this blanks the repeats,
 // apart from those of the `needed` columns, which would be ambiguous.
 fn without_other_repeats(text: Str, needed: [Text]) -> Text {
@@ -56,7 +70,7 @@ fn without_other_repeats(text: Str, needed: [Text]) -> Text {
 
 // Passes each row to `visit`, with the reader that's at it.
 fn each_row<T: csv.Csv + Owned>(text: Str, visit: fn(csv.Reader, T) fails BadInput) {
-  sheet = without_other_repeats(text, csv.column_names<T>()) catch e {
+  sheet = without_other_repeats(with_blank_lines_emptied(text), csv.column_names<T>()) catch e {
     fail BadInput { message: "{e}" }
   }
 
