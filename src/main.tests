@@ -483,6 +483,46 @@ test "a zone stays short if its lower fare would make another zone miss" with sc
   })
 }
 
+test "fares that can't come down one at a time are brought down together" with scenarios {
+  // Trimmed by itself, Bekasi's fare stops at Rp 16,970. This ordinary city also takes over 1,000
+  // tries, so it gets no report if the search gives up too soon.
+  zone_rows = """
+    Ancol,23000,1.0; Bekasi,23000,0.8; Cawang,16000,0.3; Depok,14000,0.4
+    """
+  trip_rows = """
+    Ancol,Ancol,24,11; Ancol,Bekasi,1,28; Ancol,Cawang,1,33; Ancol,Depok,2,22
+    Bekasi,Ancol,105,29; Bekasi,Bekasi,0,9; Bekasi,Cawang,14,34; Bekasi,Depok,28,38
+    Cawang,Ancol,457,34; Cawang,Bekasi,100,39; Cawang,Cawang,0,7; Cawang,Depok,133,41
+    Depok,Ancol,625,21; Depok,Bekasi,72,42; Depok,Cawang,36,47; Depok,Depok,1265,7
+    """
+  options = "--fleet 2022 --fuel 4000 --floor 9250 --ceiling 45000 --step 10 --target-wait 8"
+    + " --pickup 2 --patience 15 --min-earnings 15000"
+  stdout = """
+    Zone       Fare (Rp)  Wait (min)  Requests/h  Served/h  Unserved/h  Priced out/h
+    Ancol          9,250         4.4          70        60          10             0
+    Bekasi        15,080         7.4         206       152          54             0
+    Cawang        20,250         8.0         643       460         183            47
+    Depok          9,250         2.4       2,358     2,301          57             0
+    All zones                              3,277     2,973         304            47
+
+    Zone     Waiting  On a ride  Riding in empty  Drivers
+    Ancol         22         15                0       37
+    Bekasi         3         84                0       87
+    Cawang         1        292              221      514
+    Depok        346        589              265    1,200
+    Offline                                           184
+    Fleet        372        980              486    2,022
+
+    Driver earnings:   Rp 15,000 an hour, after Rp 3,189 of fuel
+    Unserved demand:   304 of 3,277 requests an hour
+    Short of drivers:  no zones
+
+    """
+  with_tool(() => {
+    expect run_city(rows_of(zone_rows), rows_of(trip_rows), options) == CommandResult { stdout }
+  })
+}
+
 type ZoneTotal = Int where 1 <= it <= 3
 
 // The rows of a city's zones file and of its trips file.

@@ -207,6 +207,9 @@ test "a search that runs out of tries fails, and never ends on other fares" {
   expect problem.find_fares(tries: each(0..31)) fails OutOfTries {}
 }
 
+// The owner has decided on this limit, and README.md gives it.
+expect max_tries == 100_000
+
 test "two drivers for a trillion requests" {
   var city = city_of([[(4.6, 7_418.0), (0.0, 0.02)], [(4.6e11, 171.0), (9.4e11, 0.13)]])
   city.zones[0] = Zone { name: "A", base_fare: 787, price_sensitivity: 0.13 }
