@@ -1,39 +1,27 @@
 # Notes
 
 ## Open questions about the spec
-- **Should a zone be called short if a much lower fare would meet its target?** A fare climbs while
-  its zone misses the target, and then comes down only while the next step works. But a high fare can
-  put off so many riders that drivers stop waiting for them. So in about 1 drawn city in 100, a zone
-  is left short at the ceiling, though a lower fare there would meet the target and leave no other
-  zone short. That follows the spec's words. The alternative is to try each lower fare for a short
-  zone, which is slower and changes those cities' fares. Here A is short at Rp 40,000, and would meet
-  the target at Rp 17,500:
-
-      zones: A,9000,2.3  B,12000,2.5
-      trips: A,A,12.7,13  A,B,5.7,50  B,A,159.9,50  B,B,0,13
-      --fleet 161 --fuel 3000 --floor 8000 --ceiling 40000 --step 500 --target-wait 9.6
-      --patience 30 --min-earnings 15000
-
-- **How should less than half a driver be shown?** Drivers are averages, and each number is rounded by
-  itself. So a zone can say "no drivers" beside 1 rider served or 1 driver counted, and the earnings
-  can say that the whole fleet is offline beside a rider served. The alternative is to print the wait
-  and the earnings whenever a rider or a driver is shown.
+None.
 
 ## Rules that must always hold
 1. Every fare is a whole multiple of the step, and is between the floor and the ceiling.
 2. A zone is called short of drivers exactly when its wait misses the target, and only once its fare
-   can go no higher.
+   can go no higher. None of its lower fares, spaced as README.md says, would meet its target
+   without making another zone miss.
 3. The driver counts that are shown add up exactly to the fleet.
 4. No driver could earn more by waiting somewhere else, once the empty ride there is paid for.
 5. Drivers don't appear or vanish: as many leave each zone as are dropped off in it.
-6. Riders aren't overcharged: no fare could be a step lower without a zone missing its target.
+6. Riders aren't overcharged: no fare could be a step lower without a zone missing its target, also
+   after a short zone's fare has come down.
 7. Bad input, a market that couldn't be balanced, or fares that don't settle give an error, and never
-   a table of numbers.
+   a table of numbers. But if it's one zone's lower fare that can't be balanced, that fare just
+   doesn't work, here and in rules 2 and 6.
 8. Reordering the rows of either file changes only the order in which zones are printed.
 9. An amount of rupiah that's written with a thousands mark is refused, and never read as a smaller
    amount.
 10. Every number in a report belongs to the fares that it shows, and no zone serves more riders than
     asked for a ride.
+11. Lines of only spaces or tabs never change a report.
 
 ## Other rules
 The owner has decided these, where the spec is silent:
@@ -43,6 +31,9 @@ The owner has decided these, where the spec is silent:
 - There's no commission, so drivers keep the whole fare.
 - Drivers go offline rather than earn less than `--min-earnings`, and are counted as offline.
 - Earnings are one figure for the whole city.
+- Less than half a driver gets no special treatment, and each number is rounded by itself.
+- The search gives up after 100,000 tries, and a short zone's lower fares count toward them.
+- A base fare that looks split at a comma is refused.
 
 The rest:
 - A floor or a ceiling that isn't a multiple of the step is rounded inward, so "at the ceiling" means
@@ -60,5 +51,7 @@ The rest:
   So a zone can show 0 waiting and still have a long wait.
 - Zone names match whatever their case or the spaces around them. A repeated zone or pair, an unknown
   zone, and a missing pair are all refused. Other columns are ignored, even if they share a heading.
-- A base fare under Rp 1,000 is refused if it and the cell beside it spell one amount, as `12,000`
-  does. If they really are two numbers, a space after the comma says so.
+- A base fare looks split if it's under Rp 1,000, and it and the cell beside it spell one amount, as
+  `12,000` does. If they really are two numbers, a space after the comma says so.
+- A line of only spaces or tabs counts in line numbers. Inside a quoted cell, it's part of the cell.
+  A short row with anything else in it, even a comma or a pair of quotes, is refused.

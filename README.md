@@ -37,18 +37,21 @@ The example's numbers are made up. It prints:
 
 Unserved riders asked for a ride and gave up waiting. Those who are priced out would have asked at
 the base fare, but don't at this one. Drivers are counted under the zone whose riders they're
-waiting for, carrying or riding empty to reach.
+waiting for, carrying or riding empty to reach. Drivers are averages over the hour, so "no drivers",
+or a fleet that's all offline, can stand beside a rider served.
 
 It exits with 0 even if zones are short, with 2 for bad input, and with 3 if the report couldn't be
 written. It exits with 1 if the market couldn't be balanced, its numbers are too large to show, or
 the fares haven't settled after 100,000 sets of them were tried. With options like the example's, 44
-zones take about a second, 100 take six, and 200 take about a minute. A fine step or a high ceiling
-can take 50 times as long, or more.
+zones take about a second, 100 take six, and 200 take about a minute. Each short zone adds to that:
+with about half of them short, 100 zones take half a minute, and 200 take seven minutes. A fine step
+or a high ceiling can take 50 times as long, or more.
 
 ## Input
 Both files are CSV with a header. Write numbers without thousands marks, there and in the options.
 Rupiah are whole numbers, so 6.000 and 6000.5 are refused. Trips, minutes and sensitivities may have
-decimals, and a dot in those is always a decimal point: 1.295 trips is a little over one trip.
+decimals, and a dot in those is always a decimal point: 1.295 trips is a little over one trip. A line
+that's empty, or has only spaces or tabs, is skipped.
 
 | File | Column | Meaning |
 |-|-|-|
@@ -75,6 +78,16 @@ It describes a steady hour. A zone's fare is one flat price for any ride that st
   than earn less than `--min-earnings` (Rp 1,000 an hour).
 - **Fares** start at the floor, and rise in each zone that misses the target until it meets it or
   reaches the ceiling. Then any fare that can come down a step does.
+- **A zone that still misses** has its lower fares tried, since a high fare can leave too few riders
+  to be worth waiting for. They start at the lowest allowed, and go up by one step, or by at most 5%
+  where that's more. A fare works if, with the other fares as they stand, the market can be balanced,
+  the zone meets the target, and so does every zone that met it before. In order of name, each such
+  zone gets the lowest fare that works. Then any fare that can come down a step does, and all this is
+  repeated until nothing changes. A zone for which no fare works stays at the ceiling, and is short
+  of drivers.
+
+So a zone can still be called short when there's a cure. A band of fares narrower than 5% can be
+missed, and so can a cure that needs two zones' fares to move.
 
 Several sets of fares can keep all of these rules, and the zones' names settle the choice. Everything
 is worked out with the zones in order of name, compared character by character, ignoring case and the
@@ -95,8 +108,10 @@ Set `--pickup` and `--patience` from your own data before you rely on the waits.
 - Each fare is a multiple of the step, between the floor and the ceiling.
 - A zone is short of drivers exactly when its reported wait is over the target or it's reported to have
   no drivers, and then one more step would take its fare past the ceiling.
-- No single fare could be a step lower without going under the floor, or the solver finding that
-  this zone, or one that met the target, misses it. That doesn't make them the cheapest fares of all.
+- None of a short zone's lower fares works, of those that are spaced as above. At each, the solver
+  finds no balance, or finds that this zone, or one that met the target, misses it.
+- No single fare could be a step lower without going under the floor, or failing to work in that
+  same sense. That doesn't make them the cheapest fares of all.
 - The waits, demand, drivers and earnings all come from the solver's answer for the fares that are
   shown, and each zone's are on its own line. Requests, riders served and earnings are that answer's,
   to the nearest whole number. Priced out is the requests at the base fare less those shown, or 0,
@@ -107,14 +122,15 @@ Set `--pickup` and `--patience` from your own data before you rely on the waits.
 - No two zones have the same name, and the solver is given the same city whatever order they're in.
 
 It's also proved that the search tries at most 100,000 sets of fares. If it runs out of them, or a
-file is refused, or the market can't be balanced, or its numbers are too large, the program is proved
-to exit with 1 or 2 and print no report. If writing the report fails, it's proved not to exit with 0.
+file is refused, or the search ends for want of a balance, or the numbers are too large, the program
+is proved to exit with 1 or 2 and print no report. If writing the report fails, it's proved not to
+exit with 0.
 
 The proofs start from the options and the city as they were read, and stop at the tables' cells. They
 don't say that the solver's answer is right, or that it finds one.
 
 **Checked on every run,** for each set of fares that's tried. It's proved that the solver returns no
-answer that fails one of these, and if it can't find one that passes, the program fails:
+answer that fails one of these, and if it can't find one that passes, those fares aren't reported:
 - As many drivers leave each zone as are dropped off in it, and each ride has a driver who came for
   it. The errors of all the zones together are within 0.001% of the rides, plus 0.0000001 a minute.
 - The drivers come to the fleet before rounding, within 0.01% plus a thousandth of a driver.
@@ -129,6 +145,9 @@ answer that fails one of these, and if it can't find one that passes, the progra
   average that it stands for. A second audit reads the printed report, and checks each number against
   the files and the options.
 - The solver finds an answer, and the three checks above refuse a wrong one.
+- Short zones are taken in order of name, and each gets the lowest fare that works. A lower fare that
+  can't be balanced doesn't end the search, and an ordinary city doesn't run out of tries.
+- Fares that can't come down one at a time are brought down together.
 - Reading the files and options, which includes the defaults, refusing a thousands mark in rupiah,
-  and ignoring the order of the trips' rows.
+  skipping lines of spaces, and ignoring the order of the trips' rows.
 - The headings, lining the cells up as text, and the lines for earnings and unserved demand.
