@@ -315,7 +315,7 @@ fn Problem.relieve_all(self, plan: Plan, edit tries_left: Size) -> Plan? {
   var relieved: Plan? = none
   for zone in 0..plan.fares.size {
     invariant spends(old tries_left, tries_left)
-    invariant if relieved is some(latest) { @accepts(latest) }
+    invariant @accepts(relieved else plan)
     invariant if relieved is none {
       every at in 0..zone { @is_short_only_if_needed(plan, at) }
     }

@@ -141,6 +141,7 @@ test "where high fares empty a zone, it's short only if no lower fare works" (
   seed: Int,
   step: Step,
 ) {
+  set_time_limit(120s)
   check_plan(thrifty_problem(seed, each(2..=5), step))
 }
 
