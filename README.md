@@ -50,8 +50,8 @@ or a high ceiling can take 50 times as long, or more.
 ## Input
 Both files are CSV with a header. Write numbers without thousands marks, there and in the options.
 Rupiah are whole numbers, so 6.000 and 6000.5 are refused. Trips, minutes and sensitivities may have
-decimals, and a dot in those is always a decimal point: 1.295 trips is a little over one trip. A line
-that's empty, or has only spaces or tabs, is skipped.
+decimals, and a dot in those is always a decimal point: 1.295 trips is a little over one trip. A
+line that's empty, or has only spaces or tabs, is skipped.
 
 | File | Column | Meaning |
 |-|-|-|
@@ -80,11 +80,11 @@ It describes a steady hour. A zone's fare is one flat price for any ride that st
   reaches the ceiling. Then any fare that can come down a step does.
 - **A zone that still misses** has its lower fares tried, since a high fare can leave too few riders
   to be worth waiting for. They start at the lowest allowed, and go up by one step, or by at most 5%
-  where that's more. A fare works if, with the other fares as they stand, the market can be balanced,
-  the zone meets the target, and so does every zone that met it before. In order of name, each such
-  zone gets the lowest fare that works. Then any fare that can come down a step does, and all this is
-  repeated until nothing changes. A zone for which no fare works stays at the ceiling, and is short
-  of drivers.
+  where that's more. A fare works if, with the other fares as they stand, the market can be
+  balanced, the zone meets the target, and so does every zone that met it before. In order of name,
+  each such zone gets the lowest fare that works. Then any fare that can come down a step does, and
+  all this is repeated until nothing changes. A zone for which no fare works stays at the ceiling,
+  and is short of drivers.
 
 So a zone can still be called short when there's a cure. A band of fares narrower than 5% can be
 missed, and so can a cure that needs two zones' fares to move.
@@ -145,8 +145,8 @@ answer that fails one of these, and if it can't find one that passes, those fare
   average that it stands for. A second audit reads the printed report, and checks each number against
   the files and the options.
 - The solver finds an answer, and the three checks above refuse a wrong one.
-- Short zones are taken in order of name, and each gets the lowest fare that works. A lower fare that
-  can't be balanced doesn't end the search, and an ordinary city doesn't run out of tries.
+- Short zones are taken in order of name, and each gets the lowest fare that works. A lower fare
+  that can't be balanced doesn't end the search, and an ordinary city doesn't run out of tries.
 - Fares that can't come down one at a time are brought down together.
 - Reading the files and options, which includes the defaults, refusing a thousands mark in rupiah,
   skipping lines of spaces, and ignoring the order of the trips' rows.
