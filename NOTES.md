@@ -4,24 +4,32 @@
 None.
 
 ## Rules that must always hold
-1. Every fare is a whole multiple of the step, and is between the floor and the ceiling.
-2. A zone is called short of drivers exactly when its wait misses the target, and only once its fare
-   can go no higher. None of its lower fares, spaced as README.md says, would meet its target
-   without making another zone miss.
-3. The driver counts that are shown add up exactly to the fleet.
+1. Every fare in a report, held or free, is a whole multiple of the step, and is between the floor
+   and the ceiling. Today's fares, in a comparison, are the base fares as they are.
+2. A zone is called short of drivers exactly when its wait misses the target at the highest allowed
+   fare. A free zone misses at no other fare, and none of its lower fares, spaced as README.md says,
+   would meet its target without making another zone miss, held or free. A held zone that misses at
+   a lower fare is called over the target.
+3. The driver counts that are shown add up exactly to the fleet. So do today's, with those offline.
 4. No driver could earn more by waiting somewhere else, once the empty ride there is paid for.
 5. Drivers don't appear or vanish: as many leave each zone as are dropped off in it.
-6. Riders aren't overcharged: no fare could be a step lower without a zone missing its target, also
-   after a short zone's fare has come down.
+6. Riders aren't overcharged: no free zone's fare could be a step lower without a zone, held or free,
+   missing its target, also after a short zone's fare has come down.
 7. Bad input, a market that couldn't be balanced, or fares that don't settle give an error, and never
    a table of numbers. But if it's one zone's lower fare that can't be balanced, that fare just
-   doesn't work, here and in rules 2 and 6.
-8. Reordering the rows of either file changes only the order in which zones are printed.
+   doesn't work, here and in rules 2 and 6. A comparison that can't be made gives an error that says
+   so, and no report.
+8. Reordering the rows of the zones file changes only the order in which zones are printed.
+   Reordering those of the trips or the held fares changes nothing.
 9. An amount of rupiah that's written with a thousands mark is refused, and never read as a smaller
    amount.
 10. Every number in a report belongs to the fares that it shows, and no zone serves more riders than
     asked for a ride.
 11. Lines of only spaces or tabs never change a report.
+12. A held fare is never changed, and holding every zone at the fares that a report shows gives that
+    report's numbers again.
+13. `--compare` changes nothing in the report above it, and each of today's numbers plus its change
+    is the report's number.
 
 ## Other rules
 The owner has decided these, where the spec is silent:
@@ -33,7 +41,7 @@ The owner has decided these, where the spec is silent:
 - Earnings are one figure for the whole city.
 - Less than half a driver gets no special treatment, and each number is rounded by itself.
 - The search gives up after 100,000 tries, and a short zone's lower fares count toward them.
-- A base fare that looks split at a comma is refused.
+- A base fare that looks split at a comma is refused. So is a held fare, which is read the same way.
 
 The rest:
 - A floor or a ceiling that isn't a multiple of the step is rounded inward, so "at the ceiling" means
@@ -55,3 +63,9 @@ The rest:
   `12,000` does. If they really are two numbers, a space after the comma says so.
 - A line of only spaces or tabs counts in line numbers. Inside a quoted cell, it's part of the cell.
   A short row with anything else in it, even a comma or a pair of quotes, is refused.
+- A file of held fares may be empty, or only a header. But a header without `zone` and `fare` is
+  refused even if no row follows, since it may be a held fare whose header was left out.
+- Free fares aren't brought down together if that would make a held zone miss a target that it met.
+- Today's market isn't one of the search's 100,000 tries. If the report itself fails, that's the
+  error that's given, with or without `--compare`.
+- Fares paid today, or their change, are too large to show beyond about Rp 9.2 × 10^18.
