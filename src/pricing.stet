@@ -29,7 +29,13 @@ pub type Wait = no_riders | no_drivers | minutes(Minutes)
 
 pub data OutOfTries {}
 
-pub data Problem { city: City, conditions: Conditions, tariff: Tariff, target: Minutes }
+pub data Problem {
+  city: City,
+  conditions: Conditions,
+  tariff: Tariff,
+  target: Minutes,
+  held: Map<Text, Rupiah> = Map(),  // The fares that can't move, by each zone's name in the city.
+}
 
 // A set of fares, and what comes of them.
 pub type Plan {
@@ -43,9 +49,18 @@ pub type Plan {
 // The same problem, with its zones in order of name.
 pub fn Problem.in_name_order(self) -> Problem {
   claim identical(result.city, @city.in_name_order()) and identical(result.conditions, @conditions)
-  claim result.tariff == @tariff and result.target == @target
+  claim result.tariff == @tariff and result.target == @target and identical(result.held, @held)
 
   Problem { ..self, city: @city.in_name_order() }
+}
+
+fn Problem.held_fare(self, zone: Int) -> Rupiah? { @held.get(@city.zones[zone].name) }
+
+// A zone that isn't held is free, and only free zones' fares are searched for.
+pub fn Problem.is_held(self, zone: Int) -> Bool { @held_fare(zone) is not none }
+
+pub spec fn Problem.allows_held_fares(self) -> Bool {
+  every _, fare in @held { @tariff.allows(fare) }
 }
 
 pub fn Wait.misses(self, target: Minutes) -> Bool {
@@ -98,13 +113,15 @@ fn Problem.spend_try(self, take fares: List<Rupiah>, edit tries_left: Size) -> P
 }
 
 pub spec fn Problem.allows(self, fares: [Rupiah]) -> Bool {
-  fares.size == @city.zones.size and every fare in fares { @tariff.allows(fare) }
+  fares.size == @city.zones.size and every zone, fare in fares {
+    @tariff.allows(fare) and (@held_fare(zone) else fare) == fare
+  }
 }
 
-// Whether every zone meets the target, apart from those whose fares can go no higher.
+// Whether every free zone meets the target, apart from those whose fares can go no higher.
 pub fn Problem.is_finished(self, plan: Plan) -> Bool {
   every zone in 0..plan.fares.size {
-    not plan.waits[zone].misses(@target) or @tariff.is_highest(plan.fares[zone])
+    not plan.waits[zone].misses(@target) or @tariff.is_highest(plan.fares[zone]) or @is_held(zone)
   }
 }
 
@@ -121,15 +138,22 @@ fn Problem.stride(self, amount: Int, fineness: Int) -> Int {
   max(amount / @tariff.step / fineness, 1)
 }
 
-// Raises the fare of each zone that misses the target. That draws drivers to the zone, and puts off
-// some of its riders.
+fn Problem.first_fares(self) -> List<Rupiah> {
+  proved require @allows_held_fares()
+  claim @allows(result)
+
+  List.filled_by(@city.zones.size, zone => @held_fare(zone) else @tariff.lowest())
+}
+
+// Raises the fare of each free zone that misses the target. That draws drivers to the zone, and
+// puts off some of its riders.
 fn Problem.raised(self, plan: Plan, fineness: Int) -> List<Rupiah> {
   proved require @allows(plan.fares) and fineness >= 1
   claim @allows(result)
 
   List.filled_by(plan.fares.size, zone => {
     fare = plan.fares[zone]
-    if plan.waits[zone].misses(@target) {
+    if plan.waits[zone].misses(@target) and not @is_held(zone) {
       @tariff.raised(fare, @stride(fare, fineness))
     } else {
       fare
@@ -141,7 +165,10 @@ fn Problem.backed_off(self, plan: Plan, fineness: Int) -> List<Rupiah> {
   proved require @allows(plan.fares) and fineness >= 1
   claim @allows(result)
 
-  plan.fares.map(fare => @tariff.lowered(fare, retreat * @stride(fare, fineness)))
+  List.filled_by(plan.fares.size, zone => {
+    fare = plan.fares[zone]
+    if @is_held(zone) { fare } else { @tariff.lowered(fare, retreat * @stride(fare, fineness)) }
+  })
 }
 
 // Raises fares until none needs to go higher, or can.
@@ -162,8 +189,22 @@ fn Problem.climb(self, take fares: List<Rupiah>, fineness: Int, edit tries_left:
 
 fn total(fares: [Rupiah]) -> i128 { fares.sum(fare => i128(fare)) }
 
-// Backs every fare off and climbs again, for as long as that ends lower. Zones compete for drivers,
-// so fares that can't come down one at a time often can together.
+// Whether a climb may have overshot a free zone's fare, by striding more than a step.
+fn Problem.has_long_strides(self, plan: Plan, fineness: Int) -> Bool {
+  any zone in 0..plan.fares.size {
+    not @is_held(zone) and @stride(plan.fares[zone], fineness) > 1
+  }
+}
+
+// Whether a held zone that meets the target in `plan` would miss it in `cheaper`.
+fn Problem.costs_held_zone(self, plan: Plan, cheaper: Plan) -> Bool {
+  any zone in 0..plan.waits.size {
+    @is_held(zone) and not plan.waits[zone].misses(@target) and cheaper.waits[zone].misses(@target)
+  }
+}
+
+// Backs every free fare off and climbs again, for as long as that ends lower. Zones compete for
+// drivers, so fares that can't come down one at a time often can together.
 fn Problem.refine(self, take plan: Plan, fineness: Int, edit tries_left: Size) -> Plan {
   proved require @accepts(plan) and fineness >= 1
   claim if succeeds { @accepts(result) }
@@ -177,6 +218,8 @@ fn Problem.refine(self, take plan: Plan, fineness: Int, edit tries_left: Size) -
 
     again = @spend_try(fares, edit tries_left)
     if @is_finished(again) {
+      // No fare rises for a held zone's wait, so climbing on wouldn't win its drivers back.
+      if @costs_held_zone(plan, again) { break }
       plan = again
       fares = @backed_off(plan, fineness)
     } else {
@@ -187,8 +230,8 @@ fn Problem.refine(self, take plan: Plan, fineness: Int, edit tries_left: Size) -
   plan
 }
 
-// Whether a cheaper plan will do in place of `plan`. It mustn't leave another zone short of
-// drivers.
+// Whether a cheaper plan will do in place of `plan`. It mustn't make another zone miss the target,
+// held or free.
 fn Problem.can_replace(self, plan: Plan, cheaper: Plan) -> Bool {
   @is_finished(cheaper) and every zone in 0..plan.waits.size {
     plan.waits[zone].misses(@target) or not cheaper.waits[zone].misses(@target)
@@ -206,18 +249,19 @@ spec fn Problem.rules_out(self, plan: Plan, zone: Int, fare: Rupiah) -> Bool {
   }
 }
 
-// Whether a zone's fare is as low as it can be by itself. A step lower, it would be under the
-// floor, or it wouldn't work.
+// Whether a zone's fare is held, or is as low as it can be by itself. A step lower, it would be
+// under the floor, or it wouldn't work.
 pub spec fn Problem.needs_fare(self, plan: Plan, zone: Int) -> Bool {
   if not (0 <= zone < plan.fares.size) { return false }
   lower = plan.fares[zone] - @tariff.step
-  lower < @tariff.floor or @rules_out(plan, zone, lower)
+  @is_held(zone) or lower < @tariff.floor or @rules_out(plan, zone, lower)
 }
 
-// Whether a zone meets the target, or else none of the lower fares on the ladder works for it.
+// Whether a zone is held or meets the target, or else none of the lower fares on the ladder works
+// for it.
 pub spec fn Problem.is_short_only_if_needed(self, plan: Plan, zone: Int) -> Bool {
   if not (0 <= zone < plan.fares.size) { return false }
-  if not plan.waits[zone].misses(@target) { return true }
+  if @is_held(zone) or not plan.waits[zone].misses(@target) { return true }
   if @tariff.ladder() returns ladder {
     every fare in ladder {
       if fare < plan.fares[zone] { @rules_out(plan, zone, fare) }
@@ -230,9 +274,11 @@ fn Problem.cut(self, plan: Plan, zone: Int, fare: Rupiah, edit tries_left: Size)
   proved require @accepts(plan) and 0 <= zone < plan.fares.size and @tariff.allows(fare)
   claim spends(old tries_left, tries_left)
   claim if succeeds and result is some(cheaper) { @accepts(cheaper) }
-  claim if succeeds and result is none and fare < plan.fares[zone] { @rules_out(plan, zone, fare) }
+  claim if succeeds and result is none and fare < plan.fares[zone] and not @is_held(zone) {
+    @rules_out(plan, zone, fare)
+  }
 
-  if fare >= plan.fares[zone] { return none }
+  if fare >= plan.fares[zone] or @is_held(zone) { return none }
   var fares = copy plan.fares
   fares[zone] = fare
   cheaper = @spend_try(fares, edit tries_left) catch NoBalance(_) { return none }
@@ -287,7 +333,7 @@ fn Problem.relieve(self, plan: Plan, zone: Int, edit tries_left: Size) -> Plan? 
   claim if succeeds and result is some(cheaper) { @accepts(cheaper) }
   claim if succeeds and result is none { @is_short_only_if_needed(plan, zone) }
 
-  if not plan.waits[zone].misses(@target) { return none }
+  if @is_held(zone) or not plan.waits[zone].misses(@target) { return none }
   ladder = @tariff.ladder()
   for at, fare in ladder {
     invariant spends(old tries_left, tries_left)
@@ -327,6 +373,7 @@ fn Problem.relieve_all(self, plan: Plan, edit tries_left: Size) -> Plan? {
 }
 
 pub fn Problem.find_fares(self, tries: Size = max_tries) -> Plan {
+  proved require @allows_held_fares()
   claim if succeeds { @accepts(result) }
   claim if succeeds {
     every at in 0..result.fares.size { @needs_fare(result, at) }
@@ -340,8 +387,8 @@ pub fn Problem.find_fares(self, tries: Size = max_tries) -> Plan {
   claim Problem.try_fares.calls.size <= tries
 
   var fineness = first_fineness, tries_left = tries
-  var plan = @climb(List.filled(@city.zones.size, @tariff.lowest()), fineness, edit tries_left)
-  while plan.fares.any(fare => @stride(fare, fineness) > 1) {
+  var plan = @climb(@first_fares(), fineness, edit tries_left)
+  while @has_long_strides(plan, fineness) {
     invariant spends(tries, tries_left)
 
     fineness *= refinement

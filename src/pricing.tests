@@ -1,6 +1,7 @@
 import ./city { Zone }
 import ./samples {
-  Case, Riders, city_of, one_zone, plausible_case, thrifty_case, wild_case, with_fleet,
+  Case, Riders, city_of, drawn_held_fares, one_zone, plausible_case, rival_case, thrifty_case,
+  wild_case, with_fleet,
 }
 
 const usual = Tariff { floor: 5_000, ceiling: 30_000, step: 500 }
@@ -100,9 +101,15 @@ fn check_plan(problem: Problem) {
     if wait.misses(6.0) { expect waits[at] > 6.0 } else { expect waits[at] < 6.001 }
   }
 
-  // After any one cut, that zone misses the target, or one that met it before does. A short zone's
-  // cut may be of any length.
+  // After any one cut in a free zone, that zone misses the target, or one that met it before does.
+  // A short zone's cut may be of any length.
   for cut, fare in fares {
+    if problem.held.get(problem.city.zones[cut].name) is some(held) {
+      expect fare == held
+      continue
+    }
+
+    expect not plan.waits[cut].misses(6.0) or fare + problem.tariff.step > problem.tariff.ceiling
     var lower_fares: List<Int> = [fare - problem.tariff.step]
     if plan.waits[cut].misses(6.0) { lower_fares += spaced_below(fare, problem.tariff) }
     for lower in lower_fares {
@@ -310,5 +317,80 @@ test "a short zone is tried again once another's fare has come down" {
   // No fare works for the first zone until the last has Rp 11,000, which can then be trimmed.
   problem = Problem { city, conditions, tariff: roomy, target: 6.0 }
   expect problem.find_fares().fares == [11_000, 25_000, 60_000, 60_000, 10_000]
+  check_plan(problem)
+}
+
+fn holding(take problem: Problem, fares: [(Int, Int)]) -> Problem {
+  for (zone, fare) in fares { problem.held[problem.city.zones[zone].name] = fare }
+  problem
+}
+
+test "a held fare stays, whether it's too low, too high or short, and takes one try" {
+  (fleet, fare, misses) = each((50, 10_000, true), (50, 25_000, false), (30, 30_000, true))
+  problem = holding(problem_in(one_zone(price_sensitivity: 1.0), fleet), [(0, fare)])
+  plan = problem.find_fares(tries: 1)
+  expect plan.fares == [fare] and plan.waits[0].misses(4.0) == misses
+}
+
+test "held fares stay, and no free fare could be a step lower" (
+  seed: Int,
+  size: ZoneCount,
+  step: Step,
+) {
+  set_time_limit(120s)
+  case = each(plausible_case(seed, size), wild_case(seed, size), thrifty_case(seed, size))
+  problem = problem_of(case, step)
+  check_plan(Problem { ..problem, held: drawn_held_fares(problem.city, problem.tariff, ~seed) })
+}
+
+// The ticket's words, with no strides: only a free zone's own wait raises its fare, and a step
+// comes off unless that zone would miss, or any other that met the target.
+fn plain_fares(problem: Problem) -> List<Int> {
+  (zones, step) = (problem.city.zones, problem.tariff.step)
+  free = List.filled_by(zones.size, at => at).filter(at => not problem.held.has(zones[at].name))
+  var fares = zones.map(zone => Int(problem.held.get(zone.name) else problem.tariff.lowest()))
+  loop {
+    misses = misses_at(problem, fares)
+    rising = free.filter(at => misses[at] and fares[at] + step <= problem.tariff.ceiling)
+    if rising.is_empty() { break }
+    for at in rising { fares[at] += step }
+  }
+
+  loop {
+    before = copy fares
+    for cut in free {
+      while fares[cut] - step >= problem.tariff.floor {
+        var lower = copy fares
+        lower[cut] -= step
+        (now, after) = (misses_at(problem, fares), misses_at(problem, lower))
+        if any at in 0..zones.size { after[at] and (at == cut or not now[at]) } { break }
+        fares = lower
+      }
+    }
+
+    if fares == before { return fares }
+  }
+}
+
+fn misses_at(problem: Problem, fares: [Int]) -> List<Bool> {
+  problem.try_fares(fares.map(fare => Rupiah(fare))).waits.map(wait => wait.misses(problem.target))
+}
+
+test "around held fares, free zones get the fares that a plain search gives them" {
+  seed = each(0..60)
+  var problem = problem_of(plausible_case(seed, 4).with_riders(:varied, seed), :usual)
+  problem.held = drawn_held_fares(problem.city, problem.tariff, ~seed)
+  expect problem.find_fares().fares.map(fare => Int(fare)) == plain_fares(problem)
+}
+
+test "fares aren't brought down together at the cost of a held zone that met the target" {
+  // The climb ends on Rp 18,050 and 15,280. At Rp 17,650 and 15,080, both free zones would still
+  // meet the target, but the held one wouldn't.
+  rivals = problem_of(rival_case(86, 3).with_riders(:varied, 86), :fine)
+  tariff = Tariff { floor: 8_000, ceiling: 60_000, step: 10 }
+  problem = holding(Problem { ..rivals, tariff }, [(2, 9_450)])
+  expect misses_at(problem, [17_650, 15_080, 9_450]) == [false, false, true]
+  plan = problem.find_fares()
+  expect plan.fares == [17_680, 15_090, 9_450] and not plan.waits[2].misses(6.0)
   check_plan(problem)
 }

@@ -1,7 +1,8 @@
 // Cities for the tests to share.
 import random
-import ./city { City, Route, Zone }
+import ./city { City, Route, Rupiah, Zone }
 import ./market { Conditions }
+import ./tariff { Tariff }
 
 // Each route is its trips per hour and its minutes.
 pub fn city_of(routes: [List<(F64, F64)>], price_sensitivity: F64 = 0.0) -> City {
@@ -177,4 +178,16 @@ pub fn twinned(case: Case) -> Case {
     conditions: Conditions { ..case.conditions, fleet: 2 * case.conditions.fleet + 1 },
     fares: case.fares + case.fares,
   }
+}
+
+// Holds about half of a city's zones, some of them at the highest fare that's allowed.
+pub fn drawn_held_fares(city: City, tariff: Tariff, seed: Int) -> Map<Text, Rupiah> {
+  var rng = random.new(seed), held = Map<Text, Rupiah>()
+  (lowest, highest) = (tariff.floor.ceil_div(tariff.step), tariff.ceiling / tariff.step)
+  for zone in city.zones {
+    steps = if rng.chance(0.25) { highest } else { lowest + rng.below(highest - lowest + 1) }
+    if rng.chance(0.5) { held[zone.name] = steps * tariff.step }
+  }
+
+  held
 }
