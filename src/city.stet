@@ -1,6 +1,8 @@
-// A city's zones and the trips between them, read from the team's two CSV files.
+// A city's zones and the trips between them, and any fares that are held, read from the team's CSV
+// files.
 import csv
 import unicode
+import ./tariff { Tariff }
 
 // Money is read as an integer, since a float would take 6.000, which is six thousand, for 6.
 pub type Rupiah = Int where it >= 1, "must be 1 or more"
@@ -32,6 +34,11 @@ pub data BadInput { message: Text }
 
 data RouteRow { from: Name, to: Name, trips_per_hour: NonNegative, minutes: Positive }
 RouteRow is csv.Csv
+
+data HeldRow { zone: Name, fare: Rupiah? }
+HeldRow is csv.Csv
+
+data Header { columns: List<Text>, line: Int }
 
 fn column_name(heading: Str) -> Text { heading.trim().lower_ascii() }
 
@@ -68,8 +75,8 @@ fn without_other_repeats(text: Str, needed: [Text]) -> Text {
   }
 }
 
-// Passes each row to `visit`, with the reader that's at it.
-fn each_row<T: csv.Csv + Owned>(text: Str, visit: fn(csv.Reader, T) fails BadInput) {
+// Passes each row to `visit`, with the reader that's at it. Returns the header, if there is one.
+fn each_row<T: csv.Csv + Owned>(text: Str, visit: fn(csv.Reader, T) fails BadInput) -> Header? {
   sheet = without_other_repeats(with_blank_lines_emptied(text), csv.column_names<T>()) catch e {
     fail BadInput { message: "{e}" }
   }
@@ -77,6 +84,7 @@ fn each_row<T: csv.Csv + Owned>(text: Str, visit: fn(csv.Reader, T) fails BadInp
   var reader = csv.named_reader(sheet, ',') catch e { fail BadInput { message: "{e}" } }
   reader.rename_columns(column_name) catch e { fail BadInput { message: "{e}" } }
 
+  header = Header { columns: reader.names, line: reader.line }
   while (reader.next() catch e { fail BadInput { message: "{e}" } }) {
     if reader.row.all(cell => cell.is_blank()) { continue }  // A spreadsheet saves these as ",,".
     row = reader.decode<T>(csv.RecordOptions { trim_cells: true }) catch e {
@@ -85,6 +93,8 @@ fn each_row<T: csv.Csv + Owned>(text: Str, visit: fn(csv.Reader, T) fails BadInp
 
     visit(reader, row)
   }
+
+  if header.columns.is_empty() { none } else { header }
 }
 
 fn bad_line(line: Int, message: Str) -> BadInput {
@@ -92,19 +102,18 @@ fn bad_line(line: Int, message: Str) -> BadInput {
 }
 
 // An unquoted 12,000 is two cells, and a row that also leaves one out has the right number of them.
-// So this returns the base fare and the cell beside it, if together they spell an amount.
-fn split_base_fare(reader: csv.Reader) -> Text? {
-  column = reader.names.find("base_fare") else panic("the row has been read as a zone")
+// So this fails if a fare and the cell beside it together spell an amount.
+fn refuse_split_fare(reader: csv.Reader, heading: Str) {
+  column = reader.names.find(heading) else panic("the row's fare has been read")
   for comma in max(column, 1)..min(column + 2, reader.row.size) {
     (thousands, units) = (reader.row[comma - 1].trim_start(), reader.row[comma].trim_end())
     if 1 <= thousands.size <= 3
         and units.size == 3
         and (thousands + units).bytes.all(c => c.is_digit()) {
-      return "{thousands},{units}"
+      amount = "{thousands},{units}"
+      fail bad_line(reader.line, "{heading}: {amount} looks like one amount with a thousands mark")
     }
   }
-
-  none
 }
 
 pub spec fn names_differ(zones: [Zone]) -> Bool {
@@ -119,13 +128,10 @@ pub fn read_zones(text: Str) -> List<Zone> {
   claim if succeeds { names_differ(result) }
 
   var zones = List<Zone>(), names = Set<Text>()
-  each_row<Zone>(text, (reader, zone) => {
+  _ = each_row<Zone>(text, (reader, zone) => {
     invariant every listed in zones { names.has(unicode.name_key(listed.name)) }
 
-    if split_base_fare(reader) is some(amount) {
-      fail bad_line(reader.line, "base_fare: {amount} looks like one amount with a thousands mark")
-    }
-
+    refuse_split_fare(reader, "base_fare")
     if not names.add(unicode.name_key(zone.name)) {
       fail bad_line(reader.line, "{zone.name} is listed twice")
     }
@@ -145,7 +151,7 @@ pub fn read_trips(take zones: List<Zone>, text: Str) -> City {
   for at, zone in zones { positions[unicode.name_key(zone.name)] = at }
 
   var listed = Map<(Int, Int), Route>()
-  each_row<RouteRow>(text, (reader, row) => {
+  _ = each_row<RouteRow>(text, (reader, row) => {
     from = positions.get(unicode.name_key(row.from))
       else fail bad_line(reader.line, "{row.from} isn't in the zones file")
     to = positions.get(unicode.name_key(row.to))
@@ -170,6 +176,40 @@ pub fn read_trips(take zones: List<Zone>, text: Str) -> City {
   }
 
   City { zones, routes }
+}
+
+// Returns the fares that are held, by each zone's name as the zones file spells it.
+pub fn read_held_fares(zones: [Zone], tariff: Tariff, text: Str) -> Map<Text, Rupiah> {
+  claim if succeeds {
+    every _, fare in result { tariff.allows(fare) }
+  }
+
+  names = Map.of(zones, zone => (unicode.name_key(zone.name), Text(zone.name)))
+  var held = Map<Text, Rupiah>(), listed = Set<Text>()
+  header = each_row<HeldRow>(text, (reader, row) => {
+    invariant every _, fare in held { tariff.allows(fare) }
+
+    name = names.get(unicode.name_key(row.zone))
+      else fail bad_line(reader.line, "{row.zone} isn't in the zones file")
+    if not listed.add(name) { fail bad_line(reader.line, "{row.zone} is listed twice") }
+    fare = row.fare else return
+    refuse_split_fare(reader, "fare")
+    if fare % tariff.step != 0 {
+      fail bad_line(reader.line, "fare: {fare} isn't a multiple of --step")
+    }
+
+    if fare < tariff.floor { fail bad_line(reader.line, "fare: {fare} is under --floor") }
+    if fare > tariff.ceiling { fail bad_line(reader.line, "fare: {fare} is over --ceiling") }
+    held[name] = fare
+  })
+
+  // A file may have no rows. But one held fare with no header mustn't pass for a header alone.
+  if header is some(Header { columns, line })
+      and csv.column_names<HeldRow>().first_where(name => not columns.has(name)) is some(missing) {
+    fail bad_line(line, "{missing}: there's no column with this name")
+  }
+
+  held
 }
 
 // The requests that start in a zone each hour, at its base fare.

@@ -227,3 +227,75 @@ test "a bad row among lines of spaces is refused just as it is among empty ones"
   expect "{header_error(among_empty)} ".contains("on line {line} ")
   expect header_error(with_blanks(rows, blanks, seed)) == header_error(among_empty)
 }
+
+const usual = Tariff { floor: 8_200, ceiling: 30_300, step: 500 }
+
+fn held_in(text: Str, allowed: Tariff = usual) -> Map<Text, Rupiah> {
+  zones = read_zones(zones_header + "Kota,10000,0.5\nDepok,15000,1\nKota Tua,9000,1\n")
+  read_held_fares(zones, allowed, text)
+}
+
+fn held_error(text: Str, allowed: Tariff = usual) -> Text {
+  _ = held_in(text, allowed) catch e { return e.message }
+  "accepted"
+}
+
+test "a zone with a fare is held, and one that's left out or blank is free" {
+  text = "\u{feff}Fare,note, Zone,note\r\n 8500 ,a, KOTA tua ,b\r\n \t\r\n,,,\r\n ,c,Depok,d\r\n"
+  expect held_in(text) == Map.of_pairs([("Kota Tua", 8_500)])
+  expect held_in("zone,fare\nDepok,30000\nKota,9000")
+    == Map.of_pairs([("Kota", 9_000), ("Depok", 30_000)])
+}
+
+test "a file may hold no zones" {
+  expect held_in(each("", " \n", "zone,fare", "zone,fare\n,\n", "zone,fare\nKota,\n")).is_empty()
+}
+
+test "a bad held fare is refused, on its line" {
+  (rows, message) = each(
+    ("Bogor,9000", "Bogor isn't in the zones file, on line 3"),
+    ("Bogor,", "Bogor isn't in the zones file, on line 3"),
+    ("Kota,9000\nKOTA,9000", "KOTA is listed twice, on line 4"),
+    ("Kota,\nKota,9000", "Kota is listed twice, on line 4"),
+    ("Kota,9000\nKota,", "Kota is listed twice, on line 4"),
+    (",9000", "zone: can't be blank, on line 3"),
+    ("Kota", "a row has a different number of cells than the header, on line 3"),
+    ("Kota,9000.5", "fare: must be a whole number, on line 3"),
+    ("Kota,9.000", "fare: must be a whole number, on line 3"),
+    ("Kota,0", "fare: must be 1 or more, on line 3"),
+    ("Kota,8200", "fare: 8200 isn't a multiple of --step, on line 3"),
+    ("Kota,8000", "fare: 8000 is under --floor, on line 3"),
+    ("Kota,30500", "fare: 30500 is over --ceiling, on line 3"),
+  )
+  expect held_error("zone,fare\n  \n{rows}\n") == message
+}
+
+test "held fares without their header are refused, and never ignored" {
+  (text, message) = each(
+    ("Kota,9000\n", "zone: there's no column with this name, on line 1"),
+    ("\n \nKota,9000\n", "zone: there's no column with this name, on line 3"),
+    ("zone,price\n", "fare: there's no column with this name, on line 1"),
+    (
+      "zone,price\nKota,9000\n",
+      "fare: there's no column with this name (no field matches 'price'), on line 2",
+    ),
+    ("zone,fare,Fare\nKota,9000,\n", "two columns have the same name, on line 1"),
+  )
+  expect held_error(text) == message
+}
+
+test "a held fare with commas is refused, even where any smaller fare is allowed" (
+  amount: Thousands,
+) {
+  any_fare = Tariff { floor: 1, ceiling: Int.max_value(), step: 1 }
+  marked = amount.with_commas()
+  text = each(
+    "zone,fare\nKota,{marked}",
+    "zone,fare\nKota,\"{marked}\"",
+    "zone,fare,note\nKota,{marked}",
+    "zone,note,fare\nKota,{marked}",
+    "zone,fare,note,id\nKota,{marked}",
+    "zone,note,id,fare\nKota,{marked}",
+  )
+  expect held_error(text, any_fare).ends_with("on line 2")
+}
