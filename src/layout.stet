@@ -83,7 +83,14 @@ spec fn shows_zone(row: [Text], zone: ZoneLine) -> Bool {
     and row[0] == zone.name
     and reads_as(row[1], zone.fare)
     and shows_wait(row[2], zone.wait)
-    and if zone.is_short { row.size == 8 and row[7] == "short of drivers" } else { row.size == 7 }
+    and match (zone.is_held, zone.verdict) {
+      (false, :meets_target) => row.size == 7
+      (false, :over_target) => row.size == 8 and row[7] == "over the target"
+      (false, :short) => row.size == 8 and row[7] == "short of drivers"
+      (true, :meets_target) => row.size == 8 and row[7] == "held"
+      (true, :over_target) => row.size == 8 and row[7] == "held, over the target"
+      (true, :short) => row.size == 8 and row[7] == "held, short of drivers"
+    }
 }
 
 fn zone_row(zone: ZoneLine) -> List<Text> {
@@ -91,7 +98,13 @@ fn zone_row(zone: ZoneLine) -> List<Text> {
 
   var row: List<Text> = [zone.name, number_cell(zone.fare), wait_cell(zone.wait)]
   row += demand_cells(zone.demand)
-  if zone.is_short { row.push("short of drivers") }
+  held = if zone.is_held { "held, " } else { "" }
+  match zone.verdict {
+    :meets_target => if zone.is_held { row.push("held") }
+    :over_target => row.push("{held}over the target")
+    :short => row.push("{held}short of drivers")
+  }
+
   row
 }
 
@@ -192,11 +205,24 @@ fn driver_rows(report: Report) -> List<List<Text>> {
   rows
 }
 
+spec fn lists(cell: [u8], names: [Text]) -> Bool {
+  if names.is_empty() { cell == "no zones" } else { cell == names.join(", ") }
+}
+
+fn names_cell(names: [Text]) -> Text {
+  claim lists(result, names)
+
+  if names.is_empty() { "no zones" } else { names.join(", ") }
+}
+
 fn summary_rows(report: Report) -> List<List<Text>> {
-  // The last row names each zone that's short, and no other.
-  spec names = report.zones.filter(zone => zone.is_short).map(zone => zone.name)
-  claim result.size == 3 and result[2].size == 2
-  claim if names.is_empty() { result[2][1] == "no zones" } else { result[2][1] == names.join(", ") }
+  // The third row names each zone that's short, and no other. A fourth does so for those that are
+  // over the target, if there are any.
+  spec short_names = report.zones.filter(zone => zone.verdict is :short).map(zone => zone.name)
+  spec over_names = report.zones.filter(zone => zone.verdict is :over_target).map(zone => zone.name)
+  claim result.size == if over_names.is_empty() { 3 } else { 4 }
+  claim result[2].size == 2 and lists(result[2][1], short_names)
+  claim if not over_names.is_empty() { result[3].size == 2 and lists(result[3][1], over_names) }
 
   earnings = match report.earnings {
     some(hour) =>
@@ -206,10 +232,14 @@ fn summary_rows(report: Report) -> List<List<Text>> {
 
   demand = report.total_demand()
   unserved = "{demand.unserved().with_commas()} of {demand.requests.with_commas()} requests an hour"
-  short = report.zones.filter(zone => zone.is_short).map(zone => zone.name)
-  [
+  short = report.zones.filter(zone => zone.verdict is :short).map(zone => zone.name)
+  over = report.zones.filter(zone => zone.verdict is :over_target).map(zone => zone.name)
+  var rows: List<List<Text>> = [
     ["Driver earnings:", earnings],
     ["Unserved demand:", unserved],
-    ["Short of drivers:", if short.is_empty() { "no zones" } else { short.join(", ") }],
+    ["Short of drivers:", names_cell(short)],
   ]
+
+  if not over.is_empty() { rows.push(["Over the target:", names_cell(over)]) }
+  rows
 }

@@ -5,8 +5,9 @@ fn report_on(names: [Text]) -> Report {
     zones: List.filled_by(names.size, at => ZoneLine {
       name: names[at],
       fare: 10_000 + at,
+      is_held: false,
       wait: :minutes(4.0),
-      is_short: false,
+      verdict: :meets_target,
       demand: Demand { requests: 9, served: 7, priced_out: 1 },
     }),
     drivers: Headcount {

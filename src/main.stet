@@ -1,7 +1,7 @@
 import cli
 import io
 import system
-import ./city { City, NonNegative, Positive, Rupiah, RupiahOrZero }
+import ./city { City, NonNegative, Positive, Rupiah, RupiahOrZero, Zone }
 import ./equilibrium { NoBalance }
 import ./layout
 import ./market { Conditions, Fleet }
@@ -11,17 +11,18 @@ import ./tariff { Tariff }
 
 // Finds zone fares at which riders' demand and drivers' choices of where to wait balance.
 data Options {
-  zones: cli.File,              // a CSV file with the columns zone, base_fare and price_sensitivity
-  trips: cli.File,              // a CSV file with the columns from, to, trips_per_hour and minutes
-  fleet: Fleet,                 // the number of drivers
-  fuel: RupiahOrZero,           // the cost of fuel for an hour on the road
-  floor: Rupiah,                // the lowest fare
-  ceiling: Rupiah,              // the highest fare
-  step: Rupiah,                 // fares are multiples of this
-  target_wait: Minutes,         // the longest acceptable pickup wait, to a tenth of a minute
-  pickup: NonNegative = 2.0,    // the ride to a rider, once a driver is found
-  patience: Positive = 15.0,    // the search for a driver at which half of the riders give up
+  zones: cli.File,  // a CSV file with the columns zone, base_fare and price_sensitivity
+  trips: cli.File,  // a CSV file with the columns from, to, trips_per_hour and minutes
+  fleet: Fleet,  // the number of drivers
+  fuel: RupiahOrZero,  // the cost of fuel for an hour on the road
+  floor: Rupiah,  // the lowest fare
+  ceiling: Rupiah,  // the highest fare
+  step: Rupiah,  // fares are multiples of this
+  target_wait: Minutes,  // the longest acceptable pickup wait, to a tenth of a minute
+  pickup: NonNegative = 2.0,  // the ride to a rider, once a driver is found
+  patience: Positive = 15.0,  // the search for a driver at which half of the riders give up
   min_earnings: Rupiah = 1000,  // drivers go offline rather than earn less in an hour
+  hold: cli.File?,  // a CSV file with the columns zone and fare, for fares that can't move
 }
   where floor <= ceiling, "--floor is above --ceiling",
     floor <= ceiling / step * step, "no multiple of --step is between --floor and --ceiling",
@@ -39,6 +40,7 @@ Options is cli.Cli {
   pickup as "--pickup MINUTES"
   patience as "--patience MINUTES"
   min_earnings as "--min-earnings RP"
+  hold as "--hold FILE"
 }
 
 data Failure { exit_code: u8, message: Text }
@@ -58,6 +60,11 @@ fn read_city(options: Options) -> City {
   city.read_trips(zones, trips_text) catch e { fail bad_file(options.trips, e) }
 }
 
+fn read_held_fares(file: cli.File, zones: [Zone], tariff: Tariff) -> Map<Text, Rupiah> {
+  text = read_file(file)
+  city.read_held_fares(zones, tariff, text) catch e { fail bad_file(file, e) }
+}
+
 // Whether each of the problem's settings is the one that was asked for.
 spec fn follows(problem: Problem, options: Options) -> Bool {
   conditions = problem.conditions
@@ -74,12 +81,18 @@ spec fn follows(problem: Problem, options: Options) -> Bool {
 
 fn read_problem(options: Options) -> Problem {
   claim if succeeds {
-    follows(result, options) and city.names_differ(result.city.zones)
+    follows(result, options) and city.names_differ(result.city.zones) and result.allows_held_fares()
+  }
+
+  // The held fares are those that were read, and there are none without --hold.
+  claim if succeeds and options.hold is none { result.held.is_empty() }
+  claim if succeeds and options.hold is not none {
+    any city.read_held_fares(_, _, _) returned held { identical(result.held, held) }
   }
 
   claim if fails failure { failure.exit_code == 2 }
 
-  Problem {
+  var problem = Problem {
     city: read_city(options),
     conditions: Conditions {
       fleet: options.fleet,
@@ -91,6 +104,12 @@ fn read_problem(options: Options) -> Problem {
     tariff: Tariff { floor: options.floor, ceiling: options.ceiling, step: options.step },
     target: options.target_wait,
   }
+
+  if options.hold is some(file) {
+    problem.held = read_held_fares(file, problem.city.zones, problem.tariff)
+  }
+
+  problem
 }
 
 fn run(options: Options) {

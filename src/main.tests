@@ -523,6 +523,118 @@ test "fares that can't come down one at a time are brought down together" with s
   })
 }
 
+// Runs a city of three zones, with `held` as the file of held fares.
+fn run_held(held: Str, options: Str = "--hold held") -> CommandResult {
+  trip_rows = """
+    Sudirman,Sudirman,300,10; Sudirman,Kemang,60,17; Sudirman,Depok,10,36
+    Kemang,Sudirman,420,20; Kemang,Kemang,210,11; Kemang,Depok,40,26
+    Depok,Sudirman,480,45; Depok,Kemang,260,32; Depok,Depok,320,14
+    """
+  write_file("held", held)
+  run_city(
+    ["Sudirman,12000,0.5", "Kemang,14000,0.6", "Depok,22000,1.1"],
+    rows_of(trip_rows),
+    "--fleet 1250 --fuel 6000 --floor 10000 --ceiling 35000 --step 1000 --target-wait 5 {options}",
+  )
+}
+
+test "a zone is held at its fare, and one whose fare is blank is free" with scenarios {
+  stdout = """
+    Zone       Fare (Rp)  Wait (min)  Requests/h  Served/h  Unserved/h  Priced out/h
+    Sudirman      10,000         3.1         405       379          26             0
+    Kemang        20,000         3.0         541       510          31           129  held
+    Depok         27,000         4.5         846       727         119           214
+    All zones                              1,792     1,616         176           343
+
+    Zone      Waiting  On a ride  Riding in empty  Drivers
+    Sudirman       90         87                0      177
+    Kemang        147        166               31      344
+    Depok          32        417              280      729
+    Fleet         269        670              311    1,250
+
+    Driver earnings:   Rp 22,171 an hour, after Rp 4,713 of fuel
+    Unserved demand:   176 of 1,792 requests an hour
+    Short of drivers:  no zones
+
+    """
+  with_tool(() => {
+    expect run_held("Fare,note,Zone\n,let it float,Depok\n  \n20000,promised until June, KEMANG \n")
+      == CommandResult { stdout }
+  })
+}
+
+test "a held zone that misses the target is over it, and isn't short" with scenarios {
+  stdout = """
+    Zone       Fare (Rp)  Wait (min)  Requests/h  Served/h  Unserved/h  Priced out/h
+    Sudirman      10,000         2.9         405       383          22             0
+    Kemang        12,000         4.5         735       630         105             0
+    Depok         22,000         7.4       1,060       783         277             0  held, over the target
+    All zones                              2,200     1,796         404             0
+
+    Zone      Waiting  On a ride  Riding in empty  Drivers
+    Sudirman      131         88                0      219
+    Kemang         19        205               51      275
+    Depok           7        450              299      756
+    Fleet         157        743              350    1,250
+
+    Driver earnings:   Rp 17,650 an hour, after Rp 5,247 of fuel
+    Unserved demand:   404 of 2,200 requests an hour
+    Short of drivers:  no zones
+    Over the target:   Depok
+
+    """
+  with_tool(() => {
+    expect run_held("zone,fare\nDepok,22000\n") == CommandResult { stdout }
+  })
+}
+
+test "a zone that's held at the highest fare is short, though a lower one would serve it"
+    with scenarios {
+  trip_rows = "Ancol,Ancol,12.7,13; Ancol,Bogor,5.7,50; Bogor,Ancol,159.9,50; Bogor,Bogor,0,13"
+  options = "--fleet 161 --fuel 3000 --floor 8000 --ceiling 40300 --step 500 --target-wait 9.6"
+    + " --patience 30 --min-earnings 15000 --hold held"
+  stdout = """
+    Zone       Fare (Rp)  Wait (min)  Requests/h  Served/h  Unserved/h  Priced out/h
+    Ancol         40,000        14.9           1         0           1            17  held, short of drivers
+    Bogor         36,000         9.6          10         8           2           150
+    All zones                                 11         8           3           167
+
+    Zone     Waiting  On a ride  Riding in empty  Drivers
+    Ancol          1          0                0        1
+    Bogor          3          7                7       17
+    Offline                                           143
+    Fleet          4          7                7      161
+
+    Driver earnings:   Rp 15,000 an hour, after Rp 2,337 of fuel
+    Unserved demand:   3 of 11 requests an hour
+    Short of drivers:  Ancol
+
+    """
+  with_tool(() => {
+    write_file("held", "zone,fare\nAncol,40000\n")
+    expect run_city(["Ancol,9000,2.3", "Bogor,12000,2.5"], rows_of(trip_rows), options)
+      == CommandResult { stdout }
+  })
+}
+
+test "an error in the held fares names their file" with scenarios {
+  with_tool(() => {
+    expect run_held("zone,fare\nSudirman,12000\nDepok,24500\n")
+      == refused("held: fare: 24500 isn't a multiple of --step, on line 3")
+    expect run_held("zone,fare\nKemang,15000\n\nSudirman,9000\n")
+      == refused("held: fare: 9000 is under --floor, on line 4")
+    expect run_held("", "--hold lost") == refused("lost: no such file or folder")
+  })
+}
+
+test "holding no zones changes nothing" with scenarios {
+  held = each("", "zone,fare\n", "zone,fare\nDepok,\n")
+  with_tool(() => {
+    free = run_held("", options: "")
+    expect free.exit_code == 0 and run_held(held) == free
+  })
+}
+
 type ZoneTotal = Int where 1 <= it <= 3
 
 // The rows of a city's zones file and of its trips file.

@@ -14,7 +14,17 @@ pub data Demand { requests: Int, served: Int, priced_out: Int }
 
 pub fn Demand.unserved(self) -> Int { @requests - @served }
 
-pub data ZoneLine { name: Text, fare: Int, wait: Wait, is_short: Bool, demand: Demand }
+// A zone that misses the target is short of drivers if its fare can go no higher.
+pub type Verdict = meets_target | over_target | short
+
+pub data ZoneLine {
+  name: Text,
+  fare: Int,
+  is_held: Bool,
+  wait: Wait,
+  verdict: Verdict,
+  demand: Demand,
+}
 
 // Rupiah for one working driver's hour.
 pub data Earnings { after_fuel: Int, fuel: Int }
@@ -82,6 +92,7 @@ proof fn rounding_keeps_order(low: F64, high: F64) {
 // Finds the fares, and reports on them.
 pub fn Report.new(problem: Problem) -> Report {
   spec tariff = problem.tariff
+  proved require problem.allows_held_fares()
   claim if succeeds { result.zones.size == problem.city.zones.size }
   claim if succeeds {
     every at, zone in result.zones { zone.name == problem.city.zones[at].name }
@@ -93,18 +104,33 @@ pub fn Report.new(problem: Problem) -> Report {
     }
   }
 
-  // A zone is short of drivers just if it has none, or its wait is over the target.
+  // A held fare is never changed, and no other is called held.
   claim if succeeds {
     every zone in result.zones {
-      zone.is_short
+      match problem.held.get(zone.name) {
+        some(fare) => zone.is_held and zone.fare == fare
+        none => not zone.is_held
+      }
+    }
+  }
+
+  // A zone misses the target just if it has no drivers, or its wait is over the target.
+  claim if succeeds {
+    every zone in result.zones {
+      (zone.verdict is not :meets_target)
         == (zone.wait is :no_drivers or (zone.wait is :minutes(wait) and wait > problem.target))
     }
   }
 
-  // No zone is left short while there's a higher fare to try.
+  // No zone is called short while there's a higher fare, and only a held one misses at a lower
+  // fare.
   claim if succeeds {
     every zone in result.zones {
-      if zone.is_short { zone.fare + tariff.step > tariff.ceiling }
+      match zone.verdict {
+        :meets_target => true
+        :over_target => zone.is_held and zone.fare + tariff.step <= tariff.ceiling
+        :short => zone.fare + tariff.step > tariff.ceiling
+      }
     }
   }
 
@@ -155,8 +181,9 @@ pub fn Report.new(problem: Problem) -> Report {
     zones: file_order.map(at => ZoneLine {
       name: by_name.city.zones[at].name,
       fare: plan.fares[at],
+      is_held: by_name.is_held(at),
       wait: plan.waits[at],
-      is_short: plan.waits[at].misses(problem.target),
+      verdict: verdict_on(problem, plan.fares[at], plan.waits[at]),
       demand: demands[at],
     }),
     earnings: if drivers.offline < problem.conditions.fleet {
@@ -166,6 +193,11 @@ pub fn Report.new(problem: Problem) -> Report {
     },
     drivers: Headcount { ..drivers, zones: file_order.map(at => drivers.zones[at]) },
   }
+}
+
+fn verdict_on(problem: Problem, fare: Rupiah, wait: Wait) -> Verdict {
+  if not wait.misses(problem.target) { return :meets_target }
+  if problem.tariff.is_highest(fare) { :short } else { :over_target }
 }
 
 // Where each of the positions 0, 1, 2 and so on has gone in `order`.

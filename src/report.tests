@@ -17,7 +17,7 @@ test "earnings are after fuel, over all of a driver's time" {
   report = report_at(commute(), 173, 10_000)
   expect report.earnings == Earnings { after_fuel: 8_740, fuel: 5_133 }
   expect report.total_demand() == Demand { requests: 300, served: 240, priced_out: 0 }
-  expect not report.zones.any(zone => zone.is_short)
+  expect report.zones.all(zone => zone.verdict is :meets_target)
 }
 
 test "only a fare above the base prices riders out" {
@@ -36,7 +36,7 @@ test "half a trip doesn't price a rider out at the base fare" {
 test "when nobody works, there are no earnings and every request is unserved" {
   report = report_at(commute(), 100, 3_000)
   expect report.earnings is none and report.drivers.offline == 100
-  expect report.zones.map(zone => zone.is_short) == [true, false]
+  expect report.zones.map(zone => zone.verdict) == [:short, :meets_target]
   expect report.total_demand().unserved() == 300
 }
 
