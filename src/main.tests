@@ -3,7 +3,7 @@ import random
 import server/scenarios { CommandResult, run_command, start_command, write_file }
 import ./equilibrium { Equilibrium }
 import ./market { Market }
-import ./samples { Case, Riders, plausible_case, twinned, wild_case }
+import ./samples { Case, Riders, drawn_held_fares, plausible_case, twinned, wild_case }
 
 // Everyone rides from Depok to Kota, as in the case that equilibrium.tests works by hand.
 const zones = "zone,base_fare,price_sensitivity\nDepok,10000,0\nKota,10000,0\n"
@@ -892,8 +892,14 @@ fn audit_riders(case: Case, asked: Asked, rows: [List<Text>], found: Equilibrium
 
     expect (row[2] == "no riders") == (counted == 0.0)
     expect row[2] != "no drivers" or found.zones[at].drivers() < 0.5
-    expect row[7..].join("") == if misses { "short of drivers" } else { "" }
-    expect not misses or fare + asked.step > asked.ceiling
+    is_highest = fare + asked.step > asked.ceiling
+    if asked.held.get(zone.name) is some(held) {
+      remark = if is_highest { "held, short of drivers" } else { "held, over the target" }
+      expect fare == held and row[7..].join("") == if misses { remark } else { "held" }
+    } else {
+      expect row[7..].join("") == if misses { "short of drivers" } else { "" }
+      expect not misses or is_highest
+    }
   }
 
   size = case.city.zones.size
@@ -922,7 +928,13 @@ fn audit_drivers(case: Case, rows: [List<Text>], found: Equilibrium) {
   if offline > 0 { expect rows[size] == ["Offline", offline.with_commas()] }
 }
 
-data Asked { floor: Int, ceiling: Int, step: Int, target_tenths: Int }
+data Asked {
+  floor: Int,
+  ceiling: Int,
+  step: Int,
+  target_tenths: Int,
+  held: Map<Text, Rupiah> = Map(),
+}
 
 fn audit_output(case: Case, asked: Asked, output: Str) {
   [riders, drivers, summary] =
@@ -945,12 +957,16 @@ fn audit_output(case: Case, asked: Asked, output: Str) {
 
   totals = riders[1 + size]
   expect summary[1][1] == "{totals[3]} of {totals[1]} requests an hour"
-  short = zone_rows.filter(row => row.size == 8).map(row => row[0])
+  short =
+    zone_rows.filter(row => row[7..].join("").ends_with("short of drivers")).map(row => row[0])
   expect summary[2][1] == if short.is_empty() { "no zones" } else { short.join(", ") }
+  over = zone_rows.filter(row => row[7..].join("").ends_with("over the target")).map(row => row[0])
+  expect summary.size == if over.is_empty() { 3 } else { 4 }
+  if not over.is_empty() { expect summary[3] == ["Over the target:", over.join(", ")] }
 }
 
-// Draws every option, and runs the program on the case's city.
-fn audit_run(take case: Case, seed: Int) {
+// Draws every option, and makes the case's conditions agree with them.
+fn draw_options(edit case: Case, seed: Int) -> (Asked, Text) {
   var rng = random.new(seed)
   edit conditions = case.conditions
   conditions.fuel_per_hour = conditions.fuel_per_hour.round() + F64(rng.below(1_000))
@@ -969,6 +985,12 @@ fn audit_run(take case: Case, seed: Int) {
     + " --min-earnings {conditions.min_earnings_per_hour} --pickup {conditions.pickup_minutes}"
     + " --patience {conditions.patience_minutes} --floor {asked.floor} --ceiling {asked.ceiling}"
     + " --step {asked.step} --target-wait {F64(asked.target_tenths) / 10.0}"
+  (asked, options)
+}
+
+// Draws every option, and runs the program on the case's city.
+fn audit_run(take case: Case, seed: Int) {
+  (asked, options) = draw_options(edit case, seed)
   (zone_rows, trip_rows) = file_rows(case.city)
   with_tool(() => {
     result = run_city(zone_rows, trip_rows, options)
@@ -992,4 +1014,59 @@ test "every printed number follows from the files, the options and the fares" (
 test "so does every number for a city of 12 zones" with scenarios {
   seed = each(1, 2, 3)
   audit_run(plausible_case(seed, 12).with_riders(:varied, seed), seed)
+}
+
+// Its zones aren't listed in order of name, and some of them are held.
+fn held_case(seed: Int, size: Size, is_wild: Bool) -> (Case, Asked, Text) {
+  drawn = if is_wild { wild_case(seed, size) } else { plausible_case(seed, size) }
+  var case = drawn.with_riders(:varied, seed), rng = random.new(seed)
+  names = rng.sample(case.city.zones.map(zone => zone.name), size)
+  for at, edit zone in case.city.zones { zone.name = names[at] }
+  (asked, options) = draw_options(edit case, seed)
+  tariff = Tariff { floor: asked.floor, ceiling: asked.ceiling, step: asked.step }
+  held = drawn_held_fares(case.city, tariff, ~seed)
+  (case, Asked { ..asked, held }, options)
+}
+
+fn write_held(rows: [Text]) { write_file("held", "zone,fare\n" + rows.join("\n")) }
+
+test "so does every number around held fares, whatever the order of their rows" (
+  seed: Int,
+  size: AuditedZones,
+  is_wild: Bool,
+) with scenarios {
+  (case, asked, options) = held_case(seed, size, is_wild)
+  (zone_rows, trip_rows) = file_rows(case.city)
+  held_rows = asked.held.map((name, fare) => "{name},{fare}")
+  with_tool(() => {
+    write_held(held_rows)
+    result = run_city(zone_rows, trip_rows, "{options} --hold held")
+    expect result.exit_code == 0 and result.stderr == ""
+    audit_output(case, asked, result.stdout)
+
+    write_held(held_rows.reversed())
+    expect run_command("zones trips {options} --hold held") == result
+  })
+}
+
+fn without_held_marks(output: Str) -> Text { output.replace("held, ", "").replace("  held", "") }
+
+test "holding every zone at the fares of a report gives that report again" (
+  seed: Int,
+  size: AuditedZones,
+  is_wild: Bool,
+) with scenarios {
+  (case, asked, options) = held_case(seed, size, is_wild)
+  (zone_rows, trip_rows) = file_rows(case.city)
+  hold = each("", "--hold held")
+  with_tool(() => {
+    write_held(asked.held.map((name, fare) => "{name},{fare}"))
+    first = run_city(zone_rows, trip_rows, "{options} {hold}")
+    expect first.exit_code == 0
+
+    write_held(cells_of(first.stdout)[1..1 + size].map(row => "{row[0]},{number(row[1])}"))
+    again = run_command("zones trips {options} --hold held")
+    expect again.stdout.count("  held") == size
+    expect without_held_marks(again.stdout) == without_held_marks(first.stdout)
+  })
 }
