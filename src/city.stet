@@ -217,6 +217,8 @@ pub fn City.base_requests(self, zone: Int) -> F64 {
   @routes[zone].sum(route => route.trips_per_hour)
 }
 
+pub fn City.base_fares(self) -> List<Rupiah> { @zones.map(zone => zone.base_fare) }
+
 // The positions of the zones, in order of name. Names are compared as they're matched, so none tie.
 pub fn City.name_order(self) -> List<Int> {
   claim is_permutation(result, range_list(0, @zones.size))

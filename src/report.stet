@@ -168,11 +168,46 @@ pub fn Report.new(problem: Problem) -> Report {
     }
   }
 
-  // The order of the zones decides which fare is trimmed first, who wins a tie, and how floats
-  // round. So every number is worked out in order of name, and only then put in the file's order.
+  report_on(problem, problem.in_name_order().find_fares())
+}
+
+// Reports on the base fares as they are, whatever the tariff allows, and with no zone held.
+pub fn Report.today(problem: Problem) -> Report {
+  spec by_name = problem.in_name_order()
+  claim if succeeds {
+    result.zones.size == problem.city.zones.size and every at, zone in problem.city.zones {
+      result.zones[at].name == zone.name and result.zones[at].fare == zone.base_fare
+    }
+  }
+
+  claim if succeeds {
+    by_name.try_fares(by_name.city.base_fares()) returns plan
+      and result.describes(by_name, plan, problem.city.name_order())
+  }
+
+  claim if succeeds {
+    every zone in result.zones {
+      (zone.verdict is not :meets_target)
+        == (zone.wait is :no_drivers or (zone.wait is :minutes(wait) and wait > problem.target))
+    }
+  }
+
+  claim if succeeds {
+    headcount.drivers_in(result.drivers.zones) + result.drivers.offline == problem.conditions.fleet
+  }
+
+  sorted = problem.in_name_order()
+  report_on(Problem { ..problem, held: Map() }, sorted.try_fares(sorted.city.base_fares()))
+}
+
+// The order of the zones decides which fare is trimmed first, who wins a tie, and how floats round.
+// So `plan` and every number are worked out in order of name, and only then put in the file's
+// order.
+fn report_on(problem: Problem, plan: Plan) -> Report {
+  proved require plan.fares.size == problem.city.zones.size
+
   order = problem.city.name_order()
   by_name = problem.in_name_order()
-  plan = by_name.find_fares()
   demands = demands_of(by_name, plan.fares, plan.outcome)
   drivers = headcount.count_drivers(plan.outcome, problem.conditions.fleet)
 

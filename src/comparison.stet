@@ -1,0 +1,142 @@
+// How a report differs from today, when every zone charges its base fare.
+import ./headcount
+import ./pricing { Problem, Wait }
+import ./report { Report, TooLarge }
+
+// One of today's numbers, and what has to be added to it to make the report's.
+pub data Figure { today: Int, change: Int }
+
+pub data ZoneChange {
+  name: Text,
+  fare: Figure,
+  wait_today: Wait,
+  misses_today: Bool,
+  served: Figure,
+  drivers: Figure,
+}
+
+pub data Comparison {
+  zones: List<ZoneChange>,
+  offline: Figure,
+  served: Figure,
+  drivers: Figure,        // With those who are offline.
+  earnings_today: Int?,   // It's none if today's whole fleet is offline.
+  earnings_change: Int?,  // It's none if either side's is.
+  fares_paid: Figure,
+  unserved: Figure,
+  requests_today: Int,
+}
+
+pub spec fn Figure.leads(self, today: Int, planned: Int) -> Bool {
+  @today == today and @today + @change == planned
+}
+
+spec fn paid_in(report: Report) -> Int { report.zones.sum(zone => zone.fare * zone.demand.served) }
+
+spec fn served_in(report: Report) -> Int { report.zones.sum(zone => zone.demand.served) }
+
+spec fn requests_in(report: Report) -> Int { report.zones.sum(zone => zone.demand.requests) }
+
+spec fn fleet_in(report: Report) -> Int {
+  headcount.drivers_in(report.drivers.zones) + report.drivers.offline
+}
+
+// Whether each of today's numbers is in the comparison, and with its change makes the planned one.
+pub spec fn Comparison.leads(self, today: Report, planned: Report) -> Bool {
+  size = @zones.size
+  [today.zones.size, today.drivers.zones.size, planned.zones.size, planned.drivers.zones.size].all(
+    n => n == size
+  )
+    and (every at, zone in @zones {
+      (before, after) = (today.zones[at], planned.zones[at])
+      (had, has) = (today.drivers.zones[at], planned.drivers.zones[at])
+      zone.name == before.name
+        and zone.name == after.name
+        and zone.fare.leads(before.fare, after.fare)
+        and zone.wait_today == before.wait
+        and zone.misses_today == (before.verdict is not :meets_target)
+        and zone.served.leads(before.demand.served, after.demand.served)
+        and zone.drivers.leads(
+          had.waiting + had.with_rider + had.riding_in,
+          has.waiting + has.with_rider + has.riding_in,
+        )
+    })
+    and @offline.leads(today.drivers.offline, planned.drivers.offline)
+    and @served.leads(served_in(today), served_in(planned))
+    and @drivers.leads(fleet_in(today), fleet_in(planned))
+    and @fares_paid.leads(paid_in(today), paid_in(planned))
+    and @requests_today == requests_in(today)
+    and @unserved.leads(
+      requests_in(today) - served_in(today),
+      requests_in(planned) - served_in(planned),
+    )
+    and @earnings_today == today.earnings?.after_fuel
+    and match (today.earnings, planned.earnings) {
+      (some(before), some(after)) =>
+        @earnings_change is some(change) and before.after_fuel + change == after.after_fuel
+      else => @earnings_change is none
+    }
+}
+
+fn figure(today: i128, planned: i128) -> Figure {
+  claim if succeeds { result.leads(today, planned) }
+
+  Figure {
+    today: Int.of(today) else fail TooLarge {},
+    change: Int.of(planned - today) else fail TooLarge {},
+  }
+}
+
+fn fares_paid(report: Report) -> i128 {
+  claim result == paid_in(report)
+
+  report.zones.sum(zone => i128(zone.fare) * i128(zone.demand.served))
+}
+
+fn all_drivers(report: Report) -> Int {
+  claim result == fleet_in(report)
+
+  report.drivers.zones.sum(count => count.total()) + report.drivers.offline
+}
+
+// `planned` is the report on the same problem.
+pub fn Comparison.new(problem: Problem, planned: Report) -> Comparison {
+  proved require planned.zones.size == problem.city.zones.size
+  proved require planned.drivers.zones.size == planned.zones.size
+  proved require every at, zone in planned.zones { zone.name == problem.city.zones[at].name }
+  claim if succeeds {
+    Report.today(problem) returns today and result.leads(today, planned)
+  }
+
+  // Today's drivers, with those offline, add up exactly to the fleet.
+  claim if succeeds {
+    result.zones.sum(zone => zone.drivers.today) + result.offline.today == problem.conditions.fleet
+      and result.drivers.today == problem.conditions.fleet
+  }
+
+  today = Report.today(problem)
+  zones = List.filled_by(planned.zones.size, at => ZoneChange {
+    name: today.zones[at].name,
+    fare: figure(today.zones[at].fare, planned.zones[at].fare),
+    wait_today: today.zones[at].wait,
+    misses_today: today.zones[at].verdict is not :meets_target,
+    served: figure(today.zones[at].demand.served, planned.zones[at].demand.served),
+    drivers: figure(today.drivers.zones[at].total(), planned.drivers.zones[at].total()),
+  })
+
+  (demand_today, demand) = (today.total_demand(), planned.total_demand())
+  Comparison {
+    zones,
+    offline: figure(today.drivers.offline, planned.drivers.offline),
+    served: figure(demand_today.served, demand.served),
+    drivers: figure(all_drivers(today), all_drivers(planned)),
+    earnings_today: today.earnings?.after_fuel,
+    earnings_change: match (today.earnings, planned.earnings) {
+      (some(before), some(after)) => figure(before.after_fuel, after.after_fuel).change
+      else => none
+    },
+    fares_paid: figure(fares_paid(today), fares_paid(planned)),
+    unserved: figure(demand_today.unserved(), demand.unserved()),
+    requests_today: demand_today.requests,
+  }
+}
