@@ -2,6 +2,7 @@ import cli
 import io
 import system
 import ./city { City, NonNegative, Positive, Rupiah, RupiahOrZero, Zone }
+import ./comparison { Comparison }
 import ./equilibrium { NoBalance }
 import ./layout
 import ./market { Conditions, Fleet }
@@ -23,6 +24,7 @@ data Options {
   patience: Positive = 15.0,  // the search for a driver at which half of the riders give up
   min_earnings: Rupiah = 1000,  // drivers go offline rather than earn less in an hour
   hold: cli.File?,  // a CSV file with the columns zone and fare, for fares that can't move
+  compare: Bool,  // also show today, with every zone at its base fare, and what changes
 }
   where floor <= ceiling, "--floor is above --ceiling",
     floor <= ceiling / step * step, "no multiple of --step is between --floor and --ceiling",
@@ -42,6 +44,8 @@ Options is cli.Cli {
   min_earnings as "--min-earnings RP"
   hold as "--hold FILE"
 }
+
+const hint = "Is an input far too large or too small?"
 
 data Failure { exit_code: u8, message: Text }
 
@@ -113,12 +117,19 @@ fn read_problem(options: Options) -> Problem {
 }
 
 fn run(options: Options) {
-  // What's printed is the report on the problem that was read, and nothing else.
+  // What's printed is the report on the problem that was read, and nothing else. With --compare
+  // it's the same report, and then its comparison with today.
   claim if succeeds {
     any read_problem(asked) returned problem {
       identical(asked, options)
         and Report(problem) returns found
-        and io.printed() == layout.render(found).bytes
+        and if options.compare {
+          Comparison(problem, found) returns compared
+            and io.printed()
+              == layout.render(found).bytes + layout.render_comparison(compared).bytes
+        } else {
+          io.printed() == layout.render(found).bytes
+        }
     }
   }
 
@@ -126,7 +137,6 @@ fn run(options: Options) {
 
   problem = read_problem(options)
   found = Report(problem) catch e {
-    hint = "Is an input far too large or too small?"
     message = match e {
       NoBalance(_) => "the market couldn't be balanced. {hint}"
       TooLarge(_) => "the results are too large to show. {hint}"
@@ -136,7 +146,20 @@ fn run(options: Options) {
     fail Failure { exit_code: 1, message }
   }
 
-  output = layout.render(found)
+  var output = layout.render(found)
+  if options.compare {
+    compared = Comparison(problem, found) catch e {
+      cause = match e {
+        NoBalance(_) => "today's market couldn't be balanced"
+        TooLarge(_) => "today's numbers or the changes are too large to show"
+      }
+
+      fail Failure { exit_code: 1, message: "the comparison failed, since {cause}. {hint}" }
+    }
+
+    output.add(layout.render_comparison(compared))
+  }
+
   io.with_stdout(print => print(output)) catch e {
     fail Failure { exit_code: 3, message: "the output is incomplete: {e.text()}" }
   }
@@ -151,6 +174,7 @@ fn main() -> u8 {
   // Bad input, or a market that couldn't be balanced, gives an error and no table.
   claim if read_problem failed _ { result == 2 }
   claim if Report.new failed _ { result == 1 }
+  claim if Comparison.new failed _ { result == 1 }
   claim if result == 1 or result == 2 { io.with_stdout never called }
 
   // A report that's missing or cut short is never passed off as a success.
