@@ -1,5 +1,5 @@
 // How a report differs from today, when every zone charges its base fare.
-import ./headcount
+import ./headcount { ZoneCount }
 import ./pricing { Problem, Wait }
 import ./report { Report, TooLarge }
 
@@ -37,30 +37,33 @@ spec fn served_in(report: Report) -> Int { report.zones.sum(zone => zone.demand.
 
 spec fn requests_in(report: Report) -> Int { report.zones.sum(zone => zone.demand.requests) }
 
+spec fn drivers_of(count: ZoneCount) -> Int { count.waiting + count.with_rider + count.riding_in }
+
 spec fn fleet_in(report: Report) -> Int {
   headcount.drivers_in(report.drivers.zones) + report.drivers.offline
 }
 
+// Whether this leads from today's line at `at` to the planned one.
+spec fn ZoneChange.leads(self, today: Report, planned: Report, at: Int) -> Bool {
+  0 <= at
+    and at < today.zones.size
+    and at < today.drivers.zones.size
+    and at < planned.zones.size
+    and at < planned.drivers.zones.size
+    and @name == today.zones[at].name
+    and @name == planned.zones[at].name
+    and @fare.leads(today.zones[at].fare, planned.zones[at].fare)
+    and @wait_today == today.zones[at].wait
+    and @misses_today == (today.zones[at].verdict is not :meets_target)
+    and @served.leads(today.zones[at].demand.served, planned.zones[at].demand.served)
+    and @drivers.leads(drivers_of(today.drivers.zones[at]), drivers_of(planned.drivers.zones[at]))
+}
+
 // Whether each of today's numbers is in the comparison, and with its change makes the planned one.
 pub spec fn Comparison.leads(self, today: Report, planned: Report) -> Bool {
-  size = @zones.size
-  [today.zones.size, today.drivers.zones.size, planned.zones.size, planned.drivers.zones.size].all(
-    n => n == size
-  )
-    and (every at, zone in @zones {
-      (before, after) = (today.zones[at], planned.zones[at])
-      (had, has) = (today.drivers.zones[at], planned.drivers.zones[at])
-      zone.name == before.name
-        and zone.name == after.name
-        and zone.fare.leads(before.fare, after.fare)
-        and zone.wait_today == before.wait
-        and zone.misses_today == (before.verdict is not :meets_target)
-        and zone.served.leads(before.demand.served, after.demand.served)
-        and zone.drivers.leads(
-          had.waiting + had.with_rider + had.riding_in,
-          has.waiting + has.with_rider + has.riding_in,
-        )
-    })
+  @zones.size == today.zones.size
+    and @zones.size == planned.zones.size
+    and (every at, zone in @zones { zone.leads(today, planned, at) })
     and @offline.leads(today.drivers.offline, planned.drivers.offline)
     and @served.leads(served_in(today), served_in(planned))
     and @drivers.leads(fleet_in(today), fleet_in(planned))
@@ -99,6 +102,40 @@ fn all_drivers(report: Report) -> Int {
   report.drivers.zones.sum(count => count.total()) + report.drivers.offline
 }
 
+fn zone_changes(today: Report, planned: Report) -> List<ZoneChange> {
+  spec size = planned.zones.size
+  proved require today.zones.size == size
+  proved require today.drivers.zones.size == size and planned.drivers.zones.size == size
+  proved require every at, zone in planned.zones { zone.name == today.zones[at].name }
+  claim if succeeds {
+    result.size == size and every at, zone in result { zone.leads(today, planned, at) }
+  }
+
+  claim if succeeds {
+    result.sum(zone => zone.drivers.today) == headcount.drivers_in(today.drivers.zones)
+  }
+
+  var zones = List<ZoneChange>()
+  for at, before in today.zones {
+    invariant zones.size == at
+    invariant every i, zone in zones { zone.leads(today, planned, i) }
+    invariant zones.sum(zone => zone.drivers.today)
+      == headcount.drivers_in(today.drivers.zones[..at])
+
+    after = planned.zones[at]
+    zones.push(ZoneChange {
+      name: before.name,
+      fare: figure(before.fare, after.fare),
+      wait_today: before.wait,
+      misses_today: before.verdict is not :meets_target,
+      served: figure(before.demand.served, after.demand.served),
+      drivers: figure(today.drivers.zones[at].total(), planned.drivers.zones[at].total()),
+    })
+  }
+
+  zones
+}
+
 // `planned` is the report on the same problem.
 pub fn Comparison.new(problem: Problem, planned: Report) -> Comparison {
   proved require planned.zones.size == problem.city.zones.size
@@ -115,18 +152,9 @@ pub fn Comparison.new(problem: Problem, planned: Report) -> Comparison {
   }
 
   today = Report.today(problem)
-  zones = List.filled_by(planned.zones.size, at => ZoneChange {
-    name: today.zones[at].name,
-    fare: figure(today.zones[at].fare, planned.zones[at].fare),
-    wait_today: today.zones[at].wait,
-    misses_today: today.zones[at].verdict is not :meets_target,
-    served: figure(today.zones[at].demand.served, planned.zones[at].demand.served),
-    drivers: figure(today.drivers.zones[at].total(), planned.drivers.zones[at].total()),
-  })
-
   (demand_today, demand) = (today.total_demand(), planned.total_demand())
   Comparison {
-    zones,
+    zones: zone_changes(today, planned),
     offline: figure(today.drivers.offline, planned.drivers.offline),
     served: figure(demand_today.served, demand.served),
     drivers: figure(all_drivers(today), all_drivers(planned)),
