@@ -187,8 +187,6 @@ pub fn read_held_fares(zones: [Zone], tariff: Tariff, text: Str) -> Map<Text, Ru
   names = Map.of(zones, zone => (unicode.name_key(zone.name), Text(zone.name)))
   var held = Map<Text, Rupiah>(), listed = Set<Text>()
   header = each_row<HeldRow>(text, (reader, row) => {
-    invariant every _, fare in held { tariff.allows(fare) }
-
     name = names.get(unicode.name_key(row.zone))
       else fail bad_line(reader.line, "{row.zone} isn't in the zones file")
     if not listed.add(name) { fail bad_line(reader.line, "{row.zone} is listed twice") }

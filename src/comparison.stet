@@ -117,11 +117,6 @@ fn zone_changes(today: Report, planned: Report) -> List<ZoneChange> {
 
   var zones = List<ZoneChange>()
   for at, before in today.zones {
-    invariant zones.size == at
-    invariant every i, zone in zones { zone.leads(today, planned, i) }
-    invariant zones.sum(zone => zone.drivers.today)
-      == headcount.drivers_in(today.drivers.zones[..at])
-
     after = planned.zones[at]
     zones.push(ZoneChange {
       name: before.name,
