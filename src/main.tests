@@ -775,6 +775,24 @@ test "today's whole fleet may be offline" with scenarios {
   })
 }
 
+test "a comparison that can't be made is named as the cause, and there's no report" with scenarios {
+  (minutes, cause) = each(
+    ("1e15", "today's market couldn't be balanced"),
+    ("10", "today's numbers or the changes are too large to show"),
+  )
+  zone_rows = rows_of("Depok,10000,0; Kota,1000000000000000000,0")
+  trip_rows =
+    rows_of("Depok,Depok,300,10; Depok,Kota,0,{minutes}; Kota,Depok,300,10; Kota,Kota,300,10")
+  options = "--fleet 1000000 --fuel 6000 --floor 10000 --ceiling 10000 --step 500 --target-wait 5"
+  with_tool(() => {
+    expect run_city(zone_rows, trip_rows, options).exit_code == 0
+    expect run_command("zones trips {options} --compare") == CommandResult {
+      exit_code: 1,
+      stderr: "fares: the comparison failed, since {cause}. Is an input far too large or too small?\n",
+    }
+  })
+}
+
 type ZoneTotal = Int where 1 <= it <= 3
 
 // The rows of a city's zones file and of its trips file.
@@ -1208,5 +1226,116 @@ test "holding every zone at the fares of a report gives that report again" (
     again = run_command("zones trips {options} --hold held")
     expect again.stdout.count("  held") == size
     expect without_held_marks(again.stdout) == without_held_marks(first.stdout)
+  })
+}
+
+// This is how a change is written: +1,500, -40 or 0.
+fn change_between(today: Int, planned: Int) -> Text {
+  "{if planned > today { "+" } else { "" }}{(planned - today).with_commas()}"
+}
+
+// The two cells for a number, given its cell in each of two reports.
+fn today_and_change(today: Str, planned: Str) -> List<Text> {
+  [today, change_between(number(today), number(planned))]
+}
+
+// What a reader would pick out of a report to compare it with another.
+data Printed {
+  riders: List<List<Text>>,
+  drivers: List<List<Text>>,
+  totals: List<Text>,
+  offline: Text,
+  earnings: Int?,
+}
+
+fn read_report(output: Str, size: Int) -> Printed {
+  [riders, drivers, summary] =
+    output.split_text("\n\n").map(table => cells_of(table)) else panic("there are three tables")
+  Printed {
+    riders: riders[1..1 + size],
+    drivers: drivers[1..1 + size],
+    totals: riders[1 + size],
+    offline: if drivers[1 + size][0] == "Offline" { drivers[1 + size][1] } else { "0" },
+    earnings: summary[0][1].words().list()[1].replace(",", "").to_int(),
+  }
+}
+
+fn audit_changes(today: Printed, planned: Printed, fleet: Int, rows: [List<Text>]) {
+  size = today.riders.size
+  for at, zone in today.riders {
+    expect rows[at]
+      == [zone[0]]
+        + today_and_change(zone[1], planned.riders[at][1])
+        + [zone[2]]
+        + today_and_change(zone[4], planned.riders[at][4])
+        + today_and_change(today.drivers[at][4], planned.drivers[at][4])
+  }
+
+  var rest = List<List<Text>>()
+  if today.offline != "0" or planned.offline != "0" {
+    rest.push(["Offline"] + today_and_change(today.offline, planned.offline))
+  }
+
+  served = today_and_change(today.totals[2], planned.totals[2])
+  rest.push(["All zones"] + served + [fleet.with_commas(), "0"])
+  expect rows[size..] == rest
+  expect column_sum(rows[..size], 6) + number(today.offline) == fleet
+}
+
+fn audit_today_lines(today: Printed, planned: Printed, rows: [List<Text>]) {
+  earnings = match (today.earnings, planned.earnings) {
+    (none, _) => "none, since the whole fleet is offline"
+    (some(before), none) => "Rp {before.with_commas()} an hour"
+    (some(before), some(after)) =>
+      "Rp {before.with_commas()} an hour (change {change_between(before, after)})"
+  }
+
+  paid_today = today.riders.sum(row => number(row[1]) * number(row[4]))
+  paid = planned.riders.sum(row => number(row[1]) * number(row[4]))
+  unserved = change_between(number(today.totals[3]), number(planned.totals[3]))
+  over = today.riders.filter(row => row[7] != "held").map(row => row[0])
+  expect rows == [
+    ["Earnings today:", earnings],
+    [
+      "Fares paid today:",
+      "Rp {paid_today.with_commas()} an hour (change {change_between(paid_today, paid)})",
+    ],
+    [
+      "Unserved today:",
+      "{today.totals[3]} of {today.totals[1]} requests an hour (change {unserved})",
+    ],
+    ["Over the target today:", if over.is_empty() { "no zones" } else { over.join(", ") }],
+  ]
+}
+
+// A step of one rupiah lets every zone be held at its base fare, which gives today as a report. The
+// audit above checks that report, so here the comparison only has to agree with the two of them.
+test "a comparison leads from a report on the base fares to the one above it" (
+  seed: Int,
+  size: AuditedZones,
+  is_wild: Bool,
+) with scenarios {
+  (case, asked, options) = held_case(seed, size, is_wild)
+  (zone_rows, trip_rows) = file_rows(case.city)
+  hold = each("", "--hold held")
+  base_fares = Map.of(case.city.zones, zone => (Text(zone.name), zone.base_fare))
+  with_tool(() => {
+    write_held(asked.held.map((name, fare) => "{name},{fare}"))
+    report = run_city(zone_rows, trip_rows, "{options} {hold}")
+    compared = run_command("zones trips {options} {hold} --compare")
+    expect report.exit_code == 0 and compared.exit_code == 0 and compared.stderr == ""
+    expect compared.stdout.starts_with("{report.stdout}\n")
+
+    write_held(base_fares.map((name, fare) => "{name},{fare}"))
+    at_base =
+      run_command("zones trips {options} --floor 1 --ceiling 1000000000 --step 1 --hold held")
+    any_fare = Asked { ..asked, floor: 1, ceiling: 1_000_000_000, step: 1, held: base_fares }
+    audit_output(case, any_fare, at_base.stdout)
+
+    (today, planned) = (read_report(at_base.stdout, size), read_report(report.stdout, size))
+    [_, _, _, changes, lines] = compared.stdout.split_text("\n\n").map(table => cells_of(table))
+      else panic("there are five tables")
+    audit_changes(today, planned, case.conditions.fleet, changes[1..])
+    audit_today_lines(today, planned, lines)
   })
 }
