@@ -61,3 +61,29 @@ END {
   check(zones == 81 && 0 < short && short < 81, "some zones are short and some are not")
   exit bad
 }'
+
+# Holding every zone at those fares gives the same report, and --compare only adds to it.
+tr -d , < report | awk 'BEGIN { print "zone,fare" }
+/^Zone/ { table++ }
+/^z/ && table == 1 { print $1 "," $2 }' > held.csv
+"$PROGRAM" zones.csv trips.csv --hold held.csv --compare \
+  --fleet 9001 --fuel 6000 --floor 8200 --ceiling 30300 --step 500 --target-wait 5 > compared
+[ "$(grep -c '  held' compared)" = 81 ]
+sed 's/held, //; s/  held$//' compared | head -n "$(wc -l < report)" | cmp - report
+
+# Each of today's numbers and its change make the report's, and today's drivers make the fleet.
+tr -d , < compared | awk 'function check(holds, rule) { if (!holds) { print rule ": " $0; bad = 1 } }
+/^Zone/ { table++ }
+/^z/ && table == 1 { fare[$1] = $2; served[$1] = $3 == "no" ? $6 : $5 }
+/^z/ && table == 2 { drivers[$1] = $5 }
+/^z/ && table == 3 {
+  zones++
+  check($2 + $3 == fare[$1], "the fare changes to the one above")
+  check($(NF - 3) + $(NF - 2) == served[$1], "the riders served change to those above")
+  check($(NF - 1) + $NF == drivers[$1], "the drivers change to those above")
+}
+/^(z|Offline)/ && table == 3 { today += $(NF - 1) }
+END {
+  check(zones == 81 && today == 9001, "every zone and every driver is in the comparison")
+  exit bad
+}'
