@@ -1,26 +1,33 @@
 #!/bin/sh
-# Runs the built program, $PROGRAM, on a city of 81 zones, and checks the rules on what it prints.
+# Runs the built program, $PROGRAM, on a large city, and checks the rules on what it prints. It has
+# 49 zones, unless it's given another odd side and a fleet, as it is by slow/larger.sh.
 set -eu
 
-# The zones are on a 9 by 9 grid, and most trips head for the middle.
-awk 'function abs(x) { return x < 0 ? -x : x }
-function blocks(a, b) { return abs(a % 9 - b % 9) + abs(int(a / 9) - int(b / 9)) }
+side=${1:-7}
+fleet=${2:-7001}
+size=$((side * side))
+
+# The zones are on a square grid, and most trips head for the middle.
+awk -v side="$side" -v size="$size" 'function abs(x) { return x < 0 ? -x : x }
+function blocks(a, b) { return abs(a % side - b % side) + abs(int(a / side) - int(b / side)) }
 BEGIN {
+  middle = int(size / 2)
   print "zone,base_fare,price_sensitivity" > "zones.csv"
   print "from,to,trips_per_hour,minutes" > "trips.csv"
-  for (from = 0; from < 81; from++) {
-    print "z" from "," 12000 + 1000 * blocks(from, 40) "," 0.5 + from % 7 / 10 > "zones.csv"
-    for (to = 0; to < 81; to++) {
-      trips = (40 + from * 37 % 90) * exp(-blocks(to, 40) / 2 - blocks(from, to) / 5)
+  for (from = 0; from < size; from++) {
+    print "z" from "," 12000 + 1000 * blocks(from, middle) "," 0.5 + from % 7 / 10 > "zones.csv"
+    for (to = 0; to < size; to++) {
+      trips = (40 + from * 37 % 90) * exp(-blocks(to, middle) / 2 - blocks(from, to) / 5)
       print "z" from ",z" to "," trips "," 8 + 4 * blocks(from, to) > "trips.csv"
     }
   }
 }'
 
 "$PROGRAM" zones.csv trips.csv \
-  --fleet 9001 --fuel 6000 --floor 8200 --ceiling 30300 --step 500 --target-wait 5 > report
+  --fleet "$fleet" --fuel 6000 --floor 8200 --ceiling 30300 --step 500 --target-wait 5 > report
 
-tr -d , < report | awk 'function check(holds, rule) { if (!holds) { print rule ": " $0; bad = 1 } }
+tr -d , < report | awk -v size="$size" -v fleet="$fleet" '
+function check(holds, rule) { if (!holds) { print rule ": " $0; bad = 1 } }
 function rounds_to(exact, shown) { return exact - 0.501 <= shown && shown <= exact + 0.501 }
 BEGIN {
   while ((getline line < "zones.csv") > 0) {
@@ -55,10 +62,10 @@ BEGIN {
   drivers += $5
 }
 /^Offline/ { drivers += $2 }
-/^Fleet/ { check($5 == 9001, "the total is the fleet") }
+/^Fleet/ { check($5 == fleet, "the total is the fleet") }
 END {
-  check(drivers == 9001, "the rows add up to the fleet")
-  check(zones == 81 && 0 < short && short < 81, "some zones are short and some are not")
+  check(drivers == fleet, "the rows add up to the fleet")
+  check(zones == size && 0 < short && short < size, "some zones are short and some are not")
   exit bad
 }'
 
@@ -67,12 +74,13 @@ tr -d , < report | awk 'BEGIN { print "zone,fare" }
 /^Zone/ { table++ }
 /^z/ && table == 1 { print $1 "," $2 }' > held.csv
 "$PROGRAM" zones.csv trips.csv --hold held.csv --compare \
-  --fleet 9001 --fuel 6000 --floor 8200 --ceiling 30300 --step 500 --target-wait 5 > compared
-[ "$(grep -c '  held' compared)" = 81 ]
+  --fleet "$fleet" --fuel 6000 --floor 8200 --ceiling 30300 --step 500 --target-wait 5 > compared
+[ "$(grep -c '  held' compared)" = "$size" ]
 sed 's/held, //; s/  held$//' compared | head -n "$(wc -l < report)" | cmp - report
 
 # Each of today's numbers and its change make the report's, and today's drivers make the fleet.
-tr -d , < compared | awk 'function check(holds, rule) { if (!holds) { print rule ": " $0; bad = 1 } }
+tr -d , < compared | awk -v size="$size" -v fleet="$fleet" '
+function check(holds, rule) { if (!holds) { print rule ": " $0; bad = 1 } }
 /^Zone/ { table++ }
 /^z/ && table == 1 { fare[$1] = $2; served[$1] = $3 == "no" ? $6 : $5 }
 /^z/ && table == 2 { drivers[$1] = $5 }
@@ -84,6 +92,6 @@ tr -d , < compared | awk 'function check(holds, rule) { if (!holds) { print rule
 }
 /^(z|Offline)/ && table == 3 { today += $(NF - 1) }
 END {
-  check(zones == 81 && today == 9001, "every zone and every driver is in the comparison")
+  check(zones == size && today == fleet, "every zone and every driver is in the comparison")
   exit bad
 }'
