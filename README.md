@@ -47,8 +47,73 @@ zones take about a second, 100 take six, and 200 take about a minute. Each short
 with about half of them short, 100 zones take half a minute, and 200 take seven minutes. A fine step
 or a high ceiling can take 50 times as long, or more.
 
+## Trying your own fares, and comparing them with today's
+`--hold FILE` keeps some zones, or all of them, at fares of your own. `--compare` adds today's
+numbers, and what would change. Use either one, or both:
+
+    tmp/fares example/zones.csv example/trips.csv --fleet 4500 --fuel 6000 \
+      --floor 10000 --ceiling 35000 --step 500 --target-wait 5 --hold example/held.csv --compare
+
+That file holds every zone, so there's no search. It prints:
+
+    Zone       Fare (Rp)  Wait (min)  Requests/h  Served/h  Unserved/h  Priced out/h
+    Sudirman      12,000         2.7         670       642          28             0  held
+    Kuningan      12,000         2.8         750       716          34             0  held
+    Kota Tua      17,000         4.4         771       665         106           129  held
+    Kemang        16,000         3.2       1,241     1,155          86           104  held
+    Cawang        16,500         3.4       1,298     1,188         110           207  held
+    Depok         30,000         3.9       1,276     1,137         139           519  held
+    Bekasi        30,000        16.2       1,386       714         672           564  held, over the target
+    Tangerang     35,000        93.8         450        63         387           300  held, short of drivers
+    All zones                              7,842     6,280       1,562         1,823
+
+    Zone       Waiting  On a ride  Riding in empty  Drivers
+    Sudirman       229        161                0      390
+    Kuningan       192        190                0      382
+    Kota Tua        18        271               59      348
+    Kemang          96        414              135      645
+    Cawang          63        444              144      651
+    Depok           58        744              489    1,291
+    Bekasi           1        477              264      742
+    Tangerang        0         51                0       51
+    Fleet          657      2,752            1,091    4,500
+
+    Driver earnings:   Rp 22,303 an hour, after Rp 5,123 of fuel
+    Unserved demand:   1,562 of 7,842 requests an hour
+    Short of drivers:  Tangerang
+    Over the target:   Bekasi
+
+    Zone       Fare today   Change  Wait today  Served today  Change  Drivers today  Change
+    Sudirman       12,000        0         2.6           647      -5            530    -140
+    Kuningan       12,000        0         2.6           725      -9            566    -184
+    Kota Tua       14,000   +3,000         3.2           837    -172            528    -180
+    Kemang         14,000   +2,000         2.7         1,286    -131            902    -257
+    Cawang         14,000   +2,500         2.7         1,440    -252          1,021    -370
+    Depok          22,000   +8,000        22.2           767    +370            813    +478
+    Bekasi         22,000   +8,000       198.6           138    +576             92    +650
+    Tangerang      22,000  +13,000       174.0            60      +3             48      +3
+    All zones                                          5,900    +380          4,500       0
+
+    Earnings today:         Rp 15,252 an hour (change +7,051)
+    Fares paid today:       Rp 87,576,000 an hour (change +35,842,000)
+    Unserved today:         3,765 of 9,665 requests an hour (change -2,203)
+    Over the target today:  Depok, Bekasi, Tangerang
+
+A zone with a fare in the file is **held.** One that's left out, or whose fare is blank, is
+**free,** and gets its fare by the search, with the held fares in place from the start. A held zone
+that misses the target is "over the target", or "short of drivers" if it's held at the highest
+allowed fare. The line `Over the target:` appears only if there's such a zone.
+
+**Today** is the same city, fleet and options, with every zone at its base fare, even one that's off
+the step, under the floor or over the ceiling. A change is the report's number less today's, both as
+they're shown. There's an `Offline` row if either side has drivers offline, and no change in
+earnings is given if either side's whole fleet is. Earnings are after fuel, and fares paid are each
+zone's fare times its riders served. If today's market can't be balanced, or its numbers or the
+changes are too large to show, it says that the comparison failed, exits with 1 and prints no
+report.
+
 ## Input
-Both files are CSV with a header. Write numbers without thousands marks, there and in the options.
+The files are CSV with a header. Write numbers without thousands marks, there and in the options.
 Rupiah are whole numbers, so 6.000 and 6000.5 are refused. Trips, minutes and sensitivities may have
 decimals, and a dot in those is always a decimal point: 1.295 trips is a little over one trip. A
 line that's empty, or has only spaces or tabs, is skipped.
@@ -61,6 +126,8 @@ line that's empty, or has only spaces or tabs, is skipped.
 | trips | `from`, `to` | Every pair of zones needs a row in each direction, and so does a zone to itself |
 | | `trips_per_hour` | Requests at the base fare, which may be 0 |
 | | `minutes` | The travel time, with a rider or without |
+| hold | `zone` | A zone of the zones file, listed once at most, in any order |
+| | `fare` | A multiple of the step between the floor and the ceiling, or blank for a free zone |
 
 `--fuel` is rupiah for an hour on the road, and may be 0. Any other amount of rupiah has to be 1 or
 more. `--target-wait` is minutes, and `--help` lists the rest.
@@ -76,15 +143,19 @@ It describes a steady hour. A zone's fare is one flat price for any ride that st
   in the long run. They weigh the fare, the fuel, the idle time and where the next ride will leave
   them. In balance they all earn the same, so there's one figure for earnings. They go offline rather
   than earn less than `--min-earnings` (Rp 1,000 an hour).
-- **Fares** start at the floor, and rise in each zone that misses the target until it meets it or
-  reaches the ceiling. Then any fare that can come down a step does.
-- **A zone that still misses** has its lower fares tried, since a high fare can leave too few riders
-  to be worth waiting for. They start at the lowest allowed, and go up by one step, or by at most 5%
-  where that's more. A fare works if, with the other fares as they stand, the market can be
-  balanced, the zone meets the target, and so does every zone that met it before. In order of name,
-  each such zone gets the lowest fare that works. Then any fare that can come down a step does, and
-  all this is repeated until nothing changes. A zone for which no fare works stays at the ceiling,
-  and is short of drivers.
+- **Free zones' fares** start at the floor, and rise in each one that misses the target until it
+  meets it or reaches the ceiling. Then any of them that can come down a step does.
+- **A free zone that still misses** has its lower fares tried, since a high fare can leave too few
+  riders to be worth waiting for. They start at the lowest allowed, and go up by one step, or by at
+  most 5% where that's more. A fare works if, with the other fares as they stand, the market can be
+  balanced, the zone meets the target, and so does every zone that met it before, held or free. In
+  order of name, each such zone gets the lowest fare that works. Then any free fare that can come
+  down a step does, and all this is repeated until nothing changes. A zone for which no fare works
+  stays at the ceiling, and is short of drivers.
+
+Those last two rules speak only of free zones, which is all of them without `--hold`. A held fare
+never moves, so it may be higher than it needs to be, and a held zone's lower fares aren't tried
+even if it's short. No fare rises for a held zone's wait, so free zones may draw its drivers away.
 
 So a zone can still be called short when there's a cure. A band of fares narrower than 5% can be
 missed, and so can a cure that needs two zones' fares to move.
@@ -105,32 +176,45 @@ Set `--pickup` and `--patience` from your own data before you rely on the waits.
 **Proved,** of every run that prints a report:
 - It's worked out from the value that was read for each option, and nothing else is printed.
 - It has a line for each zone, and their names are in the order that the zones were read in.
-- Each fare is a multiple of the step, between the floor and the ceiling.
-- A zone is short of drivers exactly when its reported wait is over the target or it's reported to have
-  no drivers, and then one more step would take its fare past the ceiling.
-- None of a short zone's lower fares works, of those that are spaced as above. At each, the solver
-  finds no balance, or finds that this zone, or one that met the target, misses it.
-- No single fare could be a step lower without going under the floor, or failing to work in that
-  same sense. That doesn't make them the cheapest fares of all.
+- Each of its fares is a multiple of the step, between the floor and the ceiling.
+- A held zone has the fare that was read for it, and is marked as held. No other zone is.
+- A zone misses the target exactly when its reported wait is over it or it's reported to have no
+  drivers. It's then short of drivers if one more step would take its fare past the ceiling, and
+  over the target if not. Only a held zone can be over the target.
+- None of a free short zone's lower fares works, of those that are spaced as above. At each, the
+  solver finds no balance, or finds that this zone, or one that met the target, misses it.
+- No single free fare could be a step lower without going under the floor, or failing to work in
+  that same sense. That doesn't make them the cheapest fares of all.
 - The waits, demand, drivers and earnings all come from the solver's answer for the fares that are
   shown, and each zone's are on its own line. Requests, riders served and earnings are that answer's,
   to the nearest whole number. Priced out is the requests at the base fare less those shown, or 0,
   and is always 0 unless the fare is above the base fare and the sensitivity is above 0.
 - No driver count is negative, and they add up exactly to the fleet.
 - The cells of both tables hold those numbers and verdicts, and their totals. The Drivers column,
-  with its Offline row, adds up to the fleet. The last line names just the zones that are short.
+  with its Offline row, adds up to the fleet. The third line below them names just the zones that
+  are short. There's a fourth just when some are over the target, and it names just those.
 - No two zones have the same name, and the solver is given the same city whatever order they're in.
 
+And of every run that prints a comparison:
+- It comes after the whole report, which is worked out and laid out just as it is without one.
+- Today's numbers come from the solver's answer for the base fares, rounded as the report's are.
+- Each of today's numbers plus its change is the report's number. For fares paid, that's the sum of
+  the report's fares times its riders served.
+- Today's drivers, with those offline, add up exactly to the fleet.
+- The table's cells hold those numbers, with an Offline row just when either side has drivers
+  offline. The last line names just the zones that miss the target today.
+
 It's also proved that the search tries at most 100,000 sets of fares. If it runs out of them, or a
-file is refused, or the search ends for want of a balance, or the numbers are too large, the program
-is proved to exit with 1 or 2 and print no report. If writing the report fails, it's proved not to
-exit with 0.
+file is refused, or the search ends for want of a balance, or the numbers are too large, or the
+comparison fails, the program is proved to exit with 1 or 2 and print no report. If writing the
+report fails, it's proved not to exit with 0.
 
-The proofs start from the options and the city as they were read, and stop at the tables' cells. They
-don't say that the solver's answer is right, or that it finds one.
+The proofs start from the options, the city and the held fares as they were read, and stop at the
+tables' cells. They don't say that the solver's answer is right, or that it finds one.
 
-**Checked on every run,** for each set of fares that's tried. It's proved that the solver returns no
-answer that fails one of these, and if it can't find one that passes, those fares aren't reported:
+**Checked on every run,** for each set of fares that's tried, and for today's. It's proved that the
+solver returns no answer that fails one of these, and if it can't find one that passes, those fares
+aren't reported:
 - As many drivers leave each zone as are dropped off in it, and each ride has a driver who came for
   it. The errors of all the zones together are within 0.001% of the rides, plus 0.0000001 a minute.
 - The drivers come to the fleet before rounding, within 0.01% plus a thousandth of a driver.
@@ -147,7 +231,12 @@ answer that fails one of these, and if it can't find one that passes, those fare
 - The solver finds an answer, and the three checks above refuse a wrong one.
 - Short zones are taken in order of name, and each gets the lowest fare that works. A lower fare
   that can't be balanced doesn't end the search, and an ordinary city doesn't run out of tries.
-- Fares that can't come down one at a time are brought down together.
+- Free fares that can't come down one at a time are brought down together, unless that would make a
+  held zone miss the target.
+- A free zone's fare rises only for its own wait, and there's no search if every zone is held.
+- Holding every zone at the fares that a report shows gives that report's numbers again.
 - Reading the files and options, which includes the defaults, refusing a thousands mark in rupiah,
-  skipping lines of spaces, and ignoring the order of the trips' rows.
-- The headings, lining the cells up as text, and the lines for earnings and unserved demand.
+  skipping lines of spaces, matching each held fare to its zone, and ignoring the order of the rows
+  of trips and of held fares.
+- The headings and labels, lining the cells up as text, the wording of errors, and the lines for
+  earnings, unserved demand and fares paid, in the report and in the comparison.
