@@ -102,7 +102,8 @@ That file holds every zone, so there's no search. It prints:
 A zone with a fare in the file is **held.** One that's left out, or whose fare is blank, is
 **free,** and gets its fare by the search, with the held fares in place from the start. A held zone
 that misses the target is "over the target", or "short of drivers" if it's held at the highest
-allowed fare. The line `Over the target:` appears only if there's such a zone.
+allowed fare. Each kind has its own summary line, but `Over the target:` is left out if it would be
+empty.
 
 **Today** is the same city, fleet and options, with every zone at its base fare, even one that's off
 the step, under the floor or over the ceiling. A change is the report's number less today's, both as
