@@ -11,7 +11,8 @@ None.
    would meet its target without making another zone miss, held or free. A held zone that misses at
    a lower fare is called over the target.
 3. The driver counts that are shown add up exactly to the fleet. So do today's, with those offline.
-4. No driver could earn more by waiting somewhere else, once the empty ride there is paid for.
+4. No driver could earn more by waiting somewhere else, once the commission and the empty ride there
+   are paid for.
 5. Drivers don't appear or vanish: as many leave each zone as are dropped off in it.
 6. Riders aren't overcharged: no free zone's fare could be a step lower without a zone, held or free,
    missing its target, also after a short zone's fare has come down.
@@ -30,13 +31,17 @@ None.
     report's numbers again.
 13. `--compare` changes nothing in the report above it, and each of today's numbers plus its change
     is the report's number.
+14. The earnings, fuel and commission that are shown add up to what riders pay for a working driver's
+    hour, apart from rounding.
+15. A commission of 0 gives the same answer as none.
 
 ## Other rules
 The owner has decided these, where the spec is silent:
 - A zone's fare is one flat price for any ride that starts there.
 - Fuel is priced by the hour on the road.
 - Waits follow the law in README.md, with its defaults for `--pickup` and `--patience`.
-- There's no commission, so drivers keep the whole fare.
+- The platform keeps `--commission` percent of each fare, with no rounding ride by ride, and drivers
+  keep the rest. A fare is always what the rider pays. Today has the same commission.
 - Drivers go offline rather than earn less than `--min-earnings`, and are counted as offline.
 - Earnings are one figure for the whole city.
 - Less than half a driver gets no special treatment, and each number is rounded by itself.
@@ -54,6 +59,9 @@ The rest:
 - A fare below the base fare brings more requests than were counted, and prices nobody out.
 - Drivers burn fuel on pickups, trips and empty rides, but not while they wait. Earnings are averaged
   over all of that time, for the drivers who aren't offline.
+- Drivers choose where to wait, and whether to work, by what they take home. So `--min-earnings` is
+  after fuel and commission, and a commission can change the fares, the waits and the driver counts.
+- Any commission above 0% is named beside the earnings, even if it rounds to Rp 0.
 - An empty ride takes the minutes in its own row, even if a way through another zone is quicker.
 - Driver counts are rounded by largest remainder, zones first, with ties going to the earlier name.
   So a zone can show 0 waiting and still have a long wait.
