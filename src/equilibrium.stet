@@ -32,7 +32,7 @@ pub data ZoneState {
 pub data Equilibrium {
   zones: List<ZoneState>,
   offline: F64,
-  takings: F64,  // All the fares that are paid in a minute.
+  takings: F64,  // All the fares that are paid in a minute, before any commission.
   fuel: F64,     // All the fuel that's burned in a minute.
 }
 
@@ -113,11 +113,11 @@ fn follow(previous: [F64], point: [F64]) -> List<F64> {
   List.filled_by(point.size, at => point[at] + (point[at] - previous[at]) / sharpening)
 }
 
-// Guesses the minutes of work that earn a rupiah, by sharing out the fares of every request.
+// Guesses the minutes of work that earn a rupiah, by sharing out the pay for every request.
 fn first_guess(market: Market) -> F64 {
-  all_fares = market.jobs.sum(job => job.stand.requests * job.fare)
+  all_pay = market.jobs.sum(job => job.stand.requests * job.pay)
   drivers_needed = market.jobs.sum(job => job.stand.requests * job.minutes)
-  1.0 / max(all_fares / max(market.fleet, drivers_needed), market.min_earnings_per_minute)
+  1.0 / max(all_pay / max(market.fleet, drivers_needed), market.min_earnings_per_minute)
 }
 
 fn potential_for(market: read Market, stage: Int, point: [F64]) -> Potential {
@@ -126,7 +126,7 @@ fn potential_for(market: read Market, stage: Int, point: [F64]) -> Potential {
   // The blur has to be small beside every job, and so beside the one that's worth least.
   rate = min(potential.minutes_per_rupiah(point), 1.0 / market.min_earnings_per_minute)
   ride_worth = market.jobs
-      .map(job => job.minutes + rate * (job.fare + market.fuel_per_minute * job.minutes))
+      .map(job => job.minutes + rate * (job.pay + market.fuel_per_minute * job.minutes))
       .min()
     else panic("a city has a zone")
 

@@ -1,3 +1,4 @@
+import ./market { Commission, Conditions }
 import ./samples { Case, Riders, city_of, commute, one_zone, plausible_case, wild_case, with_fleet }
 
 fn is_close(found: F64, expected: F64) -> Bool {
@@ -33,6 +34,25 @@ test "spare drivers go offline, until the rest earn the least that they accept" 
   found = solve(Market(one_zone(), with_fleet(10_000), [10_000]))
   expect found.offline > 7_000.0
   expect is_close((found.takings - found.fuel) / found.working() * 60.0, 1_000.0)
+}
+
+test "nobody works if what's left after the commission doesn't cover the fuel" {
+  // The fuel there and back costs Rp 3,700.
+  (commission, is_worthwhile) = each((55, true), (63, false))
+  found = solve(Market(commute(), Conditions { ..with_fleet(100), commission }, [10_000, 10_000]))
+  expect is_close(found.offline, if is_worthwhile { 0.0 } else { 100.0 })
+}
+
+test "the least that drivers accept is what they take home" {
+  // 73 drivers serve 240 riders an hour, and keep Rp 1,800,000 less Rp 288,000 of fuel.
+  conditions = Conditions {
+    ..with_fleet(100),
+    commission: 25,
+    min_earnings_per_hour: 1_512_000.0 / 73.0,
+  }
+
+  found = solve(Market(one_zone(), conditions, [10_000]))
+  expect is_close(found.offline, 27.0) and is_close(found.takings, 40_000.0)
 }
 
 test "numbers that overflow a float are a failure" {
@@ -90,6 +110,10 @@ fn ride_minutes(case: Case, from: Int) -> F64 {
   minutes
 }
 
+fn after_commission(case: Case, paid: F64) -> F64 {
+  paid - paid * F64(case.conditions.commission) / 100.0
+}
+
 fn empty_minutes(case: Case, from: Int, to: Int) -> F64 {
   if from == to { 0.0 } else { case.city.routes[from][to].minutes }
 }
@@ -104,7 +128,7 @@ fn can_beat(case: Case, found: Equilibrium, rate: F64) -> Bool {
   margins = List.filled_by(size, at => {
     zone = found.zones[at]
     idle = if zone.rides > 0.0 { zone.waiting / zone.rides } else { 0.0 }
-    F64(case.fares[at]) - rate * idle - moving_cost * ride_minutes(case, at)
+    after_commission(case, F64(case.fares[at])) - rate * idle - moving_cost * ride_minutes(case, at)
   })
 
   // This is policy iteration. `plan` has where she goes next from each zone, or none to stop.
@@ -191,7 +215,8 @@ fn audit(case: Case) {
 
   // Nobody works for less than the minimum, or stays offline when work pays more.
   least = case.conditions.min_earnings_per_hour / 60.0
-  rate = if found.working() > 0.01 { (takings - found.fuel) / found.working() } else { least }
+  take_home = after_commission(case, takings) - found.fuel
+  rate = if found.working() > 0.01 { take_home / found.working() } else { least }
   expect least <= just_above(rate)
   if found.offline > 0.01 { expect rate <= just_above(least) }
 
@@ -209,6 +234,23 @@ test "a wild city's answer passes the audit" (seed: Int, size: ZoneCount) {
   audit(wild_case(seed, size).with_riders(each(Riders.all), seed))
 }
 
+test "the answer passes the audit at any commission" (
+  seed: Int,
+  size: ZoneCount,
+  is_wild: Bool,
+  commission: Commission,
+) {
+  drawn = if is_wild { wild_case(seed, size) } else { plausible_case(seed, size) }
+  var case = drawn.with_riders(each(Riders.all), seed)
+  case.conditions.commission = each(commission, 99)
+  audit(case)
+
+  // A high commission would leave most fleets offline, if fuel cost as much as usual.
+  case.conditions.fuel_per_hour /= 100.0
+  case.conditions.min_earnings_per_hour /= 100.0
+  audit(case)
+}
+
 test "a large city's answer passes the audit" {
   seed = each(1, 2)
   audit(plausible_case(seed, 40).with_riders(each(Riders.all), seed))
@@ -223,6 +265,14 @@ test "the audit notices a better way to work" {
   // With fewer rivals in one zone, it would pay to go there.
   busiest = found.zones.find_max_by(zone => zone.waiting) else panic("there are zones")
   found.zones[busiest].waiting = 0.0
+  expect can_beat(case, found, just_above(rate))
+}
+
+test "the audit notices drivers who choose as if there were no commission" {
+  var case = plausible_case(each(0..20), 5)
+  found = solve(Market(case.city, case.conditions, case.fares))
+  case.conditions.commission = 30
+  rate = (after_commission(case, found.takings) - found.fuel) / found.working()
   expect can_beat(case, found, just_above(rate))
 }
 

@@ -4,6 +4,9 @@ import ./pickups { Stand }
 
 pub type Fleet = Int where it >= 1, "must be 1 or more"
 
+// The percent of each fare that the platform keeps.
+pub type Commission = Int where 0 <= it <= 99, "must be from 0 to 99"
+
 // What the team says about its drivers and riders, apart from the trips.
 pub data Conditions {
   fleet: Fleet,
@@ -11,12 +14,14 @@ pub data Conditions {
   min_earnings_per_hour: Positive,
   pickup_minutes: NonNegative,
   patience_minutes: Positive,
+  commission: Commission = 0,
 }
 
 // The work that a driver can wait for in one zone.
 pub data Job {
   stand: Stand,
   fare: F64,
+  pay: F64,                  // The driver's share of the fare, which is all that drivers weigh.
   minutes: F64,              // The pickup and the average trip.
   destinations: List<F64>,   // The share of trips that ends in each zone.
   empty_minutes: List<F64>,  // The ride here from each zone. Staying put takes no time.
@@ -50,6 +55,7 @@ fn job_in(city: City, conditions: Conditions, at: Int, fare: Int) -> Job {
       patience: conditions.patience_minutes,
     },
     fare: F64(fare),
+    pay: F64(fare) * (F64(100 - conditions.commission) / 100.0),
     minutes,
     destinations,
     empty_minutes: List.filled_by(routes.size, from => {
@@ -59,4 +65,4 @@ fn job_in(city: City, conditions: Conditions, at: Int, fare: Int) -> Job {
 }
 
 // What a driver keeps from one ride, before paying for any empty ride to get to it.
-pub fn Market.profit(self, job: Job) -> F64 { job.fare - @fuel_per_minute * job.minutes }
+pub fn Market.profit(self, job: Job) -> F64 { job.pay - @fuel_per_minute * job.minutes }
