@@ -73,10 +73,10 @@ pub spec fn Comparison.leads(self, today: Report, planned: Report) -> Bool {
       requests_in(today) - served_in(today),
       requests_in(planned) - served_in(planned),
     )
-    and @earnings_today == today.earnings?.after_fuel
+    and @earnings_today == today.earnings?.take_home
     and match (today.earnings, planned.earnings) {
       (some(before), some(after)) =>
-        @earnings_change is some(change) and before.after_fuel + change == after.after_fuel
+        @earnings_change is some(change) and before.take_home + change == after.take_home
       else => @earnings_change is none
     }
 }
@@ -153,9 +153,9 @@ pub fn Comparison.new(problem: Problem, planned: Report) -> Comparison {
     offline: figure(today.drivers.offline, planned.drivers.offline),
     served: figure(demand_today.served, demand.served),
     drivers: figure(all_drivers(today), all_drivers(planned)),
-    earnings_today: today.earnings?.after_fuel,
+    earnings_today: today.earnings?.take_home,
     earnings_change: match (today.earnings, planned.earnings) {
-      (some(before), some(after)) => figure(before.after_fuel, after.after_fuel).change
+      (some(before), some(after)) => figure(before.take_home, after.take_home).change
       else => none
     },
     fares_paid: figure(fares_paid(today), fares_paid(planned)),

@@ -4,7 +4,7 @@ import unicode
 import ./comparison { Comparison, Figure, ZoneChange }
 import ./headcount { ZoneCount }
 import ./pricing { Wait }
-import ./report { Demand, Report, ZoneLine }
+import ./report { Demand, Earnings, Report, ZoneLine }
 
 const no_earnings = "none, since the whole fleet is offline"
 
@@ -227,6 +227,12 @@ fn names_cell(names: [Text]) -> Text {
   if names.is_empty() { "no zones" } else { names.join(", ") }
 }
 
+fn earnings_cell(hour: Earnings) -> Text {
+  cell = "Rp {hour.take_home.with_commas()} an hour, after Rp {hour.fuel.with_commas()} of fuel"
+  commission = hour.commission else return cell
+  "{cell} and Rp {commission.with_commas()} of commission"
+}
+
 fn summary_rows(report: Report) -> List<List<Text>> {
   // The third row names each zone that's short, and no other. A fourth does so for those that are
   // over the target, if there are any.
@@ -237,8 +243,7 @@ fn summary_rows(report: Report) -> List<List<Text>> {
   claim if not over_names.is_empty() { result[3].size == 2 and lists(result[3][1], over_names) }
 
   earnings = match report.earnings {
-    some(hour) =>
-      "Rp {hour.after_fuel.with_commas()} an hour, after Rp {hour.fuel.with_commas()} of fuel"
+    some(hour) => earnings_cell(hour)
     none => no_earnings
   }
 

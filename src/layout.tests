@@ -30,6 +30,17 @@ test "every zone of a very large city is printed, in both tables" {
   expect lines[2_004] == "Fleet 1,000 2,000 3,000 6,000"
 }
 
+test "the earnings name a commission if there is one, however little it comes to" {
+  (commission, ending) = each(
+    (none, ""),
+    (some(0), " and Rp 0 of commission"),
+    (some(5_235), " and Rp 5,235 of commission"),
+  )
+  earnings = Earnings { take_home: 20_940, fuel: 1_200, commission }
+  expect render(Report { ..report_on(["Kota"]), earnings })
+    .contains("\nDriver earnings:   Rp 20,940 an hour, after Rp 1,200 of fuel{ending}\n")
+}
+
 test "a line break in a name can't add a row" {
   expect render(report_on(["Kota\nOffline  5"])).lines().size
     == render(report_on(["Kota"])).lines().size

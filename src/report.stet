@@ -2,6 +2,7 @@
 import ./city { Rupiah }
 import ./equilibrium { Equilibrium, ZoneState }
 import ./headcount { Headcount }
+import ./market { Commission }
 import ./pricing { Plan, Problem, Wait }
 
 // Above this, a float doesn't hold every whole number.
@@ -27,7 +28,11 @@ pub data ZoneLine {
 }
 
 // Rupiah for one working driver's hour.
-pub data Earnings { after_fuel: Int, fuel: Int }
+pub data Earnings {
+  take_home: Int,  // After fuel and commission.
+  fuel: Int,
+  commission: Int?,  // It's none if the platform takes no share.
+}
 
 pub data Report {
   zones: List<ZoneLine>,
@@ -47,9 +52,14 @@ pub spec fn Demand.counts(self, zone: ZoneState, base: F64, is_put_off: Bool) ->
     and @priced_out == if is_put_off { max(counted - @requests, 0) } else { 0 }
 }
 
-pub spec fn Earnings.averages(self, outcome: Equilibrium) -> Bool {
-  rounds_to((outcome.takings - outcome.fuel) / outcome.working() * 60.0, @after_fuel)
+pub spec fn Earnings.averages(self, outcome: Equilibrium, percent: Commission) -> Bool {
+  kept = outcome.takings * (F64(percent) / 100.0)
+  rounds_to((outcome.takings - kept - outcome.fuel) / outcome.working() * 60.0, @take_home)
     and rounds_to(outcome.fuel / outcome.working() * 60.0, @fuel)
+    and match @commission {
+      some(shown) => percent > 0 and rounds_to(kept / outcome.working() * 60.0, shown)
+      none => percent == 0
+    }
 }
 
 // Whether every number in the report comes from `plan`, whose first zone is on the line at
@@ -72,8 +82,8 @@ pub spec fn Report.describes(self, problem: Problem, plan: Plan, lines: [Int]) -
         and @drivers.zones[line] == drivers.zones[at]
     })
     and match @earnings {
-      some(earnings) =>
-        drivers.offline < problem.conditions.fleet and earnings.averages(plan.outcome)
+      some(earnings) => drivers.offline < problem.conditions.fleet
+        and earnings.averages(plan.outcome, problem.conditions.commission)
       none => drivers.offline == problem.conditions.fleet
     }
 }
@@ -222,7 +232,7 @@ fn report_on(problem: Problem, plan: Plan) -> Report {
       demand: demands[at],
     }),
     earnings: if drivers.offline < problem.conditions.fleet {
-      earnings_of(plan.outcome)
+      earnings_of(plan.outcome, problem.conditions.commission)
     } else {
       none
     },
@@ -289,12 +299,14 @@ fn demands_of(problem: Problem, fares: [Rupiah], outcome: Equilibrium) -> List<D
   demands
 }
 
-fn earnings_of(outcome: Equilibrium) -> Earnings {
-  claim if succeeds { result.averages(outcome) }
+fn earnings_of(outcome: Equilibrium, percent: Commission) -> Earnings {
+  claim if succeeds { result.averages(outcome, percent) }
 
+  commission = outcome.takings * (F64(percent) / 100.0)
   Earnings {
-    after_fuel: whole((outcome.takings - outcome.fuel) / outcome.working() * 60.0),
+    take_home: whole((outcome.takings - commission - outcome.fuel) / outcome.working() * 60.0),
     fuel: whole(outcome.fuel / outcome.working() * 60.0),
+    commission: if percent > 0 { whole(commission / outcome.working() * 60.0) } else { none },
   }
 }
 

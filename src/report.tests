@@ -1,5 +1,6 @@
 import random
 import ./city { City }
+import ./market { Conditions }
 import ./pricing { Minutes }
 import ./samples {
   Case, Riders, city_of, commute, one_zone, plausible_case, rival_case, twinned, wild_case,
@@ -7,17 +8,33 @@ import ./samples {
 }
 import ./tariff { Tariff }
 
-fn report_at(take city: City, fleet: Int, fare: Int) -> Report {
+fn report_at(take city: City, fleet: Int, fare: Int, commission: Commission = 0) -> Report {
+  conditions = Conditions { ..with_fleet(fleet), commission }
   tariff = Tariff { floor: fare, ceiling: fare, step: 1 }
-  Report(Problem { city, conditions: with_fleet(fleet), tariff, target: 5.0 })
+  Report(Problem { city, conditions, tariff, target: 5.0 })
 }
 
 test "earnings are after fuel, over all of a driver's time" {
   // 240 rides an hour take Rp 2,400,000, and 148 of the 173 drivers are burning fuel.
   report = report_at(commute(), 173, 10_000)
-  expect report.earnings == Earnings { after_fuel: 8_740, fuel: 5_133 }
+  expect report.earnings == Earnings { take_home: 8_740, fuel: 5_133, commission: none }
   expect report.total_demand() == Demand { requests: 300, served: 240, priced_out: 0 }
   expect report.zones.all(zone => zone.verdict is :meets_target)
+}
+
+test "the commission is a share of the whole fare, and each amount is rounded by itself" {
+  // Riders pay Rp 13,872.8 for a driver's hour, and the fuel for it costs Rp 5,132.9.
+  expect report_at(commute(), 173, 10_000, commission: 20).earnings
+    == Earnings { take_home: 5_965, fuel: 5_133, commission: 2_775 }
+
+  // Rp 8,462.43 and Rp 277.46 both round down, and neither is made to take up the slack.
+  expect report_at(commute(), 173, 10_000, commission: 2).earnings
+    == Earnings { take_home: 8_462, fuel: 5_133, commission: 277 }
+}
+
+test "the commission isn't rounded ride by ride" {
+  // It's Rp 100.49 on each of 240 rides, among 73 drivers. At Rp 100 a ride, it would be Rp 329.
+  expect report_at(one_zone(), 73, 10_049, commission: 1).earnings?.commission == 330
 }
 
 test "only a fare above the base prices riders out" {
@@ -42,6 +59,7 @@ test "when nobody works, there are no earnings and every request is unserved" {
 
 test "numbers that are too large to show are a failure" {
   expect report_at(one_zone(), 73, Int.max_value()) fails TooLarge {}
+  expect report_at(one_zone(), 73, Int.max_value(), commission: 99) fails TooLarge {}
   expect report_at(city_of([[(1e17, 10.0)]]), 1_000_000, 10_000) fails TooLarge {}
 }
 
