@@ -5,7 +5,7 @@ import ./city { City, NonNegative, Positive, Rupiah, RupiahOrZero, Zone }
 import ./comparison { Comparison }
 import ./equilibrium { NoBalance }
 import ./layout
-import ./market { Conditions, Fleet }
+import ./market { Commission, Conditions, Fleet }
 import ./pricing { Minutes, OutOfTries, Problem }
 import ./report { Report, TooLarge }
 import ./tariff { Tariff }
@@ -23,6 +23,7 @@ data Options {
   pickup: NonNegative = 2.0,  // the ride to a rider, once a driver is found
   patience: Positive = 15.0,  // the search for a driver at which half of the riders give up
   min_earnings: Rupiah = 1000,  // drivers go offline rather than earn less in an hour
+  commission: Commission = 0,  // the platform's share of each fare, a whole number from 0 to 99
   hold: cli.File?,  // a CSV file with the columns zone and fare, for fares that can't move
   compare: Bool,  // also show today, with every zone at its base fare, and what changes
 }
@@ -42,6 +43,7 @@ Options is cli.Cli {
   pickup as "--pickup MINUTES"
   patience as "--patience MINUTES"
   min_earnings as "--min-earnings RP"
+  commission as "--commission PERCENT"
   hold as "--hold FILE"
 }
 
@@ -77,6 +79,7 @@ spec fn follows(problem: Problem, options: Options) -> Bool {
     and conditions.min_earnings_per_hour == F64(options.min_earnings)
     and conditions.pickup_minutes == options.pickup
     and conditions.patience_minutes == options.patience
+    and conditions.commission == options.commission
     and problem.tariff.floor == options.floor
     and problem.tariff.ceiling == options.ceiling
     and problem.tariff.step == options.step
@@ -104,6 +107,7 @@ fn read_problem(options: Options) -> Problem {
       min_earnings_per_hour: F64(options.min_earnings),
       pickup_minutes: options.pickup,
       patience_minutes: options.patience,
+      commission: options.commission,
     },
     tariff: Tariff { floor: options.floor, ceiling: options.ceiling, step: options.step },
     target: options.target_wait,
