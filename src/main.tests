@@ -928,6 +928,24 @@ test "no commission is shown if the whole fleet is offline" with scenarios {
   })
 }
 
+// A driver who keeps half of each fare chooses as one would who kept it all, but whose fuel and
+// least earnings were twice as high.
+test "a commission moves fares and drivers as dearer fuel and a higher minimum would"
+    with scenarios {
+  (percent, times) = each((50, 2), (75, 4), (90, 10))
+  (fuel, least) = each((1_500, 1), (0, 9_000), (900, 2_100))
+  options = "zones trips --fleet 4500 --floor 10000 --ceiling 35000 --step 500 --target-wait 5"
+  with_tool(() => {
+    write_file("zones", example_zones)
+    write_file("trips", example_trips)
+    charged = run_command("{options} --fuel {fuel} --min-earnings {least} --commission {percent}")
+    dearer = run_command("{options} --fuel {times * fuel} --min-earnings {times * least}")
+    expect charged.exit_code == 0 and dearer.exit_code == 0
+    expect charged.stdout.cut_text("Driver earnings:").0
+      == dearer.stdout.cut_text("Driver earnings:").0
+  })
+}
+
 test "a commission has to be a whole number from 0 to 99" with scenarios {
   (percent, problem) = each(
     ("100", "--commission: must be from 0 to 99"),
@@ -1255,6 +1273,25 @@ fn audit_drivers(case: Case, rows: [List<Text>], found: Equilibrium) {
   if offline > 0 { expect rows[size] == ["Offline", offline.with_commas()] }
 }
 
+fn audit_earnings(case: Case, cell: Str, found: Equilibrium) {
+  words = cell.words().list()
+  hours = found.working() / 60.0
+  percent = case.conditions.commission
+  kept = found.takings * F64(percent) / 100.0
+  expect is_about(words[1], (found.takings - kept - found.fuel) / hours, 1.0)
+  expect is_about(words[6], found.fuel / hours, 1.0)
+  expect words.size == if percent > 0 { 14 } else { 9 }
+  commission = if percent > 0 { words[11] } else { "0" }
+  expect is_about(commission, kept / hours, 1.0)
+
+  // Every rupiah that riders pay goes to the driver, the fuel or the platform.
+  shown = number(words[1]) + number(words[6]) + number(commission)
+  expect is_about("{shown}", found.takings / hours, 1.5)
+
+  // No driver takes home less than the minimum.
+  expect F64(number(words[1])) >= 0.999 * case.conditions.min_earnings_per_hour - 1.5
+}
+
 data Asked {
   floor: Int,
   ceiling: Int,
@@ -1276,10 +1313,7 @@ fn audit_output(case: Case, asked: Asked, output: Str) {
   if column_sum(drivers[1..1 + size], 4) == 0 {
     expect summary[0][1] == "none, since the whole fleet is offline"
   } else {
-    words = summary[0][1].words().list()
-    hours = found.working() / 60.0
-    expect is_about(words[1], (found.takings - found.fuel) / hours, 1.0)
-    expect is_about(words[6], found.fuel / hours, 1.0)
+    audit_earnings(case, summary[0][1], found)
   }
 
   totals = riders[1 + size]
@@ -1292,7 +1326,8 @@ fn audit_output(case: Case, asked: Asked, output: Str) {
   if not over.is_empty() { expect summary[3] == ["Over the target:", over.join(", ")] }
 }
 
-// Draws every option, and makes the case's conditions agree with them.
+// Draws every option, and makes the case's conditions agree with them. The test runs both with a
+// commission and without.
 fn draw_options(edit case: Case, seed: Int) -> (Asked, Text) {
   var rng = random.new(seed)
   edit conditions = case.conditions
@@ -1308,10 +1343,12 @@ fn draw_options(edit case: Case, seed: Int) -> (Asked, Text) {
     target_tenths: rng.between(41, 90),
   }
 
+  conditions.commission = each(0, 1 + rng.below(99))
   options = "--fleet {conditions.fleet} --fuel {conditions.fuel_per_hour}"
     + " --min-earnings {conditions.min_earnings_per_hour} --pickup {conditions.pickup_minutes}"
     + " --patience {conditions.patience_minutes} --floor {asked.floor} --ceiling {asked.ceiling}"
     + " --step {asked.step} --target-wait {F64(asked.target_tenths) / 10.0}"
+    + " --commission {conditions.commission}"
   (asked, options)
 }
 
