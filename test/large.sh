@@ -95,3 +95,15 @@ END {
   check(zones == size && today == fleet, "every zone and every driver is in the comparison")
   exit bad
 }'
+
+# With half of each fare, and half the fuel and the minimum, drivers do just as they did. Their hour
+# is then split between them, the fuel and the platform, and comes to what it did before.
+"$PROGRAM" zones.csv trips.csv --hold held.csv --commission 50 --min-earnings 500 \
+  --fleet "$fleet" --fuel 3000 --floor 8200 --ceiling 30300 --step 500 --target-wait 5 > halved
+grep -v '^Driver earnings:' report > tables
+sed 's/held, //; s/  held$//' halved | grep -v '^Driver earnings:' | cmp - tables
+grep -h '^Driver earnings:' report halved | tr -d , | awk '
+function near(a, b) { return b - 2 <= a && a <= b + 2 }
+NR == 1 { paid = $4 + $9 }
+NR == 2 { holds = near($4 + $9 + $14, paid) && near($14, paid / 2) }
+END { exit !holds }'
