@@ -362,6 +362,8 @@ fn Problem.relieve_all(self, plan: Plan, edit tries_left: Size) -> Plan? {
   for zone in 0..plan.fares.size {
     invariant spends(old tries_left, tries_left)
     invariant @accepts(relieved else plan)
+
+    // Until one is relieved, each zone so far has been tried against the same plan.
     invariant if relieved is none {
       every at in 0..zone { @is_short_only_if_needed(plan, at) }
     }
