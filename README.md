@@ -47,6 +47,19 @@ zones take about a second, 100 take six, and 200 take about a minute. Each short
 with about half of them short, 100 zones take half a minute, and 200 take seven minutes. A fine step
 or a high ceiling can take 50 times as long, or more.
 
+## Taking off the platform's commission
+`--commission PERCENT` is the share of each fare that the platform keeps: a whole number from 0 to
+99, and 0 by default. With `--commission 20`, the example's earnings are:
+
+    Driver earnings:   Rp 17,923 an hour, after Rp 5,431 of fuel and Rp 5,839 of commission
+
+The first amount is what a working driver takes home. The three add up to what riders pay for that
+hour, though each is rounded by itself. A fare is still what the rider pays, in the files, the
+options and the report.
+
+Drivers go by what they take home, so a commission can also change the fares, the waits and who
+works. Fuel weighs more against a smaller share of the fare, and `--min-earnings` is after both.
+
 ## Trying your own fares, and comparing them with today's
 `--hold FILE` keeps some zones, or all of them, at fares of your own. `--compare` adds today's
 numbers, and what would change. Use either one, or both:
@@ -108,10 +121,10 @@ empty.
 **Today** is the same city, fleet and options, with every zone at its base fare, even one that's off
 the step, under the floor or over the ceiling. A change is the report's number less today's, both as
 they're shown. There's an `Offline` row if either side has drivers offline, and no change in
-earnings is given if either side's whole fleet is. Earnings are after fuel, and fares paid are each
-zone's fare times its riders served. If today's market can't be balanced, or its numbers or the
-changes are too large to show, it says that the comparison failed, exits with 1 and prints no
-report.
+earnings is given if either side's whole fleet is. Earnings are after fuel and commission, and fares
+paid are each zone's whole fare times its riders served. If today's market can't be balanced, or its
+numbers or the changes are too large to show, it says that the comparison failed, exits with 1 and
+prints no report.
 
 ## Input
 The files are CSV with a header. Write numbers without thousands marks, there and in the options.
@@ -141,9 +154,9 @@ It describes a steady hour. A zone's fare is one flat price for any ride that st
 - **Riders give up** as they search, so a share of `patience / (patience + search)` is served
   (`--patience`, 15 minutes). The wait that's shown is for a rider who holds on.
 - **Drivers** stay where they drop a rider off, or ride empty to any other zone, whichever earns most
-  in the long run. They weigh the fare, the fuel, the idle time and where the next ride will leave
-  them. In balance they all earn the same, so there's one figure for earnings. They go offline rather
-  than earn less than `--min-earnings` (Rp 1,000 an hour).
+  in the long run. They weigh the fare less the commission, the fuel, the idle time and where the
+  next ride will leave them. In balance they all earn the same, so there's one figure for earnings.
+  They go offline rather than take home less than `--min-earnings` (Rp 1,000 an hour).
 - **Free zones' fares** start at the floor, and rise in each one that misses the target until it
   meets it or reaches the ceiling. Then any of them that can come down a step does.
 - **A free zone that still misses** has its lower fares tried, since a high fare can leave too few
@@ -167,9 +180,9 @@ spaces around them. So the order of the rows changes only the order in which zon
 is that of the zones file. But renaming a zone can change the fares, and a different set of fares
 might be cheaper or leave fewer zones short.
 
-The solver's error goes by the whole city's rides and by the whole fare. So a wait can be off by a
-few percent, or more, in a zone with a tiny share of the rides or where fuel takes nearly all of the
-fares.
+The solver's error goes by the whole city's rides and by the driver's share of the fare, before fuel.
+So a wait can be off by a few percent, or more, in a zone with a tiny share of the rides or where
+fuel takes nearly all that the commission leaves.
 
 Set `--pickup` and `--patience` from your own data before you rely on the waits.
 
@@ -190,6 +203,10 @@ Set `--pickup` and `--patience` from your own data before you rely on the waits.
   shown, and each zone's are on its own line. Requests, riders served and earnings are that answer's,
   to the nearest whole number. Priced out is the requests at the base fare less those shown, or 0,
   and is always 0 unless the fare is above the base fare and the sensitivity is above 0.
+- The commission is the given percent of the fares paid in that answer, and the earnings are after it
+  and the fuel. The three add up to what riders pay for a working driver's hour, within Rp 1.60. That
+  sum is proved for answers with from 0.1 to 10^19 drivers working, and with fares paid and fuel
+  each from 0 to Rp 600 billion an hour.
 - No driver count is negative, and they add up exactly to the fleet.
 - The cells of both tables hold those numbers and verdicts, and their totals. The Drivers column,
   with its Offline row, adds up to the fleet. The third line below them names just the zones that
@@ -229,6 +246,8 @@ aren't reported:
 - Working out a wait from the drivers who are waiting, and that each driver count is close to the
   average that it stands for. A second audit reads the printed report, and checks each number against
   the files and the options.
+- Drivers choose where to wait, and whether to work, by what's left after the commission. Both
+  audits run with a commission and without.
 - The solver finds an answer, and the three checks above refuse a wrong one.
 - Short zones are taken in order of name, and each gets the lowest fare that works. A lower fare
   that can't be balanced doesn't end the search, and an ordinary city doesn't run out of tries.
@@ -236,8 +255,8 @@ aren't reported:
   held zone miss the target.
 - A free zone's fare rises only for its own wait, and there's no search if every zone is held.
 - Holding every zone at the fares that a report shows gives that report's numbers again.
-- Reading the files and options, which includes the defaults, refusing a thousands mark in rupiah,
-  skipping lines of spaces, matching each held fare to its zone, and ignoring the order of the rows
-  of trips and of held fares.
+- Reading the files and options, which includes the defaults, refusing a thousands mark in rupiah
+  or a commission that isn't from 0 to 99, skipping lines of spaces, matching each held fare to its
+  zone, and ignoring the order of the rows of trips and of held fares.
 - The headings and labels, lining the cells up as text, the wording of errors, and the lines for
   earnings, unserved demand and fares paid, in the report and in the comparison.
