@@ -187,31 +187,42 @@ fuel takes nearly all that the commission leaves.
 Set `--pickup` and `--patience` from your own data before you rely on the waits.
 
 ## What's proved, and what's only tested
+The solver is the part that works out the requests, rides, drivers, fares paid and fuel at one set of
+fares. The proofs cover the search for fares, and how the solver's answer becomes a report. They
+leave three jobs only tested, in all of the rules below:
+- Reading the files and the options.
+- Setting up the solver from the city, the options and the fares, and getting a right answer from it.
+- Turning the tables' cells into text, and writing the lines for earnings, unserved demand and fares
+  paid.
+
 **Proved,** of every run that prints a report:
-- It's worked out from the value that was read for each option, and nothing else is printed.
-- It has a line for each zone, and their names are in the order that the zones were read in.
-- Each of its fares is a multiple of the step, between the floor and the ceiling.
+- The search is given the value that was read for each option. Nothing is printed but the report and
+  any comparison.
+- There's a line for each zone, in the order that the zones were read in.
+- Each fare is a multiple of the step, between the floor and the ceiling.
 - A held zone has the fare that was read for it, and is marked as held. No other zone is.
-- A zone misses the target exactly when its reported wait is over it or it's reported to have no
-  drivers. It's then short of drivers if one more step would take its fare past the ceiling, and
-  over the target if not. Only a held zone can be over the target.
-- None of a free short zone's lower fares works, of those that are spaced as above. At each, the
-  solver finds no balance, or finds that this zone, or one that met the target, misses it.
-- No single free fare could be a step lower without going under the floor, or failing to work in
-  that same sense. That doesn't make them the cheapest fares of all.
-- The waits, demand, drivers and earnings all come from the solver's answer for the fares that are
-  shown, and each zone's are on its own line. Requests, riders served and earnings are that answer's,
-  to the nearest whole number. Priced out is the requests at the base fare less those shown, or 0,
-  and is always 0 unless the fare is above the base fare and the sensitivity is above 0.
-- The commission is the given percent of the fares paid in that answer, and the earnings are after it
-  and the fuel. The three add up to what riders pay for a working driver's hour, within Rp 1.60. That
-  sum is proved for answers with from 0.1 to 10^19 drivers working, and with fares paid and fuel
-  each from 0 to Rp 600 billion an hour.
-- No driver count is negative, and they add up exactly to the fleet.
+- A zone misses the target exactly when its wait is shown as over it, or as "no drivers". It's then
+  short of drivers if one more step would take its fare past the ceiling, and over the target if not.
+  Only a held zone can be over the target.
+- No free fare could be a step lower by itself. It would be under the floor, or the solver would find
+  no balance, or this zone or one that met the target would miss it. Several fares may still be able
+  to come down together.
+- None of a free short zone's lower fares works by itself either, of those that are spaced as above.
+- The report is worked out from the solver's answer for the fares that it shows. Each zone's requests
+  and riders served are that answer's, to the nearest whole number. Turning the answer into a wait
+  is only tested.
+- Nobody is priced out unless the fare is above the base fare and the sensitivity is above 0. Any who
+  are priced out are the requests at the base fare, less those shown.
+- The earnings, fuel and commission add up to the solver's fares paid for a working driver's hour,
+  within Rp 1.60, and the commission is the given percent of those fares. That the solver's total is
+  what riders really pay, each fare times its rides, is only tested. The sum is proved for 0.1 to
+  10^19 working drivers, with fares paid and fuel each from 0 to Rp 600 billion an hour.
+- No driver count is negative, and they add up exactly to the fleet. That each driver is counted in
+  the right zone and column, or as offline, is only tested.
 - The cells of both tables hold those numbers and verdicts, and their totals. The Drivers column,
-  with its Offline row, adds up to the fleet. The third line below them names just the zones that
-  are short. There's a fourth just when some are over the target, and it names just those.
-- No two zones have the same name, and the solver is given the same city whatever order they're in.
+  with its Offline row, adds up to the fleet. `Short of drivers:` names just the zones that are
+  short. `Over the target:` names just those that are over it, and is left out if none is.
+- No two zones have the same name, and the search is given the same city whatever order they're in.
 
 And of every run that prints a comparison:
 - It comes after the whole report, which is worked out and laid out just as it is without one.
@@ -222,13 +233,11 @@ And of every run that prints a comparison:
 - The table's cells hold those numbers, with an Offline row just when either side has drivers
   offline. The last line names just the zones that miss the target today.
 
-It's also proved that the search tries at most 100,000 sets of fares. If it runs out of them, or a
-file is refused, or the search ends for want of a balance, or the numbers are too large, or the
-comparison fails, the program is proved to exit with 1 or 2 and print no report. If writing the
-report fails, it's proved not to exit with 0.
-
-The proofs start from the options, the city and the held fares as they were read, and stop at the
-tables' cells. They don't say that the solver's answer is right, or that it finds one.
+And of every run:
+- The search never goes past its limit of tries, which is set to 100,000 sets of fares.
+- The program exits with 1 or 2, and prints no report, if a file is refused, the search runs out of
+  tries or ends for want of a balance, the numbers are too large, or the comparison fails.
+- It doesn't exit with 0 if writing the report fails.
 
 **Checked on every run,** for each set of fares that's tried, and for today's. It's proved that the
 solver returns no answer that fails one of these, and if it can't find one that passes, those fares
@@ -252,7 +261,7 @@ aren't reported:
 - Short zones are taken in order of name, and each gets the lowest fare that works. A lower fare
   that can't be balanced doesn't end the search, and an ordinary city doesn't run out of tries.
 - Free fares that can't come down one at a time are brought down together, unless that would make a
-  held zone miss the target.
+  held zone miss the target. REVIEWS.md has cities where this fails.
 - A free zone's fare rises only for its own wait, and there's no search if every zone is held.
 - Holding every zone at the fares that a report shows gives that report's numbers again.
 - Reading the files and options, which includes the defaults, refusing a thousands mark in rupiah
