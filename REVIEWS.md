@@ -77,3 +77,74 @@ These follow from gaps that README.md or NOTES.md names, so they aren't counted 
   skips, and one city where fuel takes nearly all of the pay. Neither gap gave a wrong answer.
 - Odd percents and targets, a byte order mark, line ends, stray quotes, repeated headers, control
   characters in names, pipes, a folder for a file, a full disk, and slow/endless.sh.
+
+## 2027-01-08, of 8ae28e0
+A second review of the same code, which looked where the first didn't. One more bug was found, and
+the two above are still open. The program wasn't changed.
+
+### Bug 3: bringing fares down together makes a zone short of drivers
+
+    printf '%s\n' zone,base_fare,price_sensitivity \
+      A,11000,1.4 B,28000,1.4 C,12000,0.8 > tmp/z.csv
+    printf '%s\n' from,to,trips_per_hour,minutes A,A,1642,11 A,B,203,39 A,C,690,45 \
+      B,A,682,43 B,B,312,9 B,C,287,100 C,A,1386,50 C,B,172,82 C,C,3626,6 > tmp/t.csv
+    tmp/main tmp/z.csv tmp/t.csv --fleet 12081 --fuel 0 --floor 5000 --ceiling 25000 \
+      --step 100 --target-wait 7 --min-earnings 20000
+
+| | A | B | C | B's wait | Served/h | Short of drivers |
+|-|-|-|-|-|-|-|
+| The program's fares | 5,900 | 25,000 | 8,500 | 15.3 | 11,469 | B |
+| Fares that its search had, and gave up | 5,600 | 25,000 | 9,100 | 7.0 | 13,205 | no zones |
+| Rising from the floor a step at a time | 8,500 | 23,100 | 12,000 | 5.0 | 9,956 | no zones |
+| The program's, with `--step 500` | 7,000 | 23,500 | 11,000 | 6.2 | 11,101 | no zones |
+
+`--hold` shows each row. The second came from a trace in a scratch copy of the program.
+
+**The right answer** has no zone short. SPEC.md says that fares are adjusted until waits meet the
+target, and the search got there. Under README.md's rules for free zones, fares rise as in the third
+row, and then come down only where no zone would miss. (README.md also warns that other fares might
+leave fewer zones short. I count this as a bug since the search had such fares in hand, and the
+owner has already called a needless shortage a fault, in the ticket of 58e1345.)
+
+**The program** exits with 0 and calls B short, at over twice the target wait, so a team would go
+recruiting drivers. It gave up the second row to save Rp 300 on the three fares together.
+
+Of 8,000 drawn cities of 2 to 8 zones, this left a zone short in 13 with `--step 100`, in 3 with
+250, and in none with 500. At worst, a zone that had met a target of 15 minutes was left with 208.2.
+
+### For the owner to decide
+These are numbered on from the list above.
+
+6. **Should a second `--hold` be refused?** With `--hold a.csv --hold b.csv`, the first file is
+   ignored without a warning, and its zones get other fares. Other options also take their last
+   value.
+7. **Should a plan be checked against today's fares before a zone is called short?** Take the zones
+   `A,8000,1.6 B,8000,1.6`, the trips `A,A,55,9 A,B,0,87 B,A,0,88 B,B,145,8`, and `--fleet 115
+   --fuel 3000 --floor 5000 --ceiling 100000 --step 500 --target-wait 4 --commission 10 --compare`.
+   A is short at Rp 100,000, with 1 rider an hour. But the same output shows that today's fares,
+   which are allowed, meet the target in both zones. It's the gap of question 2, seen in 1 of 4,000
+   cities.
+8. **Should there be a way to say that a pair has no road?** Every pair needs minutes, so a team may
+   write 9999. Take the zones `A,8000,0.9 B,8000,0.9`, the trips `A,A,33,11 A,B,0,9999 B,A,1,70
+   B,B,166,4`, and `--fleet 7 --fuel 12000 --floor 10000 --ceiling 100000 --step 500 --target-wait
+   10 --min-earnings 20000`. It exits with 1, since "the market couldn't be balanced". So did 82 of
+   5,276 cities with 9999 or 99999 for each pair without trips. None failed with 999, or where only
+   pairs without trips in either direction had such minutes.
+9. **Should a fare's decimal comma be refused, with those of question 1?** Under a header that ends
+   in `notes`, the example's `Bekasi,22000,00,1.1` gets a sensitivity of 0. Bekasi is then called
+   short, with exit 0.
+
+### What else was tried, with no bug found
+- 6,000 drawn cities of up to 20 zones, with `--pickup` from 0 to 3.5, `--patience` from 1 to a
+  million, sparse trips, and trips inside a zone as short as 0.001 minutes. Only question 8's
+  failed.
+- 2,044 cities of three zones, against a separate solver. Six disagreed on a wait, all with trips
+  inside a zone of 0.1 minutes or less, at worst 4.9 minutes against 2.8, or "no drivers" against
+  48. None changed a verdict, and I didn't settle which solver is nearer. Mine failed on 87 more.
+- 4,000 cities at steps of 1,000, 500, 100 and 1, and with a fifth more drivers. None ran out of
+  tries, and more drivers never just added to the short zones.
+- 400 cities of 12 to 44 zones, most with a step of 1 or 100. All settled, the slowest in 23 s. 600
+  zones, all held, took 5 s with `--compare`.
+- About 130 odd inputs: other spellings of rupiah and of a missing fare, semicolons, UTF-16, an
+  unclosed quote, a file given twice over or in another's place, and zones named `Fleet` or `Bekasi,
+  Timur`. A file that's cut short inside its last number is read as it stands, without a warning.
