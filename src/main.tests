@@ -527,6 +527,39 @@ test "fares that can't come down one at a time are brought down together" with s
   })
 }
 
+test "fares aren't brought down together if that would make a zone short" with scenarios {
+  // At Rp 16,000 in Depok, Bogor would wait 13.7 minutes.
+  zone_rows = """
+    Bogor,20000,1.6; Depok,12000,1.0
+    """
+  trip_rows = """
+    Bogor,Bogor,0,8; Bogor,Depok,706,46
+    Depok,Bogor,319,41; Depok,Depok,271,8
+    """
+  options = "--fleet 817 --fuel 6000 --floor 8000 --ceiling 35000 --step 100 --target-wait 10"
+    + " --pickup 2 --patience 15 --min-earnings 25000 --commission 20"
+  stdout = """
+    Zone       Fare (Rp)  Wait (min)  Requests/h  Served/h  Unserved/h  Priced out/h
+    Bogor         35,000         9.8         288       190          98           418
+    Depok         16,400         5.5         432       352          80           158
+    All zones                                720       542         178           576
+
+    Zone     Waiting  On a ride  Riding in empty  Drivers
+    Bogor          1        152                0      153
+    Depok          5        164                0      169
+    Offline                                           495
+    Fleet          6        316                0      817
+
+    Driver earnings:   Rp 25,000 an hour, after Rp 5,878 of fuel and Rp 7,720 of commission
+    Unserved demand:   178 of 720 requests an hour
+    Short of drivers:  no zones
+
+    """
+  with_tool(() => {
+    expect run_city(rows_of(zone_rows), rows_of(trip_rows), options) == CommandResult { stdout }
+  })
+}
+
 // Runs a city of three zones, with `held` as the file of held fares.
 fn run_held(held: Str, options: Str = "--hold held") -> CommandResult {
   trip_rows = """
