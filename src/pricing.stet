@@ -130,6 +130,13 @@ pub spec fn Problem.accepts(self, plan: Plan) -> Bool {
   @allows(plan.fares) and @is_finished(plan) and @explains(plan)
 }
 
+// Whether every zone that meets the target in `plan` still does in `later`, held or free.
+spec fn Problem.loses_no_zone(self, plan: Plan, later: Plan) -> Bool {
+  later.waits.size == plan.waits.size and every zone, wait in later.waits {
+    if wait.misses(@target) { plan.waits[zone].misses(@target) }
+  }
+}
+
 // The number of steps in a fraction of an amount, or one if that's less.
 fn Problem.stride(self, amount: Int, fineness: Int) -> Int {
   require fineness >= 1
@@ -207,14 +214,14 @@ fn Problem.costs_held_zone(self, plan: Plan, cheaper: Plan) -> Bool {
 // drivers, so fares that can't come down one at a time often can together.
 fn Problem.refine(self, take plan: Plan, fineness: Int, edit tries_left: Size) -> Plan {
   proved require @accepts(plan) and fineness >= 1
-  claim if succeeds { @accepts(result) }
+  claim if succeeds { @accepts(result) and @loses_no_zone(old plan, result) }
   claim spends(old tries_left, tries_left)
 
   // A climb only goes up, so once it's as high as the plan, it can't end lower.
   var fares = @backed_off(plan, fineness)
   while total(fares) < total(plan.fares) {
     invariant spends(old tries_left, tries_left)
-    invariant @allows(fares) and @accepts(plan)
+    invariant @allows(fares) and @accepts(plan) and @loses_no_zone(old plan, plan)
 
     again = @spend_try(fares, edit tries_left)
     if @is_finished(again) {
@@ -273,7 +280,10 @@ pub spec fn Problem.is_short_only_if_needed(self, plan: Plan, zone: Int) -> Bool
 fn Problem.cut(self, plan: Plan, zone: Int, fare: Rupiah, edit tries_left: Size) -> Plan? {
   proved require @accepts(plan) and 0 <= zone < plan.fares.size and @tariff.allows(fare)
   claim spends(old tries_left, tries_left)
-  claim if succeeds and result is some(cheaper) { @accepts(cheaper) }
+  claim if succeeds and result is some(cheaper) {
+    @accepts(cheaper) and @loses_no_zone(plan, cheaper)
+  }
+
   claim if succeeds and result is none and fare < plan.fares[zone] and not @is_held(zone) {
     @rules_out(plan, zone, fare)
   }
@@ -290,14 +300,14 @@ fn Problem.cut(self, plan: Plan, zone: Int, fare: Rupiah, edit tries_left: Size)
 fn Problem.trim(self, take plan: Plan, edit tries_left: Size) -> Plan {
   proved require @accepts(plan)
   claim spends(old tries_left, tries_left)
-  claim if succeeds { @accepts(result) }
+  claim if succeeds { @accepts(result) and @loses_no_zone(old plan, result) }
   claim if succeeds {
     every at in 0..result.fares.size { @needs_fare(result, at) }
   }
 
   var zone = 0, refusals = 0, fallen = 0
   while refusals < plan.fares.size {
-    invariant @accepts(plan)
+    invariant @accepts(plan) and @loses_no_zone(old plan, plan)
     invariant spends(old tries_left, tries_left)
 
     // The refusals were of the zones just before this one, going round from the last to the first.
@@ -330,7 +340,10 @@ fn Problem.trim(self, take plan: Plan, edit tries_left: Size) -> Plan {
 fn Problem.relieve(self, plan: Plan, zone: Int, edit tries_left: Size) -> Plan? {
   proved require @accepts(plan) and 0 <= zone < plan.fares.size
   claim spends(old tries_left, tries_left)
-  claim if succeeds and result is some(cheaper) { @accepts(cheaper) }
+  claim if succeeds and result is some(cheaper) {
+    @accepts(cheaper) and @loses_no_zone(plan, cheaper)
+  }
+
   claim if succeeds and result is none { @is_short_only_if_needed(plan, zone) }
 
   if @is_held(zone) or not plan.waits[zone].misses(@target) { return none }
@@ -353,7 +366,10 @@ fn Problem.relieve(self, plan: Plan, zone: Int, edit tries_left: Size) -> Plan? 
 fn Problem.relieve_all(self, plan: Plan, edit tries_left: Size) -> Plan? {
   proved require @accepts(plan)
   claim spends(old tries_left, tries_left)
-  claim if succeeds and result is some(cheaper) { @accepts(cheaper) }
+  claim if succeeds and result is some(cheaper) {
+    @accepts(cheaper) and @loses_no_zone(plan, cheaper)
+  }
+
   claim if succeeds and result is none {
     every at in 0..plan.fares.size { @is_short_only_if_needed(plan, at) }
   }
@@ -361,7 +377,7 @@ fn Problem.relieve_all(self, plan: Plan, edit tries_left: Size) -> Plan? {
   var relieved: Plan? = none
   for zone in 0..plan.fares.size {
     invariant spends(old tries_left, tries_left)
-    invariant @accepts(relieved else plan)
+    invariant @accepts(relieved else plan) and @loses_no_zone(plan, relieved else plan)
 
     // Until one is relieved, each zone so far has been tried against the same plan.
     invariant if relieved is none {
@@ -385,13 +401,19 @@ pub fn Problem.find_fares(self, tries: Size = max_tries) -> Plan {
     every at in 0..result.fares.size { @is_short_only_if_needed(result, at) }
   }
 
+  // Whatever is done to the fares once they've risen, no zone comes to miss a target that it met.
+  claim if succeeds {
+    any Problem.climb(_, _, _, _) returned climbed { @loses_no_zone(climbed, result) }
+  }
+
   // However fine the step and however high the ceiling, the market is solved only so many times.
   claim Problem.try_fares.calls.size <= tries
 
   var fineness = first_fineness, tries_left = tries
   var plan = @climb(@first_fares(), fineness, edit tries_left)
+  spec climbed = plan
   while @has_long_strides(plan, fineness) {
-    invariant spends(tries, tries_left)
+    invariant spends(tries, tries_left) and @loses_no_zone(climbed, plan)
 
     fineness *= refinement
     plan = @refine(plan, fineness, edit tries_left)
@@ -399,7 +421,7 @@ pub fn Problem.find_fares(self, tries: Size = max_tries) -> Plan {
 
   // Each round but the last leaves fewer zones short.
   loop {
-    invariant @accepts(plan) and spends(tries, tries_left)
+    invariant @accepts(plan) and spends(tries, tries_left) and @loses_no_zone(climbed, plan)
 
     plan = @trim(plan, edit tries_left)
     plan = @relieve_all(plan, edit tries_left) else return plan
