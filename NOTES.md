@@ -34,6 +34,8 @@ None.
 14. The earnings, fuel and commission that are shown add up to what riders pay for a working driver's
     hour, apart from rounding.
 15. A commission of 0 gives the same answer as none.
+16. Bringing fares down, singly or together, never makes a zone miss a target that it met, held or
+    free.
 
 ## Other rules
 The owner has decided these, where the spec is silent:
@@ -73,7 +75,6 @@ The rest:
   A short row with anything else in it, even a comma or a pair of quotes, is refused.
 - A file of held fares may be empty, or only a header. But a header without `zone` and `fare` is
   refused even if no row follows, since it may be a held fare whose header was left out.
-- Free fares aren't brought down together if that would make a held zone miss a target that it met.
 - Today's market isn't one of the search's 100,000 tries. If the report itself fails, that's the
   error that's given, with or without `--compare`.
 - Fares paid today, or their change, are too large to show beyond about Rp 9.2 × 10^18.

@@ -132,8 +132,8 @@ pub spec fn Problem.accepts(self, plan: Plan) -> Bool {
 
 // Whether every zone that meets the target in `plan` still does in `later`, held or free.
 spec fn Problem.loses_no_zone(self, plan: Plan, later: Plan) -> Bool {
-  later.waits.size == plan.waits.size and every zone, wait in later.waits {
-    if wait.misses(@target) { plan.waits[zone].misses(@target) }
+  later.waits.size == plan.waits.size and every zone in 0..plan.waits.size {
+    if later.waits[zone].misses(@target) { plan.waits[zone].misses(@target) }
   }
 }
 
@@ -203,10 +203,14 @@ fn Problem.has_long_strides(self, plan: Plan, fineness: Int) -> Bool {
   }
 }
 
-// Whether a held zone that meets the target in `plan` would miss it in `cheaper`.
-fn Problem.costs_held_zone(self, plan: Plan, cheaper: Plan) -> Bool {
-  any zone in 0..plan.waits.size {
-    @is_held(zone) and not plan.waits[zone].misses(@target) and cheaper.waits[zone].misses(@target)
+// Whether a cheaper plan will do in place of `plan`. It mustn't make another zone miss the target,
+// held or free.
+fn Problem.can_replace(self, plan: Plan, cheaper: Plan) -> Bool {
+  proved require cheaper.fares.size == plan.fares.size
+  claim result == (@is_finished(cheaper) and @loses_no_zone(plan, cheaper))
+
+  @is_finished(cheaper) and every zone in 0..plan.waits.size {
+    plan.waits[zone].misses(@target) or not cheaper.waits[zone].misses(@target)
   }
 }
 
@@ -225,8 +229,8 @@ fn Problem.refine(self, take plan: Plan, fineness: Int, edit tries_left: Size) -
 
     again = @spend_try(fares, edit tries_left)
     if @is_finished(again) {
-      // No fare rises for a held zone's wait, so climbing on wouldn't win its drivers back.
-      if @costs_held_zone(plan, again) { break }
+      // A zone that misses now is held or at the ceiling, so climbing on wouldn't win it back.
+      if not @can_replace(plan, again) { break }
       plan = again
       fares = @backed_off(plan, fineness)
     } else {
@@ -235,14 +239,6 @@ fn Problem.refine(self, take plan: Plan, fineness: Int, edit tries_left: Size) -
   }
 
   plan
-}
-
-// Whether a cheaper plan will do in place of `plan`. It mustn't make another zone miss the target,
-// held or free.
-fn Problem.can_replace(self, plan: Plan, cheaper: Plan) -> Bool {
-  @is_finished(cheaper) and every zone in 0..plan.waits.size {
-    plan.waits[zone].misses(@target) or not cheaper.waits[zone].misses(@target)
-  }
 }
 
 // Whether a fare doesn't work for a zone, with the other fares as they stand. The zone would miss
