@@ -560,6 +560,79 @@ test "fares aren't brought down together if that would make a zone short" with s
   })
 }
 
+test "fares that could all be far lower come down together" with scenarios {
+  // With Rp 23,000, 35,500, 38,500 and 16,000, no fare can come down by itself.
+  zone_rows = """
+    Bintaro,22000,1; Cawang,12000,0.5; Depok,29000,1; Menteng,29000,1.5
+    """
+  trip_rows = """
+    Bintaro,Bintaro,27,9; Bintaro,Cawang,19,48; Bintaro,Depok,1,45; Bintaro,Menteng,218,24
+    Cawang,Bintaro,249,47; Cawang,Cawang,51,12; Cawang,Depok,56,64; Cawang,Menteng,223,32
+    Depok,Bintaro,91,36; Depok,Cawang,83,59; Depok,Depok,45,7; Depok,Menteng,14,49
+    Menteng,Bintaro,8,23; Menteng,Cawang,50,34; Menteng,Depok,17,53; Menteng,Menteng,84,6
+    """
+  options = "--fleet 740 --fuel 15000 --floor 8000 --ceiling 60000 --step 500 --target-wait 15"
+    + " --pickup 2 --patience 15 --min-earnings 10000 --commission 25"
+  stdout = """
+    Zone       Fare (Rp)  Wait (min)  Requests/h  Served/h  Unserved/h  Priced out/h
+    Bintaro       14,500        12.9         402       233         169             0
+    Cawang        28,500         6.1         376       296          80           203
+    Depok         31,000        13.3         218       125          93            15
+    Menteng        9,000         7.8         920       665         255             0
+    All zones                              1,916     1,319         597           218
+
+    Zone     Waiting  On a ride  Riding in empty  Drivers
+    Bintaro        1        102                0      103
+    Cawang         9        206                0      215
+    Depok          0         86                0       86
+    Menteng        1        252                0      253
+    Offline                                            83
+    Fleet         11        646                0      740
+
+    Driver earnings:   Rp 10,000 an hour, after Rp 14,746 of fuel and Rp 8,249 of commission
+    Unserved demand:   597 of 1,916 requests an hour
+    Short of drivers:  no zones
+
+    """
+  with_tool(() => {
+    expect run_city(rows_of(zone_rows), rows_of(trip_rows), options) == CommandResult { stdout }
+  })
+}
+
+test "fares come down together around a short zone, which stays at the ceiling" with scenarios {
+  zone_rows = """
+    Ancol,16000,1.3; Glodok,18000,1.7; Pluit,21000,1.3
+    """
+  trip_rows = """
+    Ancol,Ancol,35,11; Ancol,Glodok,7,13; Ancol,Pluit,0,43
+    Glodok,Ancol,13,13; Glodok,Glodok,27,11; Glodok,Pluit,0,50
+    Pluit,Ancol,14,42; Pluit,Glodok,8,45; Pluit,Pluit,19,6
+    """
+  options = "--fleet 99 --fuel 15000 --floor 8000 --ceiling 100000 --step 1000 --target-wait 4"
+    + " --pickup 2 --patience 15 --min-earnings 10000"
+  stdout = """
+    Zone       Fare (Rp)  Wait (min)  Requests/h  Served/h  Unserved/h  Priced out/h
+    Ancol        100,000         4.1           4         3           1            38  short of drivers
+    Glodok        23,000         4.0          26        23           3            14
+    Pluit         25,000         4.0          33        29           4             8
+    All zones                                 63        55           8            60
+
+    Zone    Waiting  On a ride  Riding in empty  Drivers
+    Ancol        28          1                0       29
+    Glodok       31          5                0       36
+    Pluit         9         14               11       34
+    Fleet        68         20               11       99
+
+    Driver earnings:   Rp 11,464 an hour, after Rp 4,678 of fuel
+    Unserved demand:   8 of 63 requests an hour
+    Short of drivers:  Ancol
+
+    """
+  with_tool(() => {
+    expect run_city(rows_of(zone_rows), rows_of(trip_rows), options) == CommandResult { stdout }
+  })
+}
+
 // Runs a city of three zones, with `held` as the file of held fares.
 fn run_held(held: Str, options: Str = "--hold held") -> CommandResult {
   trip_rows = """
