@@ -272,6 +272,34 @@ pub spec fn Problem.is_short_only_if_needed(self, plan: Plan, zone: Int) -> Bool
   }
 }
 
+// Takes the same amount off every free zone that isn't short. Each fare stops at the lowest.
+fn Problem.fares_less(self, plan: Plan, amount: Rupiah) -> List<Rupiah> {
+  claim result.size == plan.fares.size and every zone, fare in plan.fares {
+    stays = @is_held(zone) or plan.waits[zone].misses(@target)
+    result[zone] == if stays { fare } else { max(fare - amount, @tariff.lowest()) }
+  }
+
+  List.filled_by(plan.fares.size, zone => {
+    fare = plan.fares[zone]
+    if @is_held(zone) or plan.waits[zone].misses(@target) { return fare }
+    max(fare - amount, @tariff.lowest())
+  })
+}
+
+// Whether free fares can't come down together by an amount. They're all at the lowest already, or a
+// zone that meets the target would miss it, or the market couldn't be balanced.
+spec fn Problem.rules_out_cut(self, plan: Plan, amount: Rupiah) -> Bool {
+  if @fares_less(plan, amount) returns fares and fares != plan.fares {
+    if @try_fares(fares) returns cheaper { not @loses_no_zone(plan, cheaper) }
+  }
+}
+
+pub spec fn Problem.needs_fares_together(self, plan: Plan) -> Bool {
+  if @tariff.cuts() returns cuts {
+    every amount in cuts { @rules_out_cut(plan, amount) }
+  }
+}
+
 // Cuts one zone's fare to `fare`, and returns none if that won't do.
 fn Problem.cut(self, plan: Plan, zone: Int, fare: Rupiah, edit tries_left: Size) -> Plan? {
   proved require @accepts(plan) and 0 <= zone < plan.fares.size and @tariff.allows(fare)
@@ -396,6 +424,8 @@ pub fn Problem.find_fares(self, tries: Size = max_tries) -> Plan {
   claim if succeeds {
     every at in 0..result.fares.size { @is_short_only_if_needed(result, at) }
   }
+
+  claim if succeeds { @needs_fares_together(result) }
 
   // Whatever is done to the fares once they've risen, no zone comes to miss a target that it met.
   claim if succeeds {

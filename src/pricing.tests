@@ -89,6 +89,26 @@ fn spaced_below(limit: Int, tariff: Tariff) -> List<Int> {
   fares
 }
 
+// The fares after each cut of them all together, from one step until they're all at the lowest.
+fn cut_together_plainly(problem: Problem, fares: [Int]) -> List<List<Int>> {
+  (step, misses) = (problem.tariff.step, misses_at(problem, fares))
+  lowest = Int(problem.tariff.floor).round_up(step)
+  moving = free_zones(problem).filter(at => not misses[at])
+  var all_cuts = List<List<Int>>(), lower = copy fares, amount: Int = step
+  while moving.any(at => lower[at] > lowest) {
+    for at in moving { lower[at] = max(fares[at] - amount, lowest) }
+    all_cuts.push(lower)
+    amount = max(amount * 105 / 100 / step * step, amount + step)
+  }
+
+  all_cuts
+}
+
+fn free_zones(problem: Problem) -> List<Int> {
+  zones = problem.city.zones
+  List.filled_by(zones.size, at => at).filter(at => not problem.held.has(zones[at].name))
+}
+
 fn check_plan(problem: Problem) {
   plan = problem.find_fares()
   fares = plan.fares.map(fare => Int(fare))
@@ -119,6 +139,12 @@ fn check_plan(problem: Problem) {
       after = waits_at(problem, cheaper)
       expect any at in 0..after.size { after[at] > 6.0 and (at == cut or waits[at] < 6.001) }
     }
+  }
+
+  // So does one that met it, after any cut in all the free zones that aren't short.
+  for cheaper in cut_together_plainly(problem, fares) {
+    after = waits_at(problem, cheaper)
+    expect any at in 0..after.size { after[at] > 6.0 and waits[at] < 6.001 }
   }
 }
 
@@ -347,7 +373,7 @@ test "held fares stay, and no free fare could be a step lower" (
 // comes off unless that zone would miss, or any other that met the target.
 fn plain_fares(problem: Problem) -> List<Int> {
   (zones, step) = (problem.city.zones, problem.tariff.step)
-  free = List.filled_by(zones.size, at => at).filter(at => not problem.held.has(zones[at].name))
+  free = free_zones(problem)
   var fares = zones.map(zone => Int(problem.held.get(zone.name) else problem.tariff.lowest()))
   loop {
     misses = misses_at(problem, fares)

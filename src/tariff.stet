@@ -52,6 +52,19 @@ pub fn Tariff.ladder(self) -> List<Rupiah> {
   fares
 }
 
+// The amounts that stand for all those that could come off a fare. They start at one step, and are
+// spaced as the ladder is. The last would take any fare to the lowest.
+pub fn Tariff.cuts(self) -> List<Rupiah> {
+  claim every amount in result { amount % @step == 0 }
+  claim result.size >= 1 and result[0] == @step and @is_highest(result[result.size - 1])
+  claim every at in 1..result.size {
+    rise = result[at] - result[at - 1]
+    rise > 0 and (rise == @step or 100 * rise <= 5 * result[at - 1])
+  }
+
+  Tariff { ..self, floor: @step }.ladder()
+}
+
 // Goes down by this many steps, or as far as the floor allows.
 pub fn Tariff.lowered(self, fare: Rupiah, steps: Int) -> Rupiah {
   proved require @allows(fare) and steps >= 1

@@ -19,3 +19,10 @@ test "the ladder goes up by a step, or by 5% once that's more" {
   expect Tariff { floor: 500, ceiling: 500, step: 500 }.ladder() == [500]
   expect Tariff { floor: 1, ceiling: Int.max_value(), step: 1 }.ladder().size < 900
 }
+
+test "cuts go up from one step, by a step or by 5% once that's more" {
+  expect Tariff { floor: 1_200, ceiling: 2_300, step: 500 }.cuts() == [500, 1_000, 1_500, 2_000]
+  expect Tariff { floor: 8_000, ceiling: 22_500, step: 500 }.cuts().last_items(5)
+    == [19_500, 20_000, 21_000, 22_000, 22_500]
+  expect Tariff { floor: 500, ceiling: 500, step: 500 }.cuts() == [500]
+}
