@@ -15,11 +15,12 @@ None.
    are paid for.
 5. Drivers don't appear or vanish: as many leave each zone as are dropped off in it.
 6. Riders aren't overcharged: no free zone's fare could be a step lower without a zone, held or free,
-   missing its target, also after a short zone's fare has come down.
+   missing its target, also after a short zone's fare has come down. Nor could the free fares that
+   aren't short come down together, by any of the amounts that README.md gives.
 7. Bad input, a market that couldn't be balanced, or fares that don't settle give an error, and never
-   a table of numbers. But if it's one zone's lower fare that can't be balanced, that fare just
-   doesn't work, here and in rules 2 and 6. A comparison that can't be made gives an error that says
-   so, and no report.
+   a table of numbers. But if it's one zone's lower fare that can't be balanced, or the same amount
+   off all of them, those fares just don't work, here and in rules 2 and 6. A comparison that can't
+   be made gives an error that says so, and no report.
 8. Reordering the rows of the zones file changes only the order in which zones are printed.
    Reordering those of the trips or the held fares changes nothing.
 9. An amount of rupiah that's written with a thousands mark is refused, and never read as a smaller
@@ -47,7 +48,8 @@ The owner has decided these, where the spec is silent:
 - Drivers go offline rather than earn less than `--min-earnings`, and are counted as offline.
 - Earnings are one figure for the whole city.
 - Less than half a driver gets no special treatment, and each number is rounded by itself.
-- The search gives up after 100,000 tries, and a short zone's lower fares count toward them.
+- The search gives up after 100,000 tries. A short zone's lower fares count toward them, and so does
+  each amount that's tried off the fares together.
 - A base fare that looks split at a comma is refused. So is a held fare, which is read the same way.
 
 The rest:

@@ -214,8 +214,7 @@ fn Problem.can_replace(self, plan: Plan, cheaper: Plan) -> Bool {
   }
 }
 
-// Backs every free fare off and climbs again, for as long as that ends lower. Zones compete for
-// drivers, so fares that can't come down one at a time often can together.
+// Backs every free fare off and climbs again in shorter strides, for as long as that ends lower.
 fn Problem.refine(self, take plan: Plan, fineness: Int, edit tries_left: Size) -> Plan {
   proved require @accepts(plan) and fineness >= 1
   claim if succeeds { @accepts(result) and @loses_no_zone(old plan, result) }
@@ -274,6 +273,8 @@ pub spec fn Problem.is_short_only_if_needed(self, plan: Plan, zone: Int) -> Bool
 
 // Takes the same amount off every free zone that isn't short. Each fare stops at the lowest.
 fn Problem.fares_less(self, plan: Plan, amount: Rupiah) -> List<Rupiah> {
+  proved require @allows(plan.fares) and amount % @tariff.step == 0
+  claim @allows(result)
   claim result.size == plan.fares.size and every zone, fare in plan.fares {
     stays = @is_held(zone) or plan.waits[zone].misses(@target)
     result[zone] == if stays { fare } else { max(fare - amount, @tariff.lowest()) }
@@ -282,13 +283,14 @@ fn Problem.fares_less(self, plan: Plan, amount: Rupiah) -> List<Rupiah> {
   List.filled_by(plan.fares.size, zone => {
     fare = plan.fares[zone]
     if @is_held(zone) or plan.waits[zone].misses(@target) { return fare }
-    max(fare - amount, @tariff.lowest())
+    @tariff.lowered(fare, amount / @tariff.step)
   })
 }
 
 // Whether free fares can't come down together by an amount. They're all at the lowest already, or a
 // zone that meets the target would miss it, or the market couldn't be balanced.
 spec fn Problem.rules_out_cut(self, plan: Plan, amount: Rupiah) -> Bool {
+  if not (@allows(plan.fares) and amount % @tariff.step == 0) { return false }
   if @fares_less(plan, amount) returns fares and fares != plan.fares {
     if @try_fares(fares) returns cheaper { not @loses_no_zone(plan, cheaper) }
   }
@@ -298,6 +300,22 @@ pub spec fn Problem.needs_fares_together(self, plan: Plan) -> Bool {
   if @tariff.cuts() returns cuts {
     every amount in cuts { @rules_out_cut(plan, amount) }
   }
+}
+
+// Tries other fares in place of a plan's, and returns none if they won't do.
+fn Problem.replacement(self, plan: Plan, take fares: List<Rupiah>, edit tries_left: Size) -> Plan? {
+  proved require @accepts(plan) and @allows(fares)
+  claim spends(old tries_left, tries_left)
+  claim if succeeds and result is some(other) {
+    other.fares == old fares and @accepts(other) and @loses_no_zone(plan, other)
+  }
+
+  claim if succeeds and result is none and @try_fares(old fares) returns other {
+    not (@is_finished(other) and @loses_no_zone(plan, other))
+  }
+
+  other = @spend_try(fares, edit tries_left) catch NoBalance(_) { return none }
+  if @can_replace(plan, other) { other } else { none }
 }
 
 // Cuts one zone's fare to `fare`, and returns none if that won't do.
@@ -315,8 +333,7 @@ fn Problem.cut(self, plan: Plan, zone: Int, fare: Rupiah, edit tries_left: Size)
   if fare >= plan.fares[zone] or @is_held(zone) { return none }
   var fares = copy plan.fares
   fares[zone] = fare
-  cheaper = @spend_try(fares, edit tries_left) catch NoBalance(_) { return none }
-  if @can_replace(plan, cheaper) { cheaper } else { none }
+  @replacement(plan, fares, edit tries_left)
 }
 
 // A climb can overshoot, since one zone's rise may free the drivers that another was raised to get.
@@ -414,6 +431,35 @@ fn Problem.relieve_all(self, plan: Plan, edit tries_left: Size) -> Plan? {
   relieved
 }
 
+// Zones compete for drivers, so fares that can't come down one at a time often can together. This
+// takes the largest cut that works off them all, and returns none if there isn't one.
+fn Problem.cut_together(self, plan: Plan, edit tries_left: Size) -> Plan? {
+  proved require @accepts(plan)
+  claim spends(old tries_left, tries_left)
+  claim if succeeds and result is some(cheaper) {
+    @accepts(cheaper) and @loses_no_zone(plan, cheaper)
+  }
+
+  claim if succeeds and result is none { @needs_fares_together(plan) }
+
+  cuts = @tariff.cuts()
+  var last_tried = copy plan.fares
+  for at, amount in reverse cuts {
+    invariant spends(old tries_left, tries_left)
+    invariant every tried in cuts[at..] { @rules_out_cut(plan, tried) }
+    invariant last_tried == plan.fares
+      or if @try_fares(last_tried) returns cheaper { not @loses_no_zone(plan, cheaper) }
+
+    // The largest cuts all take every fare to the lowest, and only one of them needs a try.
+    fares = @fares_less(plan, amount)
+    if fares == last_tried { continue }
+    if @replacement(plan, fares, edit tries_left) is some(cheaper) { return cheaper }
+    last_tried = fares
+  }
+
+  none
+}
+
 pub fn Problem.find_fares(self, tries: Size = max_tries) -> Plan {
   proved require @allows_held_fares()
   claim if succeeds { @accepts(result) }
@@ -445,11 +491,12 @@ pub fn Problem.find_fares(self, tries: Size = max_tries) -> Plan {
     plan = @refine(plan, fineness, edit tries_left)
   }
 
-  // Each round but the last leaves fewer zones short.
+  // Each round but the last leaves fewer zones short, or some fares lower.
   loop {
     invariant @accepts(plan) and spends(tries, tries_left) and @loses_no_zone(climbed, plan)
 
     plan = @trim(plan, edit tries_left)
-    plan = @relieve_all(plan, edit tries_left) else return plan
+    plan =
+      @relieve_all(plan, edit tries_left) else @cut_together(plan, edit tries_left) else return plan
   }
 }

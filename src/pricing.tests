@@ -235,10 +235,11 @@ test "a fare that's far too high isn't trimmed a rupiah at a time" {
 }
 
 test "a search that runs out of tries fails, and never ends on other fares" {
-  // It climbs from Rp 5,000 to Rp 19,500 in steps of 500, and then tries one cut.
+  // It climbs from Rp 5,000 to Rp 19,500 in steps of 500, and tries one cut by itself. Then it
+  // tries the 29 amounts that could come off all the fares together.
   problem = problem_in(one_zone(price_sensitivity: 1.0), 50)
-  expect problem.find_fares(tries: 31).fares == [19_500]
-  expect problem.find_fares(tries: each(0..31)) fails OutOfTries {}
+  expect problem.find_fares(tries: 60).fares == [19_500]
+  expect problem.find_fares(tries: each(0..60)) fails OutOfTries {}
 }
 
 // The owner has decided on this limit, and README.md gives it.
@@ -369,8 +370,7 @@ test "held fares stay, and no free fare could be a step lower" (
   check_plan(Problem { ..problem, held: drawn_held_fares(problem.city, problem.tariff, ~seed) })
 }
 
-// The ticket's words, with no strides: only a free zone's own wait raises its fare, and a step
-// comes off unless that zone would miss, or any other that met the target.
+// The tickets' words, with no strides. Only a free zone's own wait raises its fare.
 fn plain_fares(problem: Problem) -> List<Int> {
   (zones, step) = (problem.city.zones, problem.tariff.step)
   free = free_zones(problem)
@@ -382,19 +382,42 @@ fn plain_fares(problem: Problem) -> List<Int> {
     for at in rising { fares[at] += step }
   }
 
+  brought_down_plainly(problem, fares)
+}
+
+// Whether the zones that are `cured` meet the target at the other fares, as do all that meet it
+// now.
+fn works(problem: Problem, fares: [Int], other: [Int], cured: [Int]) -> Bool {
+  (now, after) = (misses_at(problem, fares), misses_at(problem, other))
+  every at in 0..fares.size { not after[at] or (now[at] and not cured.has(at)) }
+}
+
+fn with_fare(fares: [Int], zone: Int, fare: Int) -> List<Int> {
+  List.filled_by(fares.size, at => if at == zone { fare } else { fares[at] })
+}
+
+// Each kind of move is made only when the kinds before it change nothing.
+fn brought_down_plainly(problem: Problem, take fares: List<Int>) -> List<Int> {
   loop {
     before = copy fares
-    for cut in free {
-      while fares[cut] - step >= problem.tariff.floor {
-        var lower = copy fares
-        lower[cut] -= step
-        (now, after) = (misses_at(problem, fares), misses_at(problem, lower))
-        if any at in 0..zones.size { after[at] and (at == cut or not now[at]) } { break }
+    for cut in free_zones(problem) {
+      while fares[cut] - problem.tariff.step >= problem.tariff.floor {
+        lower = with_fare(fares, cut, fares[cut] - problem.tariff.step)
+        if not works(problem, fares, lower, [cut]) { break }
         fares = lower
       }
     }
 
-    if fares == before { return fares }
+    if fares != before { continue }
+    for cut in free_zones(problem) {
+      if not misses_at(problem, fares)[cut] { continue }
+      lower = spaced_below(fares[cut], problem.tariff).map(fare => with_fare(fares, cut, fare))
+      fares = lower.first_where(other => works(problem, fares, other, [cut])) else continue
+    }
+
+    if fares != before { continue }
+    together = cut_together_plainly(problem, fares)
+    fares = together.last_where(other => works(problem, fares, other, [])) else return fares
   }
 }
 
@@ -418,5 +441,21 @@ test "fares aren't brought down together at the cost of a held zone that met the
   expect misses_at(problem, [17_650, 15_080, 9_450]) == [false, false, true]
   plan = problem.find_fares()
   expect plan.fares == [17_680, 15_090, 9_450] and not plan.waits[2].misses(6.0)
+  check_plan(problem)
+}
+
+fn roomy_rivals(seed: Int) -> Problem {
+  Problem { ..problem_of(rival_case(seed, 3).with_riders(:varied, seed), :usual), tariff: roomy }
+}
+
+test "fares come down together as in a plain search, beside short zones and held ones" {
+  // Few drawn cities have fares that can only come down together, but each of these does.
+  (seed, has_held) = each((259, false), (299, false), (1_020, false), (390, true), (921, true))
+  var problem = roomy_rivals(seed)
+  if has_held {
+    problem.held = drawn_held_fares(problem.city, problem.tariff, ~seed)
+  }
+
+  expect problem.find_fares().fares.map(fare => Int(fare)) == plain_fares(problem)
   check_plan(problem)
 }
