@@ -633,6 +633,82 @@ test "fares come down together around a short zone, which stays at the ceiling" 
   })
 }
 
+test "no zone is short where today's fares serve them all" with scenarios {
+  // From the floor, Bekasi's fare climbs to Rp 100,000, and no lower one works by itself.
+  zone_rows = """
+    Bekasi,8000,1.6; Tangerang,8000,1.6
+    """
+  trip_rows = """
+    Bekasi,Bekasi,55,9; Bekasi,Tangerang,0,87
+    Tangerang,Bekasi,0,88; Tangerang,Tangerang,145,8
+    """
+  options = "--fleet 115 --fuel 3000 --floor 5000 --ceiling 100000 --step 500 --target-wait 4"
+    + " --pickup 2 --patience 15 --min-earnings 1000 --commission 10 --compare"
+  stdout = """
+    Zone       Fare (Rp)  Wait (min)  Requests/h  Served/h  Unserved/h  Priced out/h
+    Bekasi         7,000         4.0          68        60           8             0
+    Tangerang      8,000         3.1         145       136           9             0
+    All zones                                213       196          17             0
+
+    Zone       Waiting  On a ride  Riding in empty  Drivers
+    Bekasi          21         11                0       32
+    Tangerang       60         23                0       83
+    Fleet           81         34                0      115
+
+    Driver earnings:   Rp 10,915 an hour, after Rp 878 of fuel and Rp 1,310 of commission
+    Unserved demand:   17 of 213 requests an hour
+    Short of drivers:  no zones
+
+    Zone       Fare today  Change  Wait today  Served today  Change  Drivers today  Change
+    Bekasi          8,000  -1,000         4.0            49     +11             30      +2
+    Tangerang       8,000       0         3.1           136       0             85      -2
+    All zones                                           185     +11            115       0
+
+    Earnings today:         Rp 10,727 an hour (change +188)
+    Fares paid today:       Rp 1,480,000 an hour (change +28,000)
+    Unserved today:         15 of 200 requests an hour (change +2)
+    Over the target today:  no zones
+
+    """
+  with_tool(() => {
+    expect run_city(rows_of(zone_rows), rows_of(trip_rows), options) == CommandResult { stdout }
+  })
+}
+
+test "today's fares are tried on the step and under the ceiling, without --compare" with scenarios {
+  zone_rows = """
+    Cawang,17300,2.0; Kemang,27000,0.7; Pluit,18200,1.6
+    """
+  trip_rows = """
+    Cawang,Cawang,1643,6; Cawang,Kemang,0,30; Cawang,Pluit,30,33
+    Kemang,Cawang,289,32; Kemang,Kemang,489,7; Kemang,Pluit,34,40
+    Pluit,Cawang,12,36; Pluit,Kemang,2,43; Pluit,Pluit,16,9
+    """
+  options = "--fleet 1305 --fuel 6000 --floor 10000 --ceiling 25000 --step 1000 --target-wait 15"
+    + " --pickup 2 --patience 15 --min-earnings 20000 --commission 10"
+  stdout = """
+    Zone       Fare (Rp)  Wait (min)  Requests/h  Served/h  Unserved/h  Priced out/h
+    Cawang        11,000         2.3       4,138     4,059          79             0
+    Kemang        25,000        10.5         857       547         310             0
+    Pluit         14,000        11.0          46        29          17             0
+    All zones                              5,041     4,635         406             0
+
+    Zone    Waiting  On a ride  Riding in empty  Drivers
+    Cawang      416        574                0      990
+    Kemang        1        176              125      302
+    Pluit         1         12                0       13
+    Fleet       418        762              125    1,305
+
+    Driver earnings:   Rp 36,424 an hour, after Rp 4,078 of fuel and Rp 4,500 of commission
+    Unserved demand:   406 of 5,041 requests an hour
+    Short of drivers:  no zones
+
+    """
+  with_tool(() => {
+    expect run_city(rows_of(zone_rows), rows_of(trip_rows), options) == CommandResult { stdout }
+  })
+}
+
 // Runs a city of three zones, with `held` as the file of held fares.
 fn run_held(held: Str, options: Str = "--hold held") -> CommandResult {
   trip_rows = """
