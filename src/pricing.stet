@@ -302,6 +302,27 @@ pub spec fn Problem.needs_fares_together(self, plan: Plan) -> Bool {
   }
 }
 
+// The base fares, as near as the tariff allows, beside those that are held.
+fn Problem.todays_fares(self) -> List<Rupiah> {
+  claim if @allows_held_fares() { @allows(result) }
+
+  List.filled_by(@city.zones.size, zone => {
+    @held_fare(zone) else @tariff.fitted(@city.zones[zone].base_fare)
+  })
+}
+
+// Whether every free zone meets the target, or else today's fares don't work. A free zone would
+// miss, or a held one that meets the target would, or the market couldn't be balanced.
+pub spec fn Problem.is_short_only_if_today_fails(self, plan: Plan) -> Bool {
+  if every zone, wait in plan.waits { @is_held(zone) or not wait.misses(@target) } { return true }
+  if @todays_fares() returns fares and @try_fares(fares) returns today {
+    any zone in 0..plan.fares.size {
+      today.waits[zone].misses(@target)
+        and not (@is_held(zone) and plan.waits[zone].misses(@target))
+    }
+  }
+}
+
 // Tries other fares in place of a plan's, and returns none if they won't do.
 fn Problem.replacement(self, plan: Plan, take fares: List<Rupiah>, edit tries_left: Size) -> Plan? {
   proved require @accepts(plan) and @allows(fares)
@@ -471,7 +492,9 @@ pub fn Problem.find_fares(self, tries: Size = max_tries) -> Plan {
     every at in 0..result.fares.size { @is_short_only_if_needed(result, at) }
   }
 
-  claim if succeeds { @needs_fares_together(result) }
+  claim if succeeds {
+    @needs_fares_together(result) and @is_short_only_if_today_fails(result)
+  }
 
   // Whatever is done to the fares once they've risen, no zone comes to miss a target that it met.
   claim if succeeds {

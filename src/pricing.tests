@@ -1,7 +1,7 @@
 import ./city { Zone }
 import ./samples {
   Case, Riders, city_of, drawn_held_fares, one_zone, plausible_case, rival_case, thrifty_case,
-  wild_case, with_fleet,
+  towns_case, wild_case, with_fleet,
 }
 
 const usual = Tariff { floor: 5_000, ceiling: 30_000, step: 500 }
@@ -104,6 +104,16 @@ fn cut_together_plainly(problem: Problem, fares: [Int]) -> List<List<Int>> {
   all_cuts
 }
 
+fn plain_todays_fares(problem: Problem) -> List<Int> {
+  Tariff { floor, ceiling, step } = problem.tariff
+  problem.city.zones.map(zone => {
+    var fare = Int(zone.base_fare).round_up(step)
+    while fare < floor { fare += step }
+    while fare > ceiling { fare -= step }
+    Int(problem.held.get(zone.name) else fare)
+  })
+}
+
 fn free_zones(problem: Problem) -> List<Int> {
   zones = problem.city.zones
   List.filled_by(zones.size, at => at).filter(at => not problem.held.has(zones[at].name))
@@ -145,6 +155,14 @@ fn check_plan(problem: Problem) {
   for cheaper in cut_together_plainly(problem, fares) {
     after = waits_at(problem, cheaper)
     expect any at in 0..after.size { after[at] > 6.0 and waits[at] < 6.001 }
+  }
+
+  // If a free zone is short, today's fares leave a free one missing, or a held one that meets it
+  // now.
+  free = free_zones(problem)
+  if free.any(at => plan.waits[at].misses(6.0)) {
+    today = waits_at(problem, plain_todays_fares(problem))
+    expect any at in 0..today.size { today[at] > 6.0 and (free.has(at) or waits[at] < 6.001) }
   }
 }
 
@@ -458,4 +476,14 @@ test "fares come down together as in a plain search, beside short zones and held
 
   expect problem.find_fares().fares.map(fare => Int(fare)) == plain_fares(problem)
   check_plan(problem)
+}
+
+// Before today's fares are tried, about one of these in ten has a short zone that they would serve.
+fn towns_problem(seed: Int, size: Int) -> Problem {
+  Problem { ..problem_of(towns_case(seed, size), :usual), tariff: roomy }
+}
+
+test "among separate towns, a free zone is short only if today's fares don't work" (seed: Int) {
+  problem = towns_problem(seed, each(2, 3))
+  check_plan(each(problem, holding(problem, [(0, 15_000)])))
 }

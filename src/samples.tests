@@ -140,6 +140,27 @@ pub fn thrifty_case(seed: Int, size: Size) -> Case {
   }
 }
 
+// Towns that keep to themselves, with about enough drivers for their base fares. At the floor, the
+// busy ones take so many drivers that a quiet one's fare may climb past all those that work.
+pub fn towns_case(seed: Int, size: Size) -> Case {
+  var rng = random.new(seed)
+  routes = List.filled_by(size, from => List.filled_by(size, to => {
+    if from == to {
+      (spread(edit rng, 40.0, 160.0), spread(edit rng, 16.0, 19.0))
+    } else {
+      (0.0, 90.0)
+    }
+  }))
+
+  var city = city_of(routes, spread(edit rng, 1.5, 2.0))
+  for edit zone in city.zones { zone.base_fare = rng.between(13_000, 16_000) }
+  Case {
+    city,
+    conditions: with_fleet(size * rng.between(50, 80)),
+    fares: List.filled(size, 10_000),
+  }
+}
+
 // Whether a city's zones share one base fare and one price sensitivity, which makes for ties, or
 // each has its own. The cases above are all alike, and tests rely on what some of their seeds draw.
 pub type Riders = alike | varied

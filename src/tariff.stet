@@ -21,6 +21,15 @@ pub fn Tariff.lowest(self) -> Rupiah {
   @floor.ceil_div(@step) * @step
 }
 
+// Rounds any fare up to the step, and then brings it within those that are allowed.
+pub fn Tariff.fitted(self, fare: Rupiah) -> Rupiah {
+  claim @allows(result)
+  claim result >= fare or @is_highest(result)
+  claim result - @step < max(fare, @floor)
+
+  fare.ceil_div(@step).clamp(@floor.ceil_div(@step), @ceiling / @step) * @step
+}
+
 // Goes up by this many steps, or as far as the ceiling allows.
 pub fn Tariff.raised(self, fare: Rupiah, steps: Int) -> Rupiah {
   proved require @allows(fare) and steps >= 1

@@ -26,3 +26,9 @@ test "cuts go up from one step, by a step or by 5% once that's more" {
     == [19_500, 20_000, 21_000, 22_000, 22_500]
   expect Tariff { floor: 500, ceiling: 500, step: 500 }.cuts() == [500]
 }
+
+test "a fare is fitted by rounding it up, and then keeping it between the floor and the ceiling" {
+  tariff = Tariff { floor: 8_200, ceiling: 9_900, step: 500 }
+  expect [1_000, 8_500, 8_501, 9_000, 9_501, Int.max_value()].map(fare => tariff.fitted(fare))
+    == [8_500, 8_500, 9_000, 9_000, 9_500, 9_500]
+}
