@@ -8,8 +8,9 @@ None.
    and the ceiling. Today's fares, in a comparison, are the base fares as they are.
 2. A zone is called short of drivers exactly when its wait misses the target at the highest allowed
    fare. A free zone misses at no other fare, and none of its lower fares, spaced as README.md says,
-   would meet its target without making another zone miss, held or free. A held zone that misses at
-   a lower fare is called over the target.
+   would meet its target without making another zone miss, held or free. Nor is a free zone short
+   where today's fares work, as README.md says. A held zone that misses at a lower fare is called
+   over the target.
 3. The driver counts that are shown add up exactly to the fleet. So do today's, with those offline.
 4. No driver could earn more by waiting somewhere else, once the commission and the empty ride there
    are paid for.
@@ -18,9 +19,9 @@ None.
    missing its target, also after a short zone's fare has come down. Nor could the free fares that
    aren't short come down together, by any of the amounts that README.md gives.
 7. Bad input, a market that couldn't be balanced, or fares that don't settle give an error, and never
-   a table of numbers. But if it's one zone's lower fare that can't be balanced, or the same amount
-   off all of them, those fares just don't work, here and in rules 2 and 6. A comparison that can't
-   be made gives an error that says so, and no report.
+   a table of numbers. But if it's one zone's lower fare that can't be balanced, the same amount off
+   all of them, or the search's try of today's, those fares just don't work, here and in rules 2 and
+   6. A comparison that can't be made gives an error that says so, and no report.
 8. Reordering the rows of the zones file changes only the order in which zones are printed.
    Reordering those of the trips or the held fares changes nothing.
 9. An amount of rupiah that's written with a thousands mark is refused, and never read as a smaller
@@ -48,8 +49,8 @@ The owner has decided these, where the spec is silent:
 - Drivers go offline rather than earn less than `--min-earnings`, and are counted as offline.
 - Earnings are one figure for the whole city.
 - Less than half a driver gets no special treatment, and each number is rounded by itself.
-- The search gives up after 100,000 tries. A short zone's lower fares count toward them, and so does
-  each amount that's tried off the fares together.
+- The search gives up after 100,000 tries. A short zone's lower fares count toward them, and so do
+  each amount that's tried off the fares together, and today's fares.
 - A base fare that looks split at a comma is refused. So is a held fare, which is read the same way.
 
 The rest:
@@ -77,6 +78,6 @@ The rest:
   A short row with anything else in it, even a comma or a pair of quotes, is refused.
 - A file of held fares may be empty, or only a header. But a header without `zone` and `fare` is
   refused even if no row follows, since it may be a held fare whose header was left out.
-- Today's market isn't one of the search's 100,000 tries. If the report itself fails, that's the
-  error that's given, with or without `--compare`.
+- The comparison's market isn't one of the search's 100,000 tries. If the report itself fails, that's
+  the error that's given, with or without `--compare`.
 - Fares paid today, or their change, are too large to show beyond about Rp 9.2 × 10^18.

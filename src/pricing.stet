@@ -481,6 +481,24 @@ fn Problem.cut_together(self, plan: Plan, edit tries_left: Size) -> Plan? {
   none
 }
 
+fn Problem.has_short_free_zone(self, plan: Plan) -> Bool {
+  any zone in 0..plan.waits.size { not @is_held(zone) and plan.waits[zone].misses(@target) }
+}
+
+// The cure for a shortage may take several fares moving at once, some of them up. This goes back to
+// today's fares if they leave no free zone short, and returns none if there's no need or they
+// don't.
+fn Problem.restart_from_today(self, plan: Plan, edit tries_left: Size) -> Plan? {
+  proved require @accepts(plan) and @allows_held_fares()
+  claim spends(old tries_left, tries_left)
+  claim if succeeds and result is some(today) { @accepts(today) and @loses_no_zone(plan, today) }
+  claim if succeeds and result is none { @is_short_only_if_today_fails(plan) }
+
+  if not @has_short_free_zone(plan) { return none }
+  today = try @replacement(plan, @todays_fares(), edit tries_left)
+  if @has_short_free_zone(today) { none } else { today }
+}
+
 pub fn Problem.find_fares(self, tries: Size = max_tries) -> Plan {
   proved require @allows_held_fares()
   claim if succeeds { @accepts(result) }
@@ -519,7 +537,9 @@ pub fn Problem.find_fares(self, tries: Size = max_tries) -> Plan {
     invariant @accepts(plan) and spends(tries, tries_left) and @loses_no_zone(climbed, plan)
 
     plan = @trim(plan, edit tries_left)
-    plan =
-      @relieve_all(plan, edit tries_left) else @cut_together(plan, edit tries_left) else return plan
+    plan = @relieve_all(plan, edit tries_left)
+      else @cut_together(plan, edit tries_left)
+      else @restart_from_today(plan, edit tries_left)
+      else return plan
   }
 }

@@ -278,11 +278,11 @@ test "two drivers for a trillion requests" {
   expect Problem { city, conditions, tariff, target: 5.3 }.find_fares().waits[1].misses(5.3)
 }
 
-test "a short zone's lower fares count toward the tries" {
-  // It climbs through 51 fares, tries one cut, and then the 40 lower fares on the ladder.
+test "a short zone's lower fares count toward the tries, and so do today's" {
+  // It climbs through 51 fares, and tries one cut, the 40 lower fares on the ladder and today's.
   problem = problem_in(one_zone(price_sensitivity: 1.0), 30)
-  expect problem.find_fares(tries: 92).fares == [30_000]
-  expect problem.find_fares(tries: each(52..92)) fails OutOfTries {}
+  expect problem.find_fares(tries: 93).fares == [30_000]
+  expect problem.find_fares(tries: each(52..93)) fails OutOfTries {}
 }
 
 test "a lower fare that can't be balanced is passed over, for the next one that works" {
@@ -300,6 +300,15 @@ test "a lower fare that can't be balanced is passed over, for the next one that 
   problem = Problem { city, conditions, tariff, target: 20.0 }
   expect problem.try_fares([2_000, 28_000]) fails NoBalance {}
   expect problem.find_fares().fares == [10_000, 28_000]
+
+  // The largest cut of the fares together was to those fares too. So are today's, if the same
+  // riders are counted at Rp 2,000.
+  var recounted = copy problem
+  recounted.city.zones[0].base_fare = 2_000
+  for edit route in recounted.city.routes[0] { route.trips_per_hour *= F64(3.65).pow(28.0) }
+  expect recounted.try_fares(recounted.todays_fares()) fails NoBalance {}
+  plan = recounted.find_fares()
+  expect plan.fares == [10_000, 28_000] and plan.waits[1].misses(20.0)
 }
 
 test "a fare isn't trimmed to one that can't be balanced" {
@@ -400,7 +409,13 @@ fn plain_fares(problem: Problem) -> List<Int> {
     for at in rising { fares[at] += step }
   }
 
-  brought_down_plainly(problem, fares)
+  fares = brought_down_plainly(problem, fares)
+  today = plain_todays_fares(problem)
+  if free.any(at => misses_at(problem, fares)[at]) and works(problem, fares, today, free) {
+    return brought_down_plainly(problem, today)
+  }
+
+  fares
 }
 
 // Whether the zones that are `cured` meet the target at the other fares, as do all that meet it
@@ -486,4 +501,22 @@ fn towns_problem(seed: Int, size: Int) -> Problem {
 test "among separate towns, a free zone is short only if today's fares don't work" (seed: Int) {
   problem = towns_problem(seed, each(2, 3))
   check_plan(each(problem, holding(problem, [(0, 15_000)])))
+}
+
+test "today's fares are taken and brought down as in a plain search" {
+  problem = towns_problem(each(0..24), 3)
+  asked = each(problem, holding(problem, [(0, 15_000)]))
+  expect asked.find_fares().fares.map(fare => Int(fare)) == plain_fares(asked)
+}
+
+test "today's fares may leave a held zone over the target, but mustn't put it there" {
+  over_already = holding(towns_problem(108, 3), [(0, 8_000)])
+  expect misses_at(over_already, [8_000, 60_000, 8_000]) == [true, true, false]
+  expect misses_at(over_already, [8_000, 16_000, 14_000]) == [true, false, false]
+  expect not over_already.find_fares().waits[1].misses(6.0)
+
+  meeting = holding(towns_problem(246, 3), [(0, 8_000)])
+  expect misses_at(meeting, [8_000, 60_000, 11_000]) == [false, true, false]
+  expect misses_at(meeting, [8_000, 16_000, 16_000]) == [true, false, false]
+  expect meeting.find_fares().fares == [8_000, 60_000, 11_000]
 }
