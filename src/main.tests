@@ -1289,6 +1289,41 @@ test "rupiah with a thousands mark are refused, wherever they're given" (amount:
   })
 }
 
+const town_trips = """
+  from,to,trips_per_hour,minutes
+  Bekasi,Bekasi,55,9
+  Bekasi,Tangerang,0,87
+  Tangerang,Bekasi,0,88
+  Tangerang,Tangerang,145,8
+
+  """
+
+// Runs a city of two zones, with `towns` as its zones file.
+fn run_towns(towns: Str, options: Str) -> CommandResult {
+  write_file("zones", towns)
+  write_file("trips", town_trips)
+  run_command("zones trips --fleet 115 --fuel 3000 --ceiling 35000 --target-wait 5 {options}")
+}
+
+const two_towns = "zone,base_fare,price_sensitivity\nBekasi,22000,1.1\nTangerang,22000,1.2\n"
+
+test "a base fare of 22,000.00 is refused, and one of 1000 isn't" with scenarios {
+  towns =
+    "zone,base_fare,price_sensitivity,notes\nTangerang,1000,1.2,promotion\nBekasi,22,000.00,1.1\n"
+  with_tool(() => {
+    expect run_towns(towns, "--floor 10000 --step 500")
+      == refused("zones: base_fare: must be 1000 or more, with no thousands mark, on line 3")
+  })
+}
+
+test "a held fare of 22,000.00 is refused, even if Rp 22 is allowed" with scenarios {
+  with_tool(() => {
+    write_file("held", "zone,fare,notes\nBekasi,22,000.00\nTangerang,22000,as today\n")
+    expect run_towns(two_towns, "--floor 1 --step 1 --hold held")
+      == refused("held: fare: must be 1000 or more, with no thousands mark, on line 2")
+  })
+}
+
 // Five requests a minute for rides of 10 minutes, at a fare that can't move.
 fn run_flat(options: Str) -> CommandResult {
   run_city(
