@@ -149,14 +149,20 @@ test "a base fare that a comma has split is refused, even if the row leaves out 
 
 type Thousands = Int where 1_000 <= it <= 999_999_999
 
-test "a base fare with commas is refused, whichever other cells its row leaves out" (
+// Every way of writing an amount with thousands marks, with or without sen.
+fn with_marks(amount: Int) -> Text {
+  each(amount, amount / 1_000 * 1_000).with_commas().replace(",", each(",", ", ", "."))
+    + each("", ".0", ".00", ",00", ",-")
+}
+
+test "a base fare with thousands marks is refused, whichever other cells its row leaves out" (
   amount: Thousands,
   seed: Int,
 ) {
   var rng = random.new(seed)
   var columns: List<(Text, Text)> = [
     ("zone", "Kota"),
-    ("base_fare", amount.with_commas()),
+    ("base_fare", with_marks(amount)),
     ("price_sensitivity", "1"),
     ("notes", "busy"),
     ("id", "7"),
@@ -284,11 +290,11 @@ test "held fares without their header are refused, and never ignored" {
   expect held_error(text) == message
 }
 
-test "a held fare with commas is refused, even where any smaller fare is allowed" (
+test "a held fare with thousands marks is refused, even where any smaller fare is allowed" (
   amount: Thousands,
 ) {
   any_fare = Tariff { floor: 1, ceiling: Int.max_value(), step: 1 }
-  marked = amount.with_commas()
+  marked = with_marks(amount)
   text = each(
     "zone,fare\nKota,{marked}",
     "zone,fare\nKota,\"{marked}\"",
