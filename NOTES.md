@@ -51,7 +51,6 @@ The owner has decided these, where the spec is silent:
 - Less than half a driver gets no special treatment, and each number is rounded by itself.
 - The search gives up after 100,000 tries. A short zone's lower fares count toward them, and so do
   each amount that's tried off the fares together, and today's fares.
-- A base fare that looks split at a comma is refused. So is a held fare, which is read the same way.
 
 The rest:
 - A floor or a ceiling that isn't a multiple of the step is rounded inward, so "at the ceiling" means
@@ -72,8 +71,7 @@ The rest:
   So a zone can show 0 waiting and still have a long wait.
 - Zone names match whatever their case or the spaces around them. A repeated zone or pair, an unknown
   zone, and a missing pair are all refused. Other columns are ignored, even if they share a heading.
-- A base fare looks split if it's under Rp 1,000, and it and the cell beside it spell one amount, as
-  `12,000` does. If they really are two numbers, a space after the comma says so.
+- A column with no heading still counts, so a held fare under Rp 1,000 is refused below `zone,fare,`.
 - A line of only spaces or tabs counts in line numbers. Inside a quoted cell, it's part of the cell.
   A short row with anything else in it, even a comma or a pair of quotes, is refused.
 - A file of held fares may be empty, or only a header. But a header without `zone` and `fare` is

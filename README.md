@@ -143,6 +143,9 @@ line that's empty, or has only spaces or tabs, is skipped.
 | hold | `zone` | A zone of the zones file, listed once at most, in any order |
 | | `fare` | A multiple of the step between the floor and the ceiling, or blank for a free zone |
 
+A base fare under Rp 1,000 is refused, since it may be a piece of an amount like 22,000. So is such a
+held fare, unless its file has only the two columns.
+
 `--fuel` is rupiah for an hour on the road, and may be 0. Any other amount of rupiah has to be 1 or
 more. `--target-wait` is minutes, and `--help` lists the rest.
 

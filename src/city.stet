@@ -8,13 +8,17 @@ import ./tariff { Tariff }
 pub type Rupiah = Int where it >= 1, "must be 1 or more"
 pub type RupiahOrZero = Int where it >= 0, "must be 0 or more"
 
+// An unquoted 12,000 is two cells, and a row that also leaves one out has the right number of them.
+// But each piece of an amount that's split so is under 1,000.
+pub type UnsplitFare = Int where it >= 1_000, "must be 1000 or more, with no thousands mark"
+
 pub type Positive = F64 where it.is_finite() and it > 0.0, "must be a number above 0"
 pub type NonNegative = F64 where it.is_finite() and it >= 0.0, "must be a number, 0 or more"
 type Name = Text where not it.is_blank(), "can't be blank"
 
 pub data Zone {
   name: Name,
-  base_fare: Rupiah,               // The fare at which the zone's trips were counted.
+  base_fare: UnsplitFare,          // The fare at which the zone's trips were counted.
   price_sensitivity: NonNegative,  // A fare that's 1% higher loses about this percent of requests.
 }
 
@@ -101,21 +105,6 @@ fn bad_line(line: Int, message: Str) -> BadInput {
   BadInput { message: "{message}, on line {line}" }
 }
 
-// An unquoted 12,000 is two cells, and a row that also leaves one out has the right number of them.
-// So this fails if a fare and the cell beside it together spell an amount.
-fn refuse_split_fare(reader: csv.Reader, heading: Str) {
-  column = reader.names.find(heading) else panic("the row's fare has been read")
-  for comma in max(column, 1)..min(column + 2, reader.row.size) {
-    (thousands, units) = (reader.row[comma - 1].trim_start(), reader.row[comma].trim_end())
-    if 1 <= thousands.size <= 3
-        and units.size == 3
-        and (thousands + units).bytes.all(c => c.is_digit()) {
-      amount = "{thousands},{units}"
-      fail bad_line(reader.line, "{heading}: {amount} looks like one amount with a thousands mark")
-    }
-  }
-}
-
 pub spec fn names_differ(zones: [Zone]) -> Bool {
   every i in 0..zones.size {
     every j in 0..i {
@@ -131,7 +120,6 @@ pub fn read_zones(text: Str) -> List<Zone> {
   _ = each_row<Zone>(text, (reader, zone) => {
     invariant every listed in zones { names.has(unicode.name_key(listed.name)) }
 
-    refuse_split_fare(reader, "base_fare")
     if not names.add(unicode.name_key(zone.name)) {
       fail bad_line(reader.line, "{zone.name} is listed twice")
     }
@@ -191,7 +179,12 @@ pub fn read_held_fares(zones: [Zone], tariff: Tariff, text: Str) -> Map<Text, Ru
       else fail bad_line(reader.line, "{row.zone} isn't in the zones file")
     if not listed.add(name) { fail bad_line(reader.line, "{row.zone} is listed twice") }
     fare = row.fare else return
-    refuse_split_fare(reader, "fare")
+
+    // With only the two columns, there's no cell to leave out, so a split fare makes too many.
+    if reader.row.size > 2 and UnsplitFare.of(fare) is none {
+      fail bad_line(reader.line, "fare: must be 1000 or more, with no thousands mark")
+    }
+
     if fare % tariff.step != 0 {
       fail bad_line(reader.line, "fare: {fare} isn't a multiple of --step")
     }

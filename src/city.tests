@@ -3,6 +3,7 @@ import ./samples { wild_case }
 
 const zones_header = "zone,base_fare,price_sensitivity\n"
 const trips_header = "from,to,trips_per_hour,minutes\n"
+const too_small = "must be 1000 or more, with no thousands mark"
 
 fn two_zones(trips: Str) -> City {
   read_trips(read_zones(zones_header + "Kota,10000,0.5\nDepok,15000,1\n"), trips_header + trips)
@@ -34,13 +35,16 @@ test "a spreadsheet's marks, spaces, capitals and blank rows are accepted" {
 
 test "a bad zone is refused" {
   expect zones_error("") == "there are no zones"
-  expect zones_error("Kota,1,1\nkota,1,1\n") == "kota is listed twice, on line 3"
-  expect zones_error(" ,1,1\n") == "zone: can't be blank, on line 2"
-  expect zones_error("Kota,0,1\n") == "base_fare: must be 1 or more, on line 2"
+  expect zones_error("Kota,1000,1\nkota,1000,1\n") == "kota is listed twice, on line 3"
+  expect zones_error(" ,1000,1\n") == "zone: can't be blank, on line 2"
+  expect zones_error("Kota,0,1\n") == "base_fare: {too_small}, on line 2"
   expect zones_error("Kota,12.000,1\n") == "base_fare: must be a whole number, on line 2"
-  expect zones_error("Kota,1,-0.5\n") == "price_sensitivity: must be a number, 0 or more, on line 2"
-  expect zones_error("Kota,1,NaN\n") == "price_sensitivity: must be a number, 0 or more, on line 2"
-  expect zones_error("Kota,1,inf\n") == "price_sensitivity: must be a number, 0 or more, on line 2"
+  expect zones_error("Kota,1000,-0.5\n")
+    == "price_sensitivity: must be a number, 0 or more, on line 2"
+  expect zones_error("Kota,1000,NaN\n")
+    == "price_sensitivity: must be a number, 0 or more, on line 2"
+  expect zones_error("Kota,1000,inf\n")
+    == "price_sensitivity: must be a number, 0 or more, on line 2"
   expect zones_error("Kota,1\n")
     == "a row has a different number of cells than the header, on line 2"
 }
@@ -136,7 +140,8 @@ test "other columns make no difference, whatever their headings" (
 
 test "a blank number is refused, and never read as 0" {
   expect zones_error("Kota,,1\n") == "base_fare: is empty, but must be a whole number, on line 2"
-  expect zones_error("Kota,1,\n") == "price_sensitivity: is empty, but must be a number, on line 2"
+  expect zones_error("Kota,1000,\n")
+    == "price_sensitivity: is empty, but must be a number, on line 2"
   expect trips_error("Kota,Kota,,1\n")
     == "trips_per_hour: is empty, but must be a number, on line 2"
   expect trips_error("Kota,Kota,1,\n") == "minutes: is empty, but must be a number, on line 2"
@@ -144,7 +149,7 @@ test "a blank number is refused, and never read as 0" {
 
 test "a base fare that a comma has split is refused, even if the row leaves out its notes" {
   expect header_error("zone,base_fare,price_sensitivity,notes\nKota,12,000,0.5\n")
-    == "base_fare: 12,000 looks like one amount with a thousands mark, on line 2"
+    == "base_fare: {too_small}, on line 2"
 }
 
 type Thousands = Int where 1_000 <= it <= 999_999_999
@@ -177,11 +182,11 @@ test "a base fare with thousands marks is refused, whichever other cells its row
 
 type SmallFare = Int where 1 <= it <= 999
 
-test "a small base fare is accepted where no thousands mark could have made it" (
-  base_fare: SmallFare,
-) {
+test "a base fare under Rp 1,000 is refused, whatever is beside it" (base_fare: SmallFare) {
   row = each("Kota,0.5,{base_fare},12", "Kota,1, {base_fare}, 120", "Kota,1.0,{base_fare},1200")
-  expect read_zones("zone,price_sensitivity,base_fare,id\n{row}\n")[0].base_fare == base_fare
+  expect header_error("zone,price_sensitivity,base_fare,id\n{row}\n")
+    == "base_fare: {too_small}, on line 2"
+  expect zones_error("Kota,{base_fare},1\n") == "base_fare: {too_small}, on line 2"
 }
 
 table Blank | text: Str {
@@ -226,7 +231,7 @@ test "a bad row among lines of spaces is refused just as it is among empty ones"
   blanks: List<Blank>,
   seed: Int,
 ) {
-  row = each("  Depok", " , ", "\" \"", "\"\"", "\u{a0}", " \r ", "De\"pok,1,1", "kota,1,1")
+  row = each("  Depok", " , ", "\" \"", "\"\"", "\u{a0}", " \r ", "De\"pok,1000,1", "kota,1000,1")
   rows: List<Text> = ["zone,base_fare,price_sensitivity", "Kota,9000,1", row, "Bogor,9000,1"]
   among_empty = with_blanks(rows, blanks, seed, emptied: true)
   line = 1 + (among_empty.lines().find(row) else panic("the row is there"))
@@ -235,6 +240,8 @@ test "a bad row among lines of spaces is refused just as it is among empty ones"
 }
 
 const usual = Tariff { floor: 8_200, ceiling: 30_300, step: 500 }
+
+const any_fare = Tariff { floor: 1, ceiling: Int.max_value(), step: 1 }
 
 fn held_in(text: Str, allowed: Tariff = usual) -> Map<Text, Rupiah> {
   zones = read_zones(zones_header + "Kota,10000,0.5\nDepok,15000,1\nKota Tua,9000,1\n")
@@ -293,7 +300,6 @@ test "held fares without their header are refused, and never ignored" {
 test "a held fare with thousands marks is refused, even where any smaller fare is allowed" (
   amount: Thousands,
 ) {
-  any_fare = Tariff { floor: 1, ceiling: Int.max_value(), step: 1 }
   marked = with_marks(amount)
   text = each(
     "zone,fare\nKota,{marked}",
@@ -304,4 +310,20 @@ test "a held fare with thousands marks is refused, even where any smaller fare i
     "zone,note,id,fare\nKota,{marked}",
   )
   expect held_error(text, any_fare).ends_with("on line 2")
+}
+
+test "a held fare under Rp 1,000 is refused, unless its file has only the two columns" (
+  small: SmallFare,
+) {
+  fare = each(small, 999)
+  expect held_in(each("zone,fare\nKota,{fare}", "fare,zone\n{fare},Kota"), any_fare)
+    == Map.of_pairs([("Kota", fare)])
+  (header, rest) = each(("zone,fare,note", "as today"), ("zone,fare,note", ""), ("zone,fare,", ""))
+  expect held_error("{header}\nDepok,1000,\nKota,{fare},{rest}", any_fare)
+    == "fare: {too_small}, on line 3"
+}
+
+test "a fare with zeros after its point is read whole" {
+  expect read_zones(zones_header + "Kota,22000.00,1")[0].base_fare == 22_000
+  expect held_in("zone,fare,note\nKota,22000.00,") == Map.of_pairs([("Kota", 22_000)])
 }

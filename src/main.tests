@@ -1741,7 +1741,7 @@ test "a comparison leads from a report on the base fares to the one above it" (
   (case, asked, options) = held_case(seed, size, is_wild)
   (zone_rows, trip_rows) = file_rows(case.city)
   hold = each("", "--hold held")
-  base_fares = Map.of(case.city.zones, zone => (Text(zone.name), zone.base_fare))
+  base_fares = Map.of(case.city.zones, zone => (Text(zone.name), Rupiah(zone.base_fare)))
   with_tool(() => {
     write_held(asked.held.map((name, fare) => "{name},{fare}"))
     report = run_city(zone_rows, trip_rows, "{options} {hold}")

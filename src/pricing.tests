@@ -264,8 +264,9 @@ test "a search that runs out of tries fails, and never ends on other fares" {
 expect max_tries == 100_000
 
 test "two drivers for a trillion requests" {
-  var city = city_of([[(4.6, 7_418.0), (0.0, 0.02)], [(4.6e11, 171.0), (9.4e11, 0.13)]])
-  city.zones[0] = Zone { name: "A", base_fare: 787, price_sensitivity: 0.13 }
+  few = 4.6 * F64(0.787).pow(0.13)  // This is 4.6 requests at Rp 787.
+  var city = city_of([[(few, 7_418.0), (0.0, 0.02)], [(4.6e11, 171.0), (9.4e11, 0.13)]])
+  city.zones[0] = Zone { name: "A", base_fare: 1_000, price_sensitivity: 0.13 }
   conditions = Conditions {
     fleet: 2,
     fuel_per_hour: 9_604.0,
