@@ -1324,6 +1324,15 @@ test "a held fare of 22,000.00 is refused, even if Rp 22 is allowed" with scenar
   })
 }
 
+test "a second --hold is refused" with scenarios {
+  with_tool(() => {
+    write_file("east", "zone,fare\nBekasi,20000\n")
+    write_file("west", "zone,fare\nTangerang,21000\n")
+    expect run_towns(two_towns, "--floor 10000 --step 500 --hold east --hold west")
+      == refused("--hold can only be given once (see --help)")
+  })
+}
+
 // Five requests a minute for rides of 10 minutes, at a fare that can't move.
 fn run_flat(options: Str) -> CommandResult {
   run_city(
