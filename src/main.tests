@@ -1333,6 +1333,29 @@ test "a second --hold is refused" with scenarios {
   })
 }
 
+// The options come from --help, so this covers any that's added later.
+test "no option drops a file that it's given, and the others take their last value" with scenarios {
+  options = "zones trips {usual} --pickup 2 --min-earnings 1000 --commission 10"
+  joiner = each(" ", "=")
+  with_tool(() => {
+    write_file("empty", "")
+    once = run_command(options)
+    expect once.exit_code == 0
+
+    help = run_command("--help").stdout.lines().filter(line => line.starts_with("  --"))
+    expect help.size >= 12
+    for line in help {
+      (option, some(value)) = line.trim().cut_text("  ").0.cut(' ') else continue
+      if value == "FILE" {
+        expect run_command("{option}{joiner}empty {options} {option} empty")
+          == refused("{option} can only be given once (see --help)")
+      } else {
+        expect run_command("{option}{joiner}7 {options}") == once
+      }
+    }
+  })
+}
+
 // Five requests a minute for rides of 10 minutes, at a fare that can't move.
 fn run_flat(options: Str) -> CommandResult {
   run_city(
