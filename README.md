@@ -147,7 +147,8 @@ A base fare under Rp 1,000 is refused, since it may be a piece of an amount like
 held fare, unless its file has only the two columns.
 
 `--fuel` is rupiah for an hour on the road, and may be 0. Any other amount of rupiah has to be 1 or
-more. `--target-wait` is minutes, and `--help` lists the rest.
+more. `--target-wait` is minutes, and `--help` lists the rest. A second `--hold` is refused, and any
+other option that's repeated takes its last value.
 
 ## The model
 It describes a steady hour. A zone's fare is one flat price for any ride that starts there.

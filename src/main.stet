@@ -169,6 +169,18 @@ fn run(options: Options) {
   }
 }
 
+// `cli.read` keeps only an option's last value, and --help would say that a list can be repeated.
+// It refuses a value that looks like an option, so these words can be counted up to any `--`.
+fn times_given(option: Str) -> Int {
+  var times = 0
+  for word in Env.args() {
+    if word == "--" { break }
+    if word.cut('=').0 == option { times += 1 }
+  }
+
+  times
+}
+
 fn main() -> u8 {
   claim run.calls.size <= 1
   claim before run(asked) {
@@ -188,6 +200,10 @@ fn main() -> u8 {
   claim never uses io.with_stdout except [run]
 
   options = cli.read<Options>("fares") catch e { return cli.report(e) }
+  if times_given("--hold") > 1 {
+    return cli.report(cli.invalid("fares", "--hold can only be given once"))
+  }
+
   run(options) catch failure {
     return io.report(failure.exit_code, "fares: {system.unquoted_line(failure.message)}")
   }

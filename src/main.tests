@@ -1333,6 +1333,14 @@ test "a second --hold is refused" with scenarios {
   })
 }
 
+test "a file that's named --hold isn't a second use of the option" with scenarios {
+  with_tool(() => {
+    write_file("--hold", zones)
+    write_file("empty", "")
+    expect run_command("{usual} --hold empty -- --hold trips").exit_code == 0
+  })
+}
+
 // The options come from --help, so this covers any that's added later.
 test "no option drops a file that it's given, and the others take their last value" with scenarios {
   options = "zones trips {usual} --pickup 2 --min-earnings 1000 --commission 10"
