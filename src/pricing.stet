@@ -203,14 +203,14 @@ fn Problem.has_long_strides(self, plan: Plan, fineness: Int) -> Bool {
   }
 }
 
-// Whether a cheaper plan will do in place of `plan`. It mustn't make another zone miss the target,
-// held or free.
-fn Problem.can_replace(self, plan: Plan, cheaper: Plan) -> Bool {
-  proved require cheaper.fares.size == plan.fares.size
-  claim result == (@is_finished(cheaper) and @loses_no_zone(plan, cheaper))
+// Whether another plan will do in place of `plan`. It mustn't make a zone miss the target, held or
+// free.
+fn Problem.can_replace(self, plan: Plan, other: Plan) -> Bool {
+  proved require other.fares.size == plan.fares.size
+  claim result == (@is_finished(other) and @loses_no_zone(plan, other))
 
-  @is_finished(cheaper) and every zone in 0..plan.waits.size {
-    plan.waits[zone].misses(@target) or not cheaper.waits[zone].misses(@target)
+  @is_finished(other) and every zone in 0..plan.waits.size {
+    plan.waits[zone].misses(@target) or not other.waits[zone].misses(@target)
   }
 }
 
@@ -305,6 +305,12 @@ pub spec fn Problem.needs_fares_together(self, plan: Plan) -> Bool {
 // The base fares, as near as the tariff allows, beside those that are held.
 fn Problem.todays_fares(self) -> List<Rupiah> {
   claim if @allows_held_fares() { @allows(result) }
+  claim every zone, fare in result {
+    base = @city.zones[zone].base_fare
+    @is_held(zone)
+      or ((fare >= base or @tariff.is_highest(fare))
+        and fare - @tariff.step < max(base, @tariff.floor))
+  }
 
   List.filled_by(@city.zones.size, zone => {
     @held_fare(zone) else @tariff.fitted(@city.zones[zone].base_fare)
@@ -486,8 +492,7 @@ fn Problem.has_short_free_zone(self, plan: Plan) -> Bool {
 }
 
 // The cure for a shortage may take several fares moving at once, some of them up. This goes back to
-// today's fares if they leave no free zone short, and returns none if there's no need or they
-// don't.
+// today's fares if they're such a cure, and otherwise returns none.
 fn Problem.restart_from_today(self, plan: Plan, edit tries_left: Size) -> Plan? {
   proved require @accepts(plan) and @allows_held_fares()
   claim spends(old tries_left, tries_left)
@@ -510,9 +515,8 @@ pub fn Problem.find_fares(self, tries: Size = max_tries) -> Plan {
     every at in 0..result.fares.size { @is_short_only_if_needed(result, at) }
   }
 
-  claim if succeeds {
-    @needs_fares_together(result) and @is_short_only_if_today_fails(result)
-  }
+  claim if succeeds { @needs_fares_together(result) }
+  claim if succeeds { @is_short_only_if_today_fails(result) }
 
   // Whatever is done to the fares once they've risen, no zone comes to miss a target that it met.
   claim if succeeds {
