@@ -71,11 +71,13 @@ The rest:
   So a zone can show 0 waiting and still have a long wait.
 - Zone names match whatever their case or the spaces around them. A repeated zone or pair, an unknown
   zone, and a missing pair are all refused. Other columns are ignored, even if they share a heading.
-- A column with no heading still counts, so a held fare under Rp 1,000 is refused below `zone,fare,`.
+- A column with no heading still counts, so below the header `zone,fare,` a held fare under Rp 1,000
+  is refused.
+- A second `--hold` is refused even if it names the same file.
 - A line of only spaces or tabs counts in line numbers. Inside a quoted cell, it's part of the cell.
   A short row with anything else in it, even a comma or a pair of quotes, is refused.
 - A file of held fares may be empty, or only a header. But a header without `zone` and `fare` is
   refused even if no row follows, since it may be a held fare whose header was left out.
-- The comparison's market isn't one of the search's 100,000 tries. If the report itself fails, that's
-  the error that's given, with or without `--compare`.
+- The comparison's market isn't one of the search's 100,000 tries. If the report itself fails,
+  that's the error that's given, with or without `--compare`.
 - Fares paid today, or their change, are too large to show beyond about Rp 9.2 × 10^18.

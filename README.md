@@ -45,7 +45,7 @@ written. It exits with 1 if the market couldn't be balanced, its numbers are too
 the fares haven't settled after 100,000 sets of them were tried. With options like the example's, 44
 zones take about a second, 100 take six, and 200 take about a minute. Each short zone adds to that:
 with about half of them short, 100 zones take half a minute, and 200 take seven minutes. A fine step
-or a high ceiling can take 50 times as long, or more.
+or a high ceiling can take 50 times as long, or more. Nothing is printed meanwhile.
 
 ## Taking off the platform's commission
 `--commission PERCENT` is the share of each fare that the platform keeps: a whole number from 0 to
@@ -143,12 +143,16 @@ line that's empty, or has only spaces or tabs, is skipped.
 | hold | `zone` | A zone of the zones file, listed once at most, in any order |
 | | `fare` | A multiple of the step between the floor and the ceiling, or blank for a free zone |
 
-A base fare under Rp 1,000 is refused, since it may be a piece of an amount like 22,000. So is such a
-held fare, unless its file has only the two columns.
+A base fare under Rp 1,000 is refused, since it may be a piece of an amount like 22,000. So is such
+a held fare, unless its file has only the two columns. Any other number that's split at a comma can
+be misread without a warning, if its row also leaves out a cell. Under a header that ends in
+`notes`, both `A,12000,0,5` and `A,12000,00,1.1` give a sensitivity of 0.
+
+There's no way to say that a pair has no road. With minutes like 9999, the market may not balance.
 
 `--fuel` is rupiah for an hour on the road, and may be 0. Any other amount of rupiah has to be 1 or
-more. `--target-wait` is minutes, and `--help` lists the rest. A second `--hold` is refused, and any
-other option that's repeated takes its last value.
+more. `--target-wait` is minutes, and `--help` lists the rest. A second `--hold` is refused, and
+any other option that's repeated takes its last value.
 
 ## The model
 It describes a steady hour. A zone's fare is one flat price for any ride that starts there.
@@ -162,31 +166,43 @@ It describes a steady hour. A zone's fare is one flat price for any ride that st
   next ride will leave them. In balance they all earn the same, so there's one figure for earnings.
   They go offline rather than take home less than `--min-earnings` (Rp 1,000 an hour).
 - **Free zones' fares** start at the floor, and rise in each one that misses the target until it
-  meets it or reaches the ceiling. Then any of them that can come down a step does.
+  meets it or reaches the ceiling. Then any of them that can come down a step does. Bringing fares
+  down, singly or together, never makes a zone miss a target that it met, held or free.
 - **A free zone that still misses** has its lower fares tried, since a high fare can leave too few
   riders to be worth waiting for. They start at the lowest allowed, and go up by one step, or by at
   most 5% where that's more. A fare works if, with the other fares as they stand, the market can be
   balanced, the zone meets the target, and so does every zone that met it before, held or free. In
   order of name, each such zone gets the lowest fare that works. Then any free fare that can come
-  down a step does, and all this is repeated until nothing changes. A zone for which no fare works
-  stays at the ceiling, and is short of drivers.
+  down a step does, and all this is repeated until nothing changes.
+- **Fares come down together** next, by the same amount in every free zone that isn't short. Each
+  stops at the lowest allowed. Amounts start at one step, and go up by one step, or by at most 5%
+  where that's more, until all those fares would be at the lowest. The largest is taken at which the
+  market can be balanced, and every zone that met the target still does. Then single fares come down
+  and short zones are tried as above, and all this too is repeated until nothing changes.
+- **Today's fares are tried** if a free zone is still short, with or without `--compare`. Each free
+  zone takes its base fare, rounded up to the step and then brought within the allowed fares. They
+  work if the market can be balanced, every free zone meets the target, and so does every held zone
+  that met it before. If so they're taken, even if some are higher or fewer riders are served, and
+  are brought down as above. If not, the zone stays at the ceiling, and is short of drivers.
 
-Those last two rules speak only of free zones, which is all of them without `--hold`. A held fare
+Those last four rules speak only of free zones, which is all of them without `--hold`. A held fare
 never moves, so it may be higher than it needs to be, and a held zone's lower fares aren't tried
 even if it's short. No fare rises for a held zone's wait, so free zones may draw its drivers away.
 
 So a zone can still be called short when there's a cure. A band of fares narrower than 5% can be
-missed, and so can a cure that needs two zones' fares to move.
+missed, and so can a cure that needs two zones' fares to move in some other way. Another ceiling,
+even a lower one, can give other fares or leave fewer zones short.
 
 Several sets of fares can keep all of these rules, and the zones' names settle the choice. Everything
 is worked out with the zones in order of name, compared character by character, ignoring case and the
 spaces around them. So the order of the rows changes only the order in which zones are printed, which
-is that of the zones file. But renaming a zone can change the fares, and a different set of fares
-might be cheaper or leave fewer zones short.
+is that of the zones file. But renaming a zone can change the fares, or which zones are short, and a
+different set of fares might be cheaper or leave fewer zones short.
 
 The solver's error goes by the whole city's rides and by the driver's share of the fare, before fuel.
-So a wait can be off by a few percent, or more, in a zone with a tiny share of the rides or where
-fuel takes nearly all that the commission leaves.
+So a wait is rough in a zone with a tiny share of the rides, or where fuel takes nearly all that the
+commission leaves. It can be off by a few percent, or by far more if it's long, and such a zone may
+be said to meet a target that it just misses.
 
 Set `--pickup` and `--patience` from your own data before you rely on the waits.
 
@@ -209,9 +225,11 @@ leave three jobs only tested, in all of the rules below:
   short of drivers if one more step would take its fare past the ceiling, and over the target if not.
   Only a held zone can be over the target.
 - No free fare could be a step lower by itself. It would be under the floor, or the solver would find
-  no balance, or this zone or one that met the target would miss it. Several fares may still be able
-  to come down together.
+  no balance, or this zone or one that met the target would miss it.
+- Nor could the free fares that aren't short come down together, by any of the amounts above.
 - None of a free short zone's lower fares works by itself either, of those that are spaced as above.
+- If a free zone is short, today's fares don't work.
+- Every zone that met the target when the fares first stopped rising meets it in the report.
 - The report is worked out from the solver's answer for the fares that it shows. Each zone's requests
   and riders served are that answer's, to the nearest whole number. Turning the answer into a wait
   is only tested.
@@ -262,14 +280,16 @@ aren't reported:
 - Drivers choose where to wait, and whether to work, by what's left after the commission. Both
   audits run with a commission and without.
 - The solver finds an answer, and the three checks above refuse a wrong one.
-- Short zones are taken in order of name, and each gets the lowest fare that works. A lower fare
-  that can't be balanced doesn't end the search, and an ordinary city doesn't run out of tries.
-- Free fares that can't come down one at a time are brought down together, unless that would make a
-  held zone miss the target. REVIEWS.md has cities where this fails.
+- Short zones are taken in order of name, and each gets the lowest fare that works. Fares come down
+  together by the largest amount that works, and today's are tried last, and only for a short zone.
+  With a coarse step, a plain search that's written from the rules above gives the same fares.
+- A zone's lower fare, an amount off them all or today's fares that can't be balanced don't end the
+  search, and an ordinary city doesn't run out of tries.
 - A free zone's fare rises only for its own wait, and there's no search if every zone is held.
 - Holding every zone at the fares that a report shows gives that report's numbers again.
-- Reading the files and options, which includes the defaults, refusing a thousands mark in rupiah
-  or a commission that isn't from 0 to 99, skipping lines of spaces, matching each held fare to its
-  zone, and ignoring the order of the rows of trips and of held fares.
+- Reading the files and options, which includes the defaults, refusing a thousands mark in rupiah,
+  a fare under Rp 1,000 as above, a second `--hold` or a commission that isn't from 0 to 99,
+  skipping lines of spaces, matching each held fare to its zone, and ignoring the order of the rows
+  of trips and of held fares.
 - The headings and labels, lining the cells up as text, the wording of errors, and the lines for
   earnings, unserved demand and fares paid, in the report and in the comparison.
