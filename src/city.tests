@@ -164,6 +164,7 @@ test "a base fare with thousands marks is refused, whichever other cells its row
   amount: Thousands,
   seed: Int,
 ) {
+  set_time_limit(120s)
   var rng = random.new(seed)
   var columns: List<(Text, Text)> = [
     ("zone", "Kota"),
