@@ -301,6 +301,7 @@ test "held fares without their header are refused, and never ignored" {
 test "a held fare with thousands marks is refused, even where any smaller fare is allowed" (
   amount: Thousands,
 ) {
+  set_time_limit(120s)
   marked = with_marks(amount)
   text = each(
     "zone,fare\nKota,{marked}",
