@@ -5,26 +5,85 @@ import ./equilibrium { Equilibrium }
 import ./market { Market }
 import ./samples { Case, Riders, drawn_held_fares, plausible_case, twinned, wild_case }
 
+const zones_header = "zone,base_fare,price_sensitivity\n"
+const trips_header = "from,to,trips_per_hour,minutes\n"
+
+// The text of a city's two files, and the options that it's usually run with.
+data Setup { zones: Text, trips: Text, options: Text }
+
+// Puts the rows below their headers. To save room, a semicolon ends a row too.
+fn Setup.new(zone_rows: Str, trip_rows: Str, options: Str) -> Setup {
+  Setup {
+    zones: zones_header + zone_rows.replace("; ", "\n"),
+    trips: trips_header + trip_rows.replace("; ", "\n"),
+    options,
+  }
+}
+
+// An option that's given here overrides the usual one, since the program takes the last value.
+fn Setup.run(self, options: Str = "") -> CommandResult {
+  write_file("zones", @zones)
+  write_file("trips", @trips)
+  run_command("zones trips {@options} {options}")
+}
+
+// `held` is the text of the file of held fares.
+fn Setup.run_holding(self, held: Str, options: Str = "") -> CommandResult {
+  write_file("held", held)
+  @run("--hold held {options}")
+}
+
 // Everyone rides from Depok to Kota, as in the case that equilibrium.tests works by hand.
-const zones = "zone,base_fare,price_sensitivity\nDepok,10000,0\nKota,10000,0\n"
-const trips = """
-  from,to,trips_per_hour,minutes
-  Depok,Depok,0,10
-  Depok,Kota,300,20
-  Kota,Depok,0,15
-  Kota,Kota,0,10
+const commute = Setup(
+  "Depok,10000,0; Kota,10000,0\n",
+  "Depok,Depok,0,10; Depok,Kota,300,20; Kota,Depok,0,15; Kota,Kota,0,10\n",
+  "--fleet 173 --fuel 6000 --floor 5000 --ceiling 10000 --step 500 --target-wait 3.5 --patience 8",
+)
 
+// Five requests a minute for rides of 10 minutes, at a fare that can't move.
+const kota = Setup(
+  "Kota,10000,0",
+  "Kota,Kota,300,10",
+  "--fleet 73 --fuel 6000 --floor 10000 --ceiling 10000 --step 500 --target-wait 7",
+)
+
+// Two towns that nobody rides between.
+const towns = Setup(
+  "Bekasi,22000,1.1; Tangerang,22000,1.2",
+  "Bekasi,Bekasi,55,9; Bekasi,Tangerang,0,87; Tangerang,Bekasi,0,88; Tangerang,Tangerang,145,8",
+  "--fleet 115 --fuel 3000 --floor 10000 --ceiling 35000 --step 500 --target-wait 5",
+)
+
+// Three zones in a line, where most riders head for Sudirman.
+const corridor = Setup(
+  "Sudirman,12000,0.5; Kemang,14000,0.6; Depok,22000,1.1",
   """
+    Sudirman,Sudirman,300,10; Sudirman,Kemang,60,17; Sudirman,Depok,10,36
+    Kemang,Sudirman,420,20; Kemang,Kemang,210,11; Kemang,Depok,40,26
+    Depok,Sudirman,480,45; Depok,Kemang,260,32; Depok,Depok,320,14
+    """,
+  "--fleet 1250 --fuel 6000 --floor 10000 --ceiling 35000 --step 1000 --target-wait 5",
+)
 
-const example_zones: [u8] = embed "../example/zones.csv"
-const example_trips: [u8] = embed "../example/trips.csv"
-const example_held: [u8] = embed "../example/held.csv"
+const example_zones: Str = embed "../example/zones.csv"
+const example_trips: Str = embed "../example/trips.csv"
+const example_held: Str = embed "../example/held.csv"
 
-const fares = "--floor 5000 --ceiling 10000 --step 500"
-const usual = "--fleet 173 --fuel 6000 {fares} --target-wait 3.5 --patience 8"
+// The city that README.md shows.
+const example = Setup {
+  zones: example_zones,
+  trips: example_trips,
+  options: "--fleet 4500 --fuel 6000 --floor 10000 --ceiling 35000 --step 500 --target-wait 5",
+}
 
+// The machine starts with the files of `commute`, named zones and trips.
 fn with_tool(scene: fn()) {
-  scenarios.run(main, autostart: false, files: [("zones", zones), ("trips", trips)], scene)
+  scenarios.run(
+    main,
+    autostart: false,
+    files: [("zones", commute.zones), ("trips", commute.trips)],
+    scene,
+  )
 }
 
 fn refused(message: Str) -> CommandResult {
@@ -48,9 +107,7 @@ test "the whole report" with scenarios {
     Short of drivers:  Depok
 
     """
-  with_tool(() => {
-    expect run_command("zones trips {usual}") == CommandResult { stdout }
-  })
+  with_tool(() => { expect commute.run() == CommandResult { stdout } })
 }
 
 test "drivers who can't earn the minimum are shown as offline" with scenarios {
@@ -72,17 +129,17 @@ test "drivers who can't earn the minimum are shown as offline" with scenarios {
 
     """
   with_tool(() => {
-    expect run_command("zones trips {usual} --min-earnings 20000") == CommandResult { stdout }
+    expect commute.run("--min-earnings 20000") == CommandResult { stdout }
   })
 }
 
 test "an error names the file that's missing or wrong" with scenarios {
   with_tool(() => {
-    expect run_command("zones lost {usual}") == refused("lost: no such file or folder")
+    expect run_command("zones lost {commute.options}") == refused("lost: no such file or folder")
     write_file("empty", "zone,base_fare,price_sensitivity\n")
-    expect run_command("empty trips {usual}") == refused("empty: there are no zones")
-    write_file("stray", trips + "Kota,Bogor,1,60\n")
-    expect run_command("zones stray {usual}")
+    expect run_command("empty trips {commute.options}") == refused("empty: there are no zones")
+    write_file("stray", commute.trips + "Kota,Bogor,1,60\n")
+    expect run_command("zones stray {commute.options}")
       == refused("stray: Bogor isn't in the zones file, on line 6")
   })
 }
@@ -102,7 +159,7 @@ test "an impossible option is refused" with scenarios {
     ("--pickup 3.5", "--target-wait has to be longer than --pickup"),
   )
   with_tool(() => {
-    result = run_command("zones trips {usual} {option}")
+    result = commute.run("{option}")
     expect result.exit_code == 2 and result.stdout == ""
     expect result.stderr.starts_with("fares: {message}")
   })
@@ -110,15 +167,13 @@ test "an impossible option is refused" with scenarios {
 
 test "a target that's only just longer than the pickup is accepted" with scenarios {
   pickup = each("3.4", "3.499")
-  with_tool(() => {
-    expect run_command("zones trips {usual} --pickup {pickup}").exit_code == 0
-  })
+  with_tool(() => { expect commute.run("--pickup {pickup}").exit_code == 0 })
 }
 
 test "a market that can't be balanced prints no numbers" with scenarios {
+  zones = zones_header + "Depok,10000,5000\nKota,10000,0\n"
   with_tool(() => {
-    write_file("zones", "zone,base_fare,price_sensitivity\nDepok,10000,5000\nKota,10000,0\n")
-    expect run_command("zones trips {usual}") == CommandResult {
+    expect Setup { ..commute, zones }.run() == CommandResult {
       exit_code: 1,
       stderr: "fares: the market couldn't be balanced. Is an input far too large or too small?\n",
     }
@@ -127,20 +182,13 @@ test "a market that can't be balanced prints no numbers" with scenarios {
 
 test "a reader that goes away ends the tool with 141" with scenarios {
   with_tool(() => {
-    process = start_command("zones trips {usual}")
+    process = start_command("zones trips {commute.options}")
     process.close_output()
     expect process.wait_for_exit(1m) == 141
   })
 }
 
-fn run_city(zone_rows: [Text], trip_rows: [Text], options: Str) -> CommandResult {
-  write_file("zones", "zone,base_fare,price_sensitivity\n" + zone_rows.join("\n"))
-  write_file("trips", "from,to,trips_per_hour,minutes\n" + trip_rows.join("\n"))
-  run_command("zones trips {options}")
-}
-
-// To save room, a semicolon ends a row too.
-fn rows_of(text: Str) -> List<Text> { text.replace("; ", "\n").lines().map(row => "{row}") }
+fn sorted_rows(rows: Str) -> Text { rows.replace("; ", "\n").lines().sorted().join("\n") }
 
 test "a city gets the same fares whether or not its files are sorted" with scenarios {
   zone_rows = """
@@ -214,16 +262,14 @@ test "a city gets the same fares whether or not its files are sorted" with scena
 
     """
   with_tool(() => {
-    expect run_city(rows_of(zone_rows), rows_of(trip_rows), options) == CommandResult { stdout }
-    expect run_city(rows_of(zone_rows).sorted(), rows_of(trip_rows).sorted(), options)
+    expect Setup(zone_rows, trip_rows, options).run() == CommandResult { stdout }
+    expect Setup(sorted_rows(zone_rows), sorted_rows(trip_rows), options).run()
       == CommandResult { stdout: sorted_stdout }
   })
 }
 
 test "capitals make no difference to the order of names" with scenarios {
-  zone_rows = """
-    Depok,14000,1.3; Bogor,20000,0.4; cawang,15000,0.8; ancol,16000,1.2
-    """
+  zone_rows = "Depok,14000,1.3; Bogor,20000,0.4; cawang,15000,0.8; ancol,16000,1.2"
   trip_rows = """
     Depok,Depok,97,8; Depok,Bogor,10,46; Depok,cawang,22,13; Depok,ancol,71,28
     Bogor,Depok,138,43; Bogor,Bogor,0,7; Bogor,cawang,94,48; Bogor,ancol,1244,28
@@ -253,14 +299,12 @@ test "capitals make no difference to the order of names" with scenarios {
 
     """
   with_tool(() => {
-    expect run_city(rows_of(zone_rows), rows_of(trip_rows), options) == CommandResult { stdout }
+    expect Setup(zone_rows, trip_rows, options).run() == CommandResult { stdout }
   })
 }
 
 test "four zones out of order get the answer for the order of their names" with scenarios {
-  zone_rows = """
-    Tebet,17000,0.7; Pluit,15000,0.2; Kota Tua,22000,0.6; Grogol,22000,1.2
-    """
+  zone_rows = "Tebet,17000,0.7; Pluit,15000,0.2; Kota Tua,22000,0.6; Grogol,22000,1.2"
   trip_rows = """
     Tebet,Tebet,0,8; Tebet,Pluit,126,41; Tebet,Kota Tua,476,26; Tebet,Grogol,194,35
     Pluit,Tebet,7,43; Pluit,Pluit,9,6; Pluit,Kota Tua,0,43; Pluit,Grogol,2,19
@@ -290,14 +334,12 @@ test "four zones out of order get the answer for the order of their names" with 
 
     """
   with_tool(() => {
-    expect run_city(rows_of(zone_rows), rows_of(trip_rows), options) == CommandResult { stdout }
+    expect Setup(zone_rows, trip_rows, options).run() == CommandResult { stdout }
   })
 }
 
 test "a zone that the lowest fare would serve isn't called short" with scenarios {
-  zone_rows = """
-    Gambir,18000,1.3; Menteng,19000,2.0; Pulogadung,15000,0.8; Serpong,17000,1.2
-    """
+  zone_rows = "Gambir,18000,1.3; Menteng,19000,2.0; Pulogadung,15000,0.8; Serpong,17000,1.2"
   trip_rows = """
     Gambir,Gambir,1320,11; Gambir,Menteng,342,12
     Gambir,Pulogadung,48,29; Gambir,Serpong,23,36
@@ -332,14 +374,12 @@ test "a zone that the lowest fare would serve isn't called short" with scenarios
 
     """
   with_tool(() => {
-    expect run_city(rows_of(zone_rows), rows_of(trip_rows), options) == CommandResult { stdout }
+    expect Setup(zone_rows, trip_rows, options).run() == CommandResult { stdout }
   })
 }
 
 test "a zone that many fares would serve gets the lowest of them" with scenarios {
-  zone_rows = """
-    Ancol,9000,2.3; Bogor,12000,2.5
-    """
+  zone_rows = "Ancol,9000,2.3; Bogor,12000,2.5"
   trip_rows = """
     Ancol,Ancol,12.7,13; Ancol,Bogor,5.7,50
     Bogor,Ancol,159.9,50; Bogor,Bogor,0,13
@@ -364,7 +404,7 @@ test "a zone that many fares would serve gets the lowest of them" with scenarios
 
     """
   with_tool(() => {
-    expect run_city(rows_of(zone_rows), rows_of(trip_rows), options) == CommandResult { stdout }
+    expect Setup(zone_rows, trip_rows, options).run() == CommandResult { stdout }
   })
 }
 
@@ -411,14 +451,12 @@ test "one short zone gets a lower fare, and one that no fare serves stays at the
 
     """
   with_tool(() => {
-    expect run_city(rows_of(zone_rows), rows_of(trip_rows), options) == CommandResult { stdout }
+    expect Setup(zone_rows, trip_rows, options).run() == CommandResult { stdout }
   })
 }
 
 test "two short zones both get lower fares" with scenarios {
-  zone_rows = """
-    Bekasi,20000,1.4; Cawang,19000,1.1; Grogol,13000,1.8; Tebet,13000,1.9
-    """
+  zone_rows = "Bekasi,20000,1.4; Cawang,19000,1.1; Grogol,13000,1.8; Tebet,13000,1.9"
   trip_rows = """
     Bekasi,Bekasi,0,10; Bekasi,Cawang,0,27; Bekasi,Grogol,569,25; Bekasi,Tebet,277,33
     Cawang,Bekasi,32,30; Cawang,Cawang,49,9; Cawang,Grogol,7,42; Cawang,Tebet,8,27
@@ -449,14 +487,12 @@ test "two short zones both get lower fares" with scenarios {
 
     """
   with_tool(() => {
-    expect run_city(rows_of(zone_rows), rows_of(trip_rows), options) == CommandResult { stdout }
+    expect Setup(zone_rows, trip_rows, options).run() == CommandResult { stdout }
   })
 }
 
 test "a zone stays short if its lower fare would make another zone miss" with scenarios {
-  zone_rows = """
-    Cikini,19000,1.9; Kemang,21000,2.1; Senen,11000,1.8
-    """
+  zone_rows = "Cikini,19000,1.9; Kemang,21000,2.1; Senen,11000,1.8"
   trip_rows = """
     Cikini,Cikini,23,6; Cikini,Kemang,2,18; Cikini,Senen,1,28
     Kemang,Cikini,11,19; Kemang,Kemang,21,11; Kemang,Senen,2,26
@@ -483,16 +519,14 @@ test "a zone stays short if its lower fare would make another zone miss" with sc
 
     """
   with_tool(() => {
-    expect run_city(rows_of(zone_rows), rows_of(trip_rows), options) == CommandResult { stdout }
+    expect Setup(zone_rows, trip_rows, options).run() == CommandResult { stdout }
   })
 }
 
 test "fares that can't come down one at a time are brought down together" with scenarios {
   // Trimmed by itself, Bekasi's fare stops at Rp 16,970. This ordinary city also takes over 1,000
   // tries, so it gets no report if the search gives up too soon.
-  zone_rows = """
-    Ancol,23000,1.0; Bekasi,23000,0.8; Cawang,16000,0.3; Depok,14000,0.4
-    """
+  zone_rows = "Ancol,23000,1.0; Bekasi,23000,0.8; Cawang,16000,0.3; Depok,14000,0.4"
   trip_rows = """
     Ancol,Ancol,24,11; Ancol,Bekasi,1,28; Ancol,Cawang,1,33; Ancol,Depok,2,22
     Bekasi,Ancol,105,29; Bekasi,Bekasi,0,9; Bekasi,Cawang,14,34; Bekasi,Depok,28,38
@@ -523,15 +557,13 @@ test "fares that can't come down one at a time are brought down together" with s
 
     """
   with_tool(() => {
-    expect run_city(rows_of(zone_rows), rows_of(trip_rows), options) == CommandResult { stdout }
+    expect Setup(zone_rows, trip_rows, options).run() == CommandResult { stdout }
   })
 }
 
 test "fares aren't brought down together if that would make a zone short" with scenarios {
   // At Rp 16,000 in Depok, Bogor would wait 13.7 minutes.
-  zone_rows = """
-    Bogor,20000,1.6; Depok,12000,1.0
-    """
+  zone_rows = "Bogor,20000,1.6; Depok,12000,1.0"
   trip_rows = """
     Bogor,Bogor,0,8; Bogor,Depok,706,46
     Depok,Bogor,319,41; Depok,Depok,271,8
@@ -556,15 +588,13 @@ test "fares aren't brought down together if that would make a zone short" with s
 
     """
   with_tool(() => {
-    expect run_city(rows_of(zone_rows), rows_of(trip_rows), options) == CommandResult { stdout }
+    expect Setup(zone_rows, trip_rows, options).run() == CommandResult { stdout }
   })
 }
 
 test "fares that could all be far lower come down together" with scenarios {
   // With Rp 23,000, 35,500, 38,500 and 16,000, no fare can come down by itself.
-  zone_rows = """
-    Bintaro,22000,1; Cawang,12000,0.5; Depok,29000,1; Menteng,29000,1.5
-    """
+  zone_rows = "Bintaro,22000,1; Cawang,12000,0.5; Depok,29000,1; Menteng,29000,1.5"
   trip_rows = """
     Bintaro,Bintaro,27,9; Bintaro,Cawang,19,48; Bintaro,Depok,1,45; Bintaro,Menteng,218,24
     Cawang,Bintaro,249,47; Cawang,Cawang,51,12; Cawang,Depok,56,64; Cawang,Menteng,223,32
@@ -595,14 +625,12 @@ test "fares that could all be far lower come down together" with scenarios {
 
     """
   with_tool(() => {
-    expect run_city(rows_of(zone_rows), rows_of(trip_rows), options) == CommandResult { stdout }
+    expect Setup(zone_rows, trip_rows, options).run() == CommandResult { stdout }
   })
 }
 
 test "fares come down together around a short zone, which stays at the ceiling" with scenarios {
-  zone_rows = """
-    Ancol,16000,1.3; Glodok,18000,1.7; Pluit,21000,1.3
-    """
+  zone_rows = "Ancol,16000,1.3; Glodok,18000,1.7; Pluit,21000,1.3"
   trip_rows = """
     Ancol,Ancol,35,11; Ancol,Glodok,7,13; Ancol,Pluit,0,43
     Glodok,Ancol,13,13; Glodok,Glodok,27,11; Glodok,Pluit,0,50
@@ -629,19 +657,13 @@ test "fares come down together around a short zone, which stays at the ceiling" 
 
     """
   with_tool(() => {
-    expect run_city(rows_of(zone_rows), rows_of(trip_rows), options) == CommandResult { stdout }
+    expect Setup(zone_rows, trip_rows, options).run() == CommandResult { stdout }
   })
 }
 
 test "no zone is short where today's fares serve them all" with scenarios {
   // From the floor, Bekasi's fare climbs to Rp 100,000, and no lower one works by itself.
-  zone_rows = """
-    Bekasi,8000,1.6; Tangerang,8000,1.6
-    """
-  trip_rows = """
-    Bekasi,Bekasi,55,9; Bekasi,Tangerang,0,87
-    Tangerang,Bekasi,0,88; Tangerang,Tangerang,145,8
-    """
+  zones = zones_header + "Bekasi,8000,1.6\nTangerang,8000,1.6"
   options = "--fleet 115 --fuel 3000 --floor 5000 --ceiling 100000 --step 500 --target-wait 4"
     + " --pickup 2 --patience 15 --min-earnings 1000 --commission 10 --compare"
   stdout = """
@@ -671,14 +693,12 @@ test "no zone is short where today's fares serve them all" with scenarios {
 
     """
   with_tool(() => {
-    expect run_city(rows_of(zone_rows), rows_of(trip_rows), options) == CommandResult { stdout }
+    expect Setup { ..towns, zones, options }.run() == CommandResult { stdout }
   })
 }
 
 test "today's fares are tried on the step and under the ceiling, without --compare" with scenarios {
-  zone_rows = """
-    Cawang,17300,2.0; Kemang,27000,0.7; Pluit,18200,1.6
-    """
+  zone_rows = "Cawang,17300,2.0; Kemang,27000,0.7; Pluit,18200,1.6"
   trip_rows = """
     Cawang,Cawang,1643,6; Cawang,Kemang,0,30; Cawang,Pluit,30,33
     Kemang,Cawang,289,32; Kemang,Kemang,489,7; Kemang,Pluit,34,40
@@ -705,23 +725,8 @@ test "today's fares are tried on the step and under the ceiling, without --compa
 
     """
   with_tool(() => {
-    expect run_city(rows_of(zone_rows), rows_of(trip_rows), options) == CommandResult { stdout }
+    expect Setup(zone_rows, trip_rows, options).run() == CommandResult { stdout }
   })
-}
-
-// Runs a city of three zones, with `held` as the file of held fares.
-fn run_held(held: Str, options: Str = "--hold held") -> CommandResult {
-  trip_rows = """
-    Sudirman,Sudirman,300,10; Sudirman,Kemang,60,17; Sudirman,Depok,10,36
-    Kemang,Sudirman,420,20; Kemang,Kemang,210,11; Kemang,Depok,40,26
-    Depok,Sudirman,480,45; Depok,Kemang,260,32; Depok,Depok,320,14
-    """
-  write_file("held", held)
-  run_city(
-    ["Sudirman,12000,0.5", "Kemang,14000,0.6", "Depok,22000,1.1"],
-    rows_of(trip_rows),
-    "--fleet 1250 --fuel 6000 --floor 10000 --ceiling 35000 --step 1000 --target-wait 5 {options}",
-  )
 }
 
 test "a zone is held at its fare, and one whose fare is blank is free" with scenarios {
@@ -744,8 +749,9 @@ test "a zone is held at its fare, and one whose fare is blank is free" with scen
 
     """
   with_tool(() => {
-    expect run_held("Fare,note,Zone\n,let it float,Depok\n  \n20000,promised until June, KEMANG \n")
-      == CommandResult { stdout }
+    expect corridor.run_holding(
+      "Fare,note,Zone\n,let it float,Depok\n  \n20000,promised until June, KEMANG \n"
+    ) == CommandResult { stdout }
   })
 }
 
@@ -770,15 +776,16 @@ test "a held zone that misses the target is over it, and isn't short" with scena
 
     """
   with_tool(() => {
-    expect run_held("zone,fare\nDepok,22000\n") == CommandResult { stdout }
+    expect corridor.run_holding("zone,fare\nDepok,22000\n") == CommandResult { stdout }
   })
 }
 
 test "a zone that's held at the highest fare is short, though a lower one would serve it"
     with scenarios {
+  zone_rows = "Ancol,9000,2.3; Bogor,12000,2.5"
   trip_rows = "Ancol,Ancol,12.7,13; Ancol,Bogor,5.7,50; Bogor,Ancol,159.9,50; Bogor,Bogor,0,13"
   options = "--fleet 161 --fuel 3000 --floor 8000 --ceiling 40300 --step 500 --target-wait 9.6"
-    + " --patience 30 --min-earnings 15000 --hold held"
+    + " --patience 30 --min-earnings 15000"
   stdout = """
     Zone       Fare (Rp)  Wait (min)  Requests/h  Served/h  Unserved/h  Priced out/h
     Ancol         40,000        14.9           1         0           1            17  held, short of drivers
@@ -797,32 +804,30 @@ test "a zone that's held at the highest fare is short, though a lower one would 
 
     """
   with_tool(() => {
-    write_file("held", "zone,fare\nAncol,40000\n")
-    expect run_city(["Ancol,9000,2.3", "Bogor,12000,2.5"], rows_of(trip_rows), options)
+    expect Setup(zone_rows, trip_rows, options).run_holding("zone,fare\nAncol,40000\n")
       == CommandResult { stdout }
   })
 }
 
 test "an error in the held fares names their file" with scenarios {
   with_tool(() => {
-    expect run_held("zone,fare\nSudirman,12000\nDepok,24500\n")
+    expect corridor.run_holding("zone,fare\nSudirman,12000\nDepok,24500\n")
       == refused("held: fare: 24500 isn't a multiple of --step, on line 3")
-    expect run_held("zone,fare\nKemang,15000\n\nSudirman,9000\n")
+    expect corridor.run_holding("zone,fare\nKemang,15000\n\nSudirman,9000\n")
       == refused("held: fare: 9000 is under --floor, on line 4")
-    expect run_held("", "--hold lost") == refused("lost: no such file or folder")
+    expect corridor.run("--hold lost") == refused("lost: no such file or folder")
   })
 }
 
 test "holding no zones changes nothing" with scenarios {
   held = each("", "zone,fare\n", "zone,fare\nDepok,\n")
   with_tool(() => {
-    free = run_held("", options: "")
-    expect free.exit_code == 0 and run_held(held) == free
+    free = corridor.run()
+    expect free.exit_code == 0 and corridor.run_holding(held) == free
   })
 }
 
 test "the example city's own fares are compared with today's" with scenarios {
-  options = "--fleet 4500 --fuel 6000 --floor 10000 --ceiling 35000 --step 500 --target-wait 5"
   stdout = """
     Zone       Fare (Rp)  Wait (min)  Requests/h  Served/h  Unserved/h  Priced out/h
     Sudirman      12,000         2.7         670       642          28             0  held
@@ -869,14 +874,12 @@ test "the example city's own fares are compared with today's" with scenarios {
 
     """
   with_tool(() => {
-    write_file("zones", example_zones)
-    write_file("trips", example_trips)
-    write_file("held", example_held)
-    expect run_command("zones trips {options} --hold held --compare") == CommandResult { stdout }
+    expect example.run_holding(example_held, "--compare") == CommandResult { stdout }
   })
 }
 
 test "today's fares may be off the step, under the floor or over the ceiling" with scenarios {
+  zone_rows = "Tebet,9250,0.7; Monas,12000,0.5; Bekasi,31300,1.0"
   trip_rows = """
     Tebet,Tebet,240,10; Tebet,Monas,90,18; Tebet,Bekasi,20,34
     Monas,Tebet,0,16; Monas,Monas,0,9; Monas,Bekasi,0,40
@@ -916,11 +919,7 @@ test "today's fares may be off the step, under the floor or over the ceiling" wi
 
     """
   with_tool(() => {
-    expect run_city(
-      ["Tebet,9250,0.7", "Monas,12000,0.5", "Bekasi,31300,1.0"],
-      rows_of(trip_rows),
-      options,
-    ) == CommandResult { stdout }
+    expect Setup(zone_rows, trip_rows, options).run() == CommandResult { stdout }
   })
 }
 
@@ -953,7 +952,7 @@ test "today's whole fleet may be offline" with scenarios {
 
     """
   with_tool(() => {
-    expect run_city(["Bogor,3000,0.4"], ["Bogor,Bogor,200,20"], options) == CommandResult { stdout }
+    expect Setup("Bogor,3000,0.4", "Bogor,Bogor,200,20", options).run() == CommandResult { stdout }
   })
 }
 
@@ -962,13 +961,13 @@ test "a comparison that can't be made is named as the cause, and there's no repo
     ("1e15", "today's market couldn't be balanced"),
     ("10", "today's numbers or the changes are too large to show"),
   )
-  zone_rows = rows_of("Depok,10000,0; Kota,1000000000000000000,0")
-  trip_rows =
-    rows_of("Depok,Depok,300,10; Depok,Kota,0,{minutes}; Kota,Depok,300,10; Kota,Kota,300,10")
+  zone_rows = "Depok,10000,0; Kota,1000000000000000000,0"
+  trip_rows = "Depok,Depok,300,10; Depok,Kota,0,{minutes}; Kota,Depok,300,10; Kota,Kota,300,10"
   options = "--fleet 1000000 --fuel 6000 --floor 10000 --ceiling 10000 --step 500 --target-wait 5"
+  setup = Setup(zone_rows, trip_rows, options)
   with_tool(() => {
-    expect run_city(zone_rows, trip_rows, options).exit_code == 0
-    expect run_command("zones trips {options} --compare") == CommandResult {
+    expect setup.run().exit_code == 0
+    expect setup.run("--compare") == CommandResult {
       exit_code: 1,
       stderr: "fares: the comparison failed, since {cause}. Is an input far too large or too small?\n",
     }
@@ -995,7 +994,7 @@ test "the earnings are after the commission, which is shown beside the fuel" wit
 
     """
   with_tool(() => {
-    expect run_held("", "--fleet 1200 --fuel 0 --commission 20") == CommandResult { stdout }
+    expect corridor.run("--fleet 1200 --fuel 0 --commission 20") == CommandResult { stdout }
   })
 }
 
@@ -1019,7 +1018,7 @@ test "the ceiling is on what the rider pays, commission and all" with scenarios 
 
     """
   with_tool(() => {
-    expect run_held("", "--fleet 780 --fuel 0 --ceiling 28000 --commission 8")
+    expect corridor.run("--fleet 780 --fuel 0 --ceiling 28000 --commission 8")
       == CommandResult { stdout }
   })
 }
@@ -1056,7 +1055,7 @@ test "today has the same commission, and held fares and fares paid include it" w
     """
   with_tool(() => {
     held = "zone,fare\nSudirman,12000\nKemang,14000\nDepok,24000\n"
-    expect run_held(held, "--fleet 1280 --fuel 0 --commission 15 --hold held --compare")
+    expect corridor.run_holding(held, "--fleet 1280 --fuel 0 --commission 15 --compare")
       == CommandResult { stdout }
   })
 }
@@ -1081,7 +1080,7 @@ test "a commission of 0 is the same as none" with scenarios {
 
     """
   option = each("--commission 0", "")
-  with_tool(() => { expect run_held("", option) == CommandResult { stdout } })
+  with_tool(() => { expect corridor.run(option) == CommandResult { stdout } })
 }
 
 test "no commission is shown if the whole fleet is offline" with scenarios {
@@ -1105,7 +1104,7 @@ test "no commission is shown if the whole fleet is offline" with scenarios {
 
     """
   with_tool(() => {
-    expect run_held("", "--fuel 0 --min-earnings 500000 --commission 20")
+    expect corridor.run("--fuel 0 --min-earnings 500000 --commission 20")
       == CommandResult { stdout }
   })
 }
@@ -1116,12 +1115,9 @@ test "a commission moves fares and drivers as dearer fuel and a higher minimum w
     with scenarios {
   (percent, times) = each((50, 2), (75, 4), (90, 10))
   (fuel, least) = each((1_500, 1), (0, 9_000), (900, 2_100))
-  options = "zones trips --fleet 4500 --floor 10000 --ceiling 35000 --step 500 --target-wait 5"
   with_tool(() => {
-    write_file("zones", example_zones)
-    write_file("trips", example_trips)
-    charged = run_command("{options} --fuel {fuel} --min-earnings {least} --commission {percent}")
-    dearer = run_command("{options} --fuel {times * fuel} --min-earnings {times * least}")
+    charged = example.run("--fuel {fuel} --min-earnings {least} --commission {percent}")
+    dearer = example.run("--fuel {times * fuel} --min-earnings {times * least}")
     expect charged.exit_code == 0 and dearer.exit_code == 0
     expect charged.stdout.cut_text("Driver earnings:").0
       == dearer.stdout.cut_text("Driver earnings:").0
@@ -1138,7 +1134,7 @@ test "a commission has to be a whole number from 0 to 99" with scenarios {
     ("", "--commission has to be an integer"),
   )
   with_tool(() => {
-    expect run_held("", "--commission \"{percent}\"") == refused("{problem} (see --help)")
+    expect corridor.run("--commission \"{percent}\"") == refused("{problem} (see --help)")
   })
 }
 
@@ -1164,6 +1160,11 @@ fn file_rows(city: City) -> (List<Text>, List<Text>) {
   }
 
   (zone_rows, trip_rows)
+}
+
+fn setup_of(city: City, options: Str) -> Setup {
+  (zone_rows, trip_rows) = file_rows(city)
+  Setup(zone_rows.join("\n"), trip_rows.join("\n"), options)
 }
 
 // What a report looks like with its zones in another order, and nothing else changed.
@@ -1194,22 +1195,14 @@ test "reordering the rows of the files changes only the order in which zones are
   (zone_rows, trip_rows) = file_rows(case.city)
   var rng = random.new(seed)
   order = rng.sample(List.filled_by(zone_rows.size, at => at), zone_rows.size)
-  shuffled_trips = rng.sample(trip_rows, trip_rows.size)
+  shuffled_zones = order.map(zone => zone_rows[zone]).join("\n")
+  shuffled_trips = rng.sample(trip_rows, trip_rows.size).join("\n")
   with_tool(() => {
-    first = run_city(zone_rows, trip_rows, options)
+    first = setup_of(case.city, options).run()
     expect first.exit_code == 0
-    expect run_city(order.map(zone => zone_rows[zone]), shuffled_trips, options)
+    expect Setup(shuffled_zones, shuffled_trips, options).run()
       == CommandResult { stdout: rearranged(first.stdout, order) }
   })
-}
-
-fn run_kota(fuel: Str, min_earnings: Str) -> CommandResult {
-  run_city(
-    ["Kota,10000,0"],
-    ["Kota,Kota,300,10"],
-    "--fleet 73 --fuel {fuel} --floor 10000 --ceiling 10000 --step 500 --target-wait 4"
-      + " --pickup 2 --patience 8 --min-earnings {min_earnings}",
-  )
 }
 
 test "fuel and the minimum earnings have to be whole rupiah" with scenarios {
@@ -1220,7 +1213,8 @@ test "fuel and the minimum earnings have to be whole rupiah" with scenarios {
     ("6000", "1000.5", "--min-earnings"),
   )
   with_tool(() => {
-    expect run_kota(fuel, min_earnings) == refused("{option} has to be an integer (see --help)")
+    expect kota.run("--fuel {fuel} --min-earnings {min_earnings}")
+      == refused("{option} has to be an integer (see --help)")
   })
 }
 
@@ -1241,26 +1235,30 @@ test "fuel may be free, and the minimum earnings as low as 1" with scenarios {
     """
   min_earnings = each("20000", "1")
   with_tool(() => {
-    expect run_kota("0", min_earnings) == CommandResult { stdout }
+    expect kota.run("--target-wait 4 --patience 8 --fuel 0 --min-earnings {min_earnings}")
+      == CommandResult { stdout }
   })
 }
 
-const kota_options = "--fleet 73 --fuel 0 --floor 10000 --ceiling 10000 --step 500 --target-wait 4"
-  + " --pickup 2 --patience 8 --min-earnings 20000"
-
 test "lines of only spaces or tabs don't change the report" with scenarios {
+  spaced = Setup {
+    ..kota,
+    zones: "  \n{zones_header}   \nKota,10000,0.5\n \t\n",
+    trips: "{kota.trips}\n  ",
+  }
+
+  options = "--target-wait 4 --patience 8 --fuel 0 --min-earnings 20000"
   with_tool(() => {
-    plain = run_kota("0", "20000")
+    plain = kota.run(options)
     expect plain.exit_code == 0
-    write_file("zones", "  \nzone,base_fare,price_sensitivity\n   \nKota,10000,0.5\n \t\n")
-    write_file("trips", "from,to,trips_per_hour,minutes\nKota,Kota,300,10\n  ")
-    expect run_command("zones trips {kota_options}") == plain
+    expect spaced.run(options) == plain
   })
 }
 
 test "a short row after a line of spaces is refused, on its own line" with scenarios {
+  zones = zones_header + "Kota,10000,0.5\n   \n  Depok\n"
   with_tool(() => {
-    expect run_city(["Kota,10000,0.5", "   ", "  Depok", ""], ["Kota,Kota,300,10"], kota_options)
+    expect Setup { ..kota, zones }.run()
       == refused("zones: a row has a different number of cells than the header, on line 4")
   })
 }
@@ -1277,49 +1275,31 @@ test "rupiah with a thousands mark are refused, wherever they're given" (amount:
     options = help.lines().filter(line => line.contains(" RP ")).map(line => line.trim().cut(' ').0)
     expect options.size >= 5
     for option in options {
-      expect run_command("zones trips {usual} {option} \"{marked}\"")
+      expect commute.run("{option} \"{marked}\"")
         == refused("{option} has to be an integer (see --help)")
     }
 
     for cell in [marked, "\"{marked}\""] {
-      result = run_city(["Kota,{cell},0"], ["Kota,Kota,300,10"], usual)
+      result = Setup { ..kota, zones: "{zones_header}Kota,{cell},0" }.run()
       expect result.exit_code == 2 and result.stdout == ""
       expect result.stderr.starts_with("fares: zones: ") and result.stderr.ends_with("on line 2\n")
     }
   })
 }
 
-const town_trips = """
-  from,to,trips_per_hour,minutes
-  Bekasi,Bekasi,55,9
-  Bekasi,Tangerang,0,87
-  Tangerang,Bekasi,0,88
-  Tangerang,Tangerang,145,8
-
-  """
-
-// Runs a city of two zones, with `towns` as its zones file.
-fn run_towns(towns: Str, options: Str) -> CommandResult {
-  write_file("zones", towns)
-  write_file("trips", town_trips)
-  run_command("zones trips --fleet 115 --fuel 3000 --ceiling 35000 --target-wait 5 {options}")
-}
-
-const two_towns = "zone,base_fare,price_sensitivity\nBekasi,22000,1.1\nTangerang,22000,1.2\n"
-
 test "a base fare of 22,000.00 is refused, and one of 1000 isn't" with scenarios {
-  towns =
+  zones =
     "zone,base_fare,price_sensitivity,notes\nTangerang,1000,1.2,promotion\nBekasi,22,000.00,1.1\n"
   with_tool(() => {
-    expect run_towns(towns, "--floor 10000 --step 500")
+    expect Setup { ..towns, zones }.run()
       == refused("zones: base_fare: must be 1000 or more, with no thousands mark, on line 3")
   })
 }
 
 test "a held fare of 22,000.00 is refused, even if Rp 22 is allowed" with scenarios {
+  held = "zone,fare,notes\nBekasi,22,000.00\nTangerang,22000,as today\n"
   with_tool(() => {
-    write_file("held", "zone,fare,notes\nBekasi,22,000.00\nTangerang,22000,as today\n")
-    expect run_towns(two_towns, "--floor 1 --step 1 --hold held")
+    expect towns.run_holding(held, "--floor 1 --step 1")
       == refused("held: fare: must be 1000 or more, with no thousands mark, on line 2")
   })
 }
@@ -1328,22 +1308,22 @@ test "a second --hold is refused" with scenarios {
   with_tool(() => {
     write_file("east", "zone,fare\nBekasi,20000\n")
     write_file("west", "zone,fare\nTangerang,21000\n")
-    expect run_towns(two_towns, "--floor 10000 --step 500 --hold east --hold west")
+    expect towns.run("--hold east --hold west")
       == refused("--hold can only be given once (see --help)")
   })
 }
 
 test "a file that's named --hold isn't a second use of the option" with scenarios {
   with_tool(() => {
-    write_file("--hold", zones)
+    write_file("--hold", commute.zones)
     write_file("empty", "")
-    expect run_command("{usual} --hold empty -- --hold trips").exit_code == 0
+    expect run_command("{commute.options} --hold empty -- --hold trips").exit_code == 0
   })
 }
 
 // The options come from --help, so this covers any that's added later.
 test "no option drops a file that it's given, and the others take their last value" with scenarios {
-  options = "zones trips {usual} --pickup 2 --min-earnings 1000 --commission 10"
+  options = "zones trips {commute.options} --pickup 2 --min-earnings 1000 --commission 10"
   joiner = each(" ", "=")
   with_tool(() => {
     write_file("empty", "")
@@ -1364,15 +1344,6 @@ test "no option drops a file that it's given, and the others take their last val
   })
 }
 
-// Five requests a minute for rides of 10 minutes, at a fare that can't move.
-fn run_flat(options: Str) -> CommandResult {
-  run_city(
-    ["Kota,10000,0"],
-    ["Kota,Kota,300,10"],
-    "--fuel 6000 --floor 10000 --ceiling 10000 --step 500 --target-wait 7 {options}",
-  )
-}
-
 test "the pickup adds to the wait, and keeps drivers busy" with scenarios {
   // 25 drivers make the search 2 minutes, and 4 rides a minute of 5 + 10 minutes take 60 more.
   stdout = """
@@ -1390,7 +1361,7 @@ test "the pickup adds to the wait, and keeps drivers busy" with scenarios {
 
     """
   with_tool(() => {
-    expect run_flat("--fleet 85 --patience 8 --pickup 5") == CommandResult { stdout }
+    expect kota.run("--fleet 85 --patience 8 --pickup 5") == CommandResult { stdout }
   })
 }
 
@@ -1399,10 +1370,10 @@ test "an option that's left out has the default that README.md gives" with scena
     each(("--pickup", "2", "2.1"), ("--patience", "15", "14"), ("--min-earnings", "1000", "1001"))
   fleet = if option == "--min-earnings" { "--fleet 5000" } else { "--fleet 73" }
   with_tool(() => {
-    left_out = run_flat(fleet)
+    left_out = kota.run(fleet)
     expect left_out.exit_code == 0
-    expect run_flat("{fleet} {option} {default}") == left_out
-    expect run_flat("{fleet} {option} {other}").stdout != left_out.stdout
+    expect kota.run("{fleet} {option} {default}") == left_out
+    expect kota.run("{fleet} {option} {other}").stdout != left_out.stdout
   })
 }
 
@@ -1410,8 +1381,8 @@ test "a commission sends drivers offline who would take home less than the minim
   // 73 drivers share Rp 2,400,000 an hour, less Rp 600,000 of commission and Rp 288,000 of fuel.
   options = "--fleet 90 --patience 8 --min-earnings 20712"
   with_tool(() => {
-    expect not run_flat(options).stdout.contains("Offline")
-    printed = run_flat("{options} --commission 25").stdout
+    expect not kota.run(options).stdout.contains("Offline")
+    printed = kota.run("{options} --commission 25").stdout
     expect printed.contains("\nOffline                                            17\n")
     expect printed.contains("Rp 20,712 an hour, after Rp 3,945 of fuel and Rp 8,219 of commission")
   })
@@ -1420,7 +1391,7 @@ test "a commission sends drivers offline who would take home less than the minim
 test "even one offline driver has a row" with scenarios {
   // 73 drivers earn Rp 28,931.5 an hour, so any more than that go offline.
   with_tool(() => {
-    result = run_flat("--fleet 74 --patience 8 --min-earnings 28932")
+    result = kota.run("--fleet 74 --patience 8 --min-earnings 28932")
     expect result.stdout.split_text("\n\n").get(1) == """
       Zone     Waiting  On a ride  Riding in empty  Drivers
       Kota          25         48                0       73
@@ -1432,7 +1403,7 @@ test "even one offline driver has a row" with scenarios {
 
 test "results that are too large to show print no numbers" with scenarios {
   with_tool(() => {
-    expect run_city(["Kota,10000,0"], ["Kota,Kota,1e17,10"], "{usual} --fleet 1000000")
+    expect Setup("Kota,10000,0", "Kota,Kota,1e17,10", commute.options).run("--fleet 1000000")
       == CommandResult {
         exit_code: 1,
         stderr: "fares: the results are too large to show. Is an input far too large or too small?\n",
@@ -1612,9 +1583,8 @@ fn draw_options(edit case: Case, seed: Int) -> (Asked, Text) {
 // Draws every option, and runs the program on the case's city.
 fn audit_run(take case: Case, seed: Int) {
   (asked, options) = draw_options(edit case, seed)
-  (zone_rows, trip_rows) = file_rows(case.city)
   with_tool(() => {
-    result = run_city(zone_rows, trip_rows, options)
+    result = setup_of(case.city, options).run()
     expect result.exit_code == 0 and result.stderr == ""
     audit_output(case, asked, result.stdout)
   })
@@ -1638,7 +1608,7 @@ test "so does every number for a city of 12 zones" with scenarios {
 }
 
 // Its zones aren't listed in order of name, and some of them are held.
-fn held_case(seed: Int, size: Size, is_wild: Bool) -> (Case, Asked, Text) {
+fn held_case(seed: Int, size: Size, is_wild: Bool) -> (Case, Asked, Setup) {
   drawn = if is_wild { wild_case(seed, size) } else { plausible_case(seed, size) }
   var case = drawn.with_riders(:varied, seed), rng = random.new(seed)
   names = rng.sample(case.city.zones.map(zone => zone.name), size)
@@ -1646,27 +1616,26 @@ fn held_case(seed: Int, size: Size, is_wild: Bool) -> (Case, Asked, Text) {
   (asked, options) = draw_options(edit case, seed)
   tariff = Tariff { floor: asked.floor, ceiling: asked.ceiling, step: asked.step }
   held = drawn_held_fares(case.city, tariff, ~seed)
-  (case, Asked { ..asked, held }, options)
+  (case, Asked { ..asked, held }, setup_of(case.city, options))
 }
 
-fn write_held(rows: [Text]) { write_file("held", "zone,fare\n" + rows.join("\n")) }
+fn held_rows(held: Map<Text, Rupiah>) -> List<Text> { held.map((name, fare) => "{name},{fare}") }
+
+fn held_file(rows: [Text]) -> Text { "zone,fare\n" + rows.join("\n") }
 
 test "so does every number around held fares, whatever the order of their rows" (
   seed: Int,
   size: AuditedZones,
   is_wild: Bool,
 ) with scenarios {
-  (case, asked, options) = held_case(seed, size, is_wild)
-  (zone_rows, trip_rows) = file_rows(case.city)
-  held_rows = asked.held.map((name, fare) => "{name},{fare}")
+  (case, asked, setup) = held_case(seed, size, is_wild)
+  rows = held_rows(asked.held)
   with_tool(() => {
-    write_held(held_rows)
-    result = run_city(zone_rows, trip_rows, "{options} --hold held")
+    result = setup.run_holding(held_file(rows))
     expect result.exit_code == 0 and result.stderr == ""
     audit_output(case, asked, result.stdout)
 
-    write_held(held_rows.reversed())
-    expect run_command("zones trips {options} --hold held") == result
+    expect setup.run_holding(held_file(rows.reversed())) == result
   })
 }
 
@@ -1677,16 +1646,15 @@ test "holding every zone at the fares of a report gives that report again" (
   size: AuditedZones,
   is_wild: Bool,
 ) with scenarios {
-  (case, asked, options) = held_case(seed, size, is_wild)
-  (zone_rows, trip_rows) = file_rows(case.city)
+  (_, asked, setup) = held_case(seed, size, is_wild)
   hold = each("", "--hold held")
   with_tool(() => {
-    write_held(asked.held.map((name, fare) => "{name},{fare}"))
-    first = run_city(zone_rows, trip_rows, "{options} {hold}")
+    write_file("held", held_file(held_rows(asked.held)))
+    first = setup.run(hold)
     expect first.exit_code == 0
 
-    write_held(cells_of(first.stdout)[1..1 + size].map(row => "{row[0]},{number(row[1])}"))
-    again = run_command("zones trips {options} --hold held")
+    rows = cells_of(first.stdout)[1..1 + size].map(row => "{row[0]},{number(row[1])}")
+    again = setup.run_holding(held_file(rows))
     expect again.stdout.count("  held") == size
     expect without_held_marks(again.stdout) == without_held_marks(first.stdout)
   })
@@ -1778,20 +1746,18 @@ test "a comparison leads from a report on the base fares to the one above it" (
   size: AuditedZones,
   is_wild: Bool,
 ) with scenarios {
-  (case, asked, options) = held_case(seed, size, is_wild)
-  (zone_rows, trip_rows) = file_rows(case.city)
+  (case, asked, setup) = held_case(seed, size, is_wild)
   hold = each("", "--hold held")
   base_fares = Map.of(case.city.zones, zone => (Text(zone.name), Rupiah(zone.base_fare)))
   with_tool(() => {
-    write_held(asked.held.map((name, fare) => "{name},{fare}"))
-    report = run_city(zone_rows, trip_rows, "{options} {hold}")
-    compared = run_command("zones trips {options} {hold} --compare")
+    write_file("held", held_file(held_rows(asked.held)))
+    report = setup.run(hold)
+    compared = setup.run("{hold} --compare")
     expect report.exit_code == 0 and compared.exit_code == 0 and compared.stderr == ""
     expect compared.stdout.starts_with("{report.stdout}\n")
 
-    write_held(base_fares.map((name, fare) => "{name},{fare}"))
     at_base =
-      run_command("zones trips {options} --floor 1 --ceiling 1000000000 --step 1 --hold held")
+      setup.run_holding(held_file(held_rows(base_fares)), "--floor 1 --ceiling 1000000000 --step 1")
     any_fare = Asked { ..asked, floor: 1, ceiling: 1_000_000_000, step: 1, held: base_fares }
     audit_output(case, any_fare, at_base.stdout)
 
