@@ -1422,6 +1422,45 @@ fn cells_of(table: Str) -> List<List<Text>> {
   })
 }
 
+fn tables_of(output: Str) -> List<List<List<Text>>> {
+  output.split_text("\n\n").map(table => cells_of(table))
+}
+
+// The cells of a report, without its headings.
+data Printed {
+  riders: List<List<Text>>,  // A row for each zone.
+  totals: List<Text>,
+  drivers: List<List<Text>>,       // A row for each zone.
+  offline_rows: List<List<Text>>,  // Whatever is between those and the fleet's.
+  fleet: List<Text>,
+  summary: List<List<Text>>,
+}
+
+fn read_report(output: Str) -> Printed {
+  [riders, drivers, summary] = tables_of(output) else panic("there are three tables")
+  end_of_zones = riders.size - 1
+  Printed {
+    riders: riders[1..end_of_zones],
+    totals: riders[end_of_zones],
+    drivers: drivers[1..end_of_zones],
+    offline_rows: drivers[end_of_zones..drivers.size - 1],
+    fleet: drivers[drivers.size - 1],
+    summary,
+  }
+}
+
+fn Printed.offline(self) -> Text {
+  if @offline_rows is [row] { row[1] } else { "0" }
+}
+
+// It's none if the whole fleet is offline.
+fn Printed.earnings(self) -> Int? { @summary[0][1].words().list()[1].replace(",", "").to_int() }
+
+// The zones whose remark ends so.
+fn Printed.zones_marked(self, ending: Str) -> List<Text> {
+  @riders.filter(row => row[7..].join("").ends_with(ending)).map(row => row[0])
+}
+
 fn number(cell: Str) -> Int {
   cell.replace(",", "").to_int() else panic("{cell} is a number")
 }
@@ -1433,9 +1472,9 @@ fn is_about(cell: Str, exact: F64, slack: F64) -> Bool {
   (F64(number(cell)) - exact).abs() <= slack + 1e-4 * (exact.abs() + 1.0)
 }
 
-fn audit_riders(case: Case, asked: Asked, rows: [List<Text>], found: Equilibrium) {
+fn audit_riders(case: Case, asked: Asked, printed: Printed, found: Equilibrium) {
   for at, zone in case.city.zones {
-    row = rows[at]
+    row = printed.riders[at]
     (fare, requests, served) = (number(row[1]), number(row[3]), number(row[4]))
     expect row[0] == zone.name
     expect fare % asked.step == 0 and asked.floor <= fare <= asked.ceiling
@@ -1475,14 +1514,13 @@ fn audit_riders(case: Case, asked: Asked, rows: [List<Text>], found: Equilibrium
     }
   }
 
-  size = case.city.zones.size
-  expect rows[size..]
-    == [["All zones"] + [3, 4, 5, 6].map(at => column_sum(rows[..size], at).with_commas())]
+  sums = [3, 4, 5, 6].map(at => column_sum(printed.riders, at).with_commas())
+  expect printed.totals == ["All zones"] + sums
 }
 
-fn audit_drivers(case: Case, rows: [List<Text>], found: Equilibrium) {
+fn audit_drivers(case: Case, printed: Printed, found: Equilibrium) {
   for at, zone in found.zones {
-    row = rows[at]
+    row = printed.drivers[at]
     expect row[0] == case.city.zones[at].name
     expect number(row[1]) + number(row[2]) + number(row[3]) == number(row[4])
     expect is_about(row[4], zone.drivers(), 1.0)
@@ -1492,13 +1530,14 @@ fn audit_drivers(case: Case, rows: [List<Text>], found: Equilibrium) {
     expect is_about(row[3], zone.riding_in, 2.0)
   }
 
-  size = found.zones.size
-  sums = [1, 2, 3].map(at => column_sum(rows[..size], at).with_commas())
-  expect rows[rows.size - 1] == ["Fleet"] + sums + [case.conditions.fleet.with_commas()]
-  offline = case.conditions.fleet - column_sum(rows[..size], 4)
+  sums = [1, 2, 3].map(at => column_sum(printed.drivers, at).with_commas())
+  expect printed.fleet == ["Fleet"] + sums + [case.conditions.fleet.with_commas()]
+  offline = case.conditions.fleet - column_sum(printed.drivers, 4)
   expect offline >= 0 and is_about("{offline}", found.offline, 1.0)
-  expect rows.size == size + if offline == 0 { 1 } else { 2 }
-  if offline > 0 { expect rows[size] == ["Offline", offline.with_commas()] }
+  expect printed.offline_rows.size == if offline == 0 { 0 } else { 1 }
+  if offline > 0 {
+    expect printed.offline_rows[0] == ["Offline", offline.with_commas()]
+  }
 }
 
 fn audit_earnings(case: Case, cell: Str, found: Equilibrium) {
@@ -1528,28 +1567,24 @@ data Asked {
   held: Map<Text, Rupiah> = Map(),
 }
 
-fn audit_output(case: Case, asked: Asked, output: Str) {
-  [riders, drivers, summary] =
-    output.split_text("\n\n").map(table => cells_of(table)) else panic("there are three tables")
-  size = case.city.zones.size
-  zone_rows = riders[1..1 + size]
-  found =
-    equilibrium.solve(Market(case.city, case.conditions, zone_rows.map(row => number(row[1]))))
-  audit_riders(case, asked, riders[1..], found)
-  audit_drivers(case, drivers[1..], found)
+fn audit_report(case: Case, asked: Asked, printed: Printed) {
+  expect printed.riders.size == case.city.zones.size
+  fares = printed.riders.map(row => number(row[1]))
+  found = equilibrium.solve(Market(case.city, case.conditions, fares))
+  audit_riders(case, asked, printed, found)
+  audit_drivers(case, printed, found)
 
-  if column_sum(drivers[1..1 + size], 4) == 0 {
+  summary = printed.summary
+  if column_sum(printed.drivers, 4) == 0 {
     expect summary[0][1] == "none, since the whole fleet is offline"
   } else {
     audit_earnings(case, summary[0][1], found)
   }
 
-  totals = riders[1 + size]
-  expect summary[1][1] == "{totals[3]} of {totals[1]} requests an hour"
-  short =
-    zone_rows.filter(row => row[7..].join("").ends_with("short of drivers")).map(row => row[0])
+  expect summary[1][1] == "{printed.totals[3]} of {printed.totals[1]} requests an hour"
+  short = printed.zones_marked("short of drivers")
   expect summary[2][1] == if short.is_empty() { "no zones" } else { short.join(", ") }
-  over = zone_rows.filter(row => row[7..].join("").ends_with("over the target")).map(row => row[0])
+  over = printed.zones_marked("over the target")
   expect summary.size == if over.is_empty() { 3 } else { 4 }
   if not over.is_empty() { expect summary[3] == ["Over the target:", over.join(", ")] }
 }
@@ -1586,7 +1621,7 @@ fn audit_run(take case: Case, seed: Int) {
   with_tool(() => {
     result = setup_of(case.city, options).run()
     expect result.exit_code == 0 and result.stderr == ""
-    audit_output(case, asked, result.stdout)
+    audit_report(case, asked, read_report(result.stdout))
   })
 }
 
@@ -1602,7 +1637,7 @@ test "every printed number follows from the files, the options and the fares" (
 }
 
 // "Zone 10" comes before "Zone 2", so these aren't listed in order of name.
-test "so does every number for a city of 12 zones" with scenarios {
+test "every printed number passes the audit in a city of 12 zones" with scenarios {
   seed = each(1, 2, 3)
   audit_run(plausible_case(seed, 12).with_riders(:varied, seed), seed)
 }
@@ -1623,7 +1658,7 @@ fn held_rows(held: Map<Text, Rupiah>) -> List<Text> { held.map((name, fare) => "
 
 fn held_file(rows: [Text]) -> Text { "zone,fare\n" + rows.join("\n") }
 
-test "so does every number around held fares, whatever the order of their rows" (
+test "every printed number passes the audit around held fares, whatever the order of their rows" (
   seed: Int,
   size: AuditedZones,
   is_wild: Bool,
@@ -1633,7 +1668,7 @@ test "so does every number around held fares, whatever the order of their rows" 
   with_tool(() => {
     result = setup.run_holding(held_file(rows))
     expect result.exit_code == 0 and result.stderr == ""
-    audit_output(case, asked, result.stdout)
+    audit_report(case, asked, read_report(result.stdout))
 
     expect setup.run_holding(held_file(rows.reversed())) == result
   })
@@ -1653,7 +1688,7 @@ test "holding every zone at the fares of a report gives that report again" (
     first = setup.run(hold)
     expect first.exit_code == 0
 
-    rows = cells_of(first.stdout)[1..1 + size].map(row => "{row[0]},{number(row[1])}")
+    rows = read_report(first.stdout).riders.map(row => "{row[0]},{number(row[1])}")
     again = setup.run_holding(held_file(rows))
     expect again.stdout.count("  held") == size
     expect without_held_marks(again.stdout) == without_held_marks(first.stdout)
@@ -1670,27 +1705,6 @@ fn today_and_change(today: Str, planned: Str) -> List<Text> {
   [today, change_between(number(today), number(planned))]
 }
 
-// What a reader would pick out of a report to compare it with another.
-data Printed {
-  riders: List<List<Text>>,
-  drivers: List<List<Text>>,
-  totals: List<Text>,
-  offline: Text,
-  earnings: Int?,
-}
-
-fn read_report(output: Str, size: Int) -> Printed {
-  [riders, drivers, summary] =
-    output.split_text("\n\n").map(table => cells_of(table)) else panic("there are three tables")
-  Printed {
-    riders: riders[1..1 + size],
-    drivers: drivers[1..1 + size],
-    totals: riders[1 + size],
-    offline: if drivers[1 + size][0] == "Offline" { drivers[1 + size][1] } else { "0" },
-    earnings: summary[0][1].words().list()[1].replace(",", "").to_int(),
-  }
-}
-
 fn audit_changes(today: Printed, planned: Printed, fleet: Int, rows: [List<Text>]) {
   size = today.riders.size
   for at, zone in today.riders {
@@ -1703,18 +1717,18 @@ fn audit_changes(today: Printed, planned: Printed, fleet: Int, rows: [List<Text>
   }
 
   var rest = List<List<Text>>()
-  if today.offline != "0" or planned.offline != "0" {
-    rest.push(["Offline"] + today_and_change(today.offline, planned.offline))
+  if today.offline() != "0" or planned.offline() != "0" {
+    rest.push(["Offline"] + today_and_change(today.offline(), planned.offline()))
   }
 
   served = today_and_change(today.totals[2], planned.totals[2])
   rest.push(["All zones"] + served + [fleet.with_commas(), "0"])
   expect rows[size..] == rest
-  expect column_sum(rows[..size], 6) + number(today.offline) == fleet
+  expect column_sum(rows[..size], 6) + number(today.offline()) == fleet
 }
 
 fn audit_today_lines(today: Printed, planned: Printed, rows: [List<Text>]) {
-  earnings = match (today.earnings, planned.earnings) {
+  earnings = match (today.earnings(), planned.earnings()) {
     (none, _) => "none, since the whole fleet is offline"
     (some(before), none) => "Rp {before.with_commas()} an hour"
     (some(before), some(after)) =>
@@ -1759,11 +1773,10 @@ test "a comparison leads from a report on the base fares to the one above it" (
     at_base =
       setup.run_holding(held_file(held_rows(base_fares)), "--floor 1 --ceiling 1000000000 --step 1")
     any_fare = Asked { ..asked, floor: 1, ceiling: 1_000_000_000, step: 1, held: base_fares }
-    audit_output(case, any_fare, at_base.stdout)
+    (today, planned) = (read_report(at_base.stdout), read_report(report.stdout))
+    audit_report(case, any_fare, today)
 
-    (today, planned) = (read_report(at_base.stdout, size), read_report(report.stdout, size))
-    [_, _, _, changes, lines] = compared.stdout.split_text("\n\n").map(table => cells_of(table))
-      else panic("there are five tables")
+    [_, _, _, changes, lines] = tables_of(compared.stdout) else panic("there are five tables")
     audit_changes(today, planned, case.conditions.fleet, changes[1..])
     audit_today_lines(today, planned, lines)
   })
