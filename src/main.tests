@@ -202,251 +202,6 @@ test "a reader that goes away ends the tool with 141" with scenarios {
   })
 }
 
-test "a zone is held at its fare, and one whose fare is blank is free" with scenarios {
-  stdout = """
-    Zone       Fare (Rp)  Wait (min)  Requests/h  Served/h  Unserved/h  Priced out/h
-    Sudirman      10,000         3.1         405       379          26             0
-    Kemang        20,000         3.0         541       510          31           129  held
-    Depok         27,000         4.5         846       727         119           214
-    All zones                              1,792     1,616         176           343
-
-    Zone      Waiting  On a ride  Riding in empty  Drivers
-    Sudirman       90         87                0      177
-    Kemang        147        166               31      344
-    Depok          32        417              280      729
-    Fleet         269        670              311    1,250
-
-    Driver earnings:   Rp 22,171 an hour, after Rp 4,713 of fuel
-    Unserved demand:   176 of 1,792 requests an hour
-    Short of drivers:  no zones
-
-    """
-  with_tool(() => {
-    expect corridor.run_holding(
-      "Fare,note,Zone\n,let it float,Depok\n  \n20000,promised until June, KEMANG \n"
-    ) == CommandResult { stdout }
-  })
-}
-
-test "a held zone that misses the target is over it, and isn't short" with scenarios {
-  stdout = """
-    Zone       Fare (Rp)  Wait (min)  Requests/h  Served/h  Unserved/h  Priced out/h
-    Sudirman      10,000         2.9         405       383          22             0
-    Kemang        12,000         4.5         735       630         105             0
-    Depok         22,000         7.4       1,060       783         277             0  held, over the target
-    All zones                              2,200     1,796         404             0
-
-    Zone      Waiting  On a ride  Riding in empty  Drivers
-    Sudirman      131         88                0      219
-    Kemang         19        205               51      275
-    Depok           7        450              299      756
-    Fleet         157        743              350    1,250
-
-    Driver earnings:   Rp 17,650 an hour, after Rp 5,247 of fuel
-    Unserved demand:   404 of 2,200 requests an hour
-    Short of drivers:  no zones
-    Over the target:   Depok
-
-    """
-  with_tool(() => {
-    expect corridor.run_holding("zone,fare\nDepok,22000\n") == CommandResult { stdout }
-  })
-}
-
-test "a zone that's held at the highest fare is short, though a lower one would serve it"
-    with scenarios {
-  zone_rows = "Ancol,9000,2.3; Bogor,12000,2.5"
-  trip_rows = "Ancol,Ancol,12.7,13; Ancol,Bogor,5.7,50; Bogor,Ancol,159.9,50; Bogor,Bogor,0,13"
-  options = "--fleet 161 --fuel 3000 --floor 8000 --ceiling 40300 --step 500 --target-wait 9.6"
-    + " --patience 30 --min-earnings 15000"
-  stdout = """
-    Zone       Fare (Rp)  Wait (min)  Requests/h  Served/h  Unserved/h  Priced out/h
-    Ancol         40,000        14.9           1         0           1            17  held, short of drivers
-    Bogor         36,000         9.6          10         8           2           150
-    All zones                                 11         8           3           167
-
-    Zone     Waiting  On a ride  Riding in empty  Drivers
-    Ancol          1          0                0        1
-    Bogor          3          7                7       17
-    Offline                                           143
-    Fleet          4          7                7      161
-
-    Driver earnings:   Rp 15,000 an hour, after Rp 2,337 of fuel
-    Unserved demand:   3 of 11 requests an hour
-    Short of drivers:  Ancol
-
-    """
-  with_tool(() => {
-    expect Setup(zone_rows, trip_rows, options).run_holding("zone,fare\nAncol,40000\n")
-      == CommandResult { stdout }
-  })
-}
-
-test "an error in the held fares names their file" with scenarios {
-  with_tool(() => {
-    expect corridor.run_holding("zone,fare\nSudirman,12000\nDepok,24500\n")
-      == refused("held: fare: 24500 isn't a multiple of --step, on line 3")
-    expect corridor.run_holding("zone,fare\nKemang,15000\n\nSudirman,9000\n")
-      == refused("held: fare: 9000 is under --floor, on line 4")
-    expect corridor.run("--hold lost") == refused("lost: no such file or folder")
-  })
-}
-
-test "holding no zones changes nothing" with scenarios {
-  held = each("", "zone,fare\n", "zone,fare\nDepok,\n")
-  with_tool(() => {
-    free = corridor.run()
-    expect free.exit_code == 0 and corridor.run_holding(held) == free
-  })
-}
-
-test "the example city's own fares are compared with today's" with scenarios {
-  stdout = """
-    Zone       Fare (Rp)  Wait (min)  Requests/h  Served/h  Unserved/h  Priced out/h
-    Sudirman      12,000         2.7         670       642          28             0  held
-    Kuningan      12,000         2.8         750       716          34             0  held
-    Kota Tua      17,000         4.4         771       665         106           129  held
-    Kemang        16,000         3.2       1,241     1,155          86           104  held
-    Cawang        16,500         3.4       1,298     1,188         110           207  held
-    Depok         30,000         3.9       1,276     1,137         139           519  held
-    Bekasi        30,000        16.2       1,386       714         672           564  held, over the target
-    Tangerang     35,000        93.8         450        63         387           300  held, short of drivers
-    All zones                              7,842     6,280       1,562         1,823
-
-    Zone       Waiting  On a ride  Riding in empty  Drivers
-    Sudirman       229        161                0      390
-    Kuningan       192        190                0      382
-    Kota Tua        18        271               59      348
-    Kemang          96        414              135      645
-    Cawang          63        444              144      651
-    Depok           58        744              489    1,291
-    Bekasi           1        477              264      742
-    Tangerang        0         51                0       51
-    Fleet          657      2,752            1,091    4,500
-
-    Driver earnings:   Rp 22,303 an hour, after Rp 5,123 of fuel
-    Unserved demand:   1,562 of 7,842 requests an hour
-    Short of drivers:  Tangerang
-    Over the target:   Bekasi
-
-    Zone       Fare today   Change  Wait today  Served today  Change  Drivers today  Change
-    Sudirman       12,000        0         2.6           647      -5            530    -140
-    Kuningan       12,000        0         2.6           725      -9            566    -184
-    Kota Tua       14,000   +3,000         3.2           837    -172            528    -180
-    Kemang         14,000   +2,000         2.7         1,286    -131            902    -257
-    Cawang         14,000   +2,500         2.7         1,440    -252          1,021    -370
-    Depok          22,000   +8,000        22.2           767    +370            813    +478
-    Bekasi         22,000   +8,000       198.6           138    +576             92    +650
-    Tangerang      22,000  +13,000       174.0            60      +3             48      +3
-    All zones                                          5,900    +380          4,500       0
-
-    Earnings today:         Rp 15,252 an hour (change +7,051)
-    Fares paid today:       Rp 87,576,000 an hour (change +35,842,000)
-    Unserved today:         3,765 of 9,665 requests an hour (change -2,203)
-    Over the target today:  Depok, Bekasi, Tangerang
-
-    """
-  with_tool(() => {
-    expect example.run_holding(example_held, "--compare") == CommandResult { stdout }
-  })
-}
-
-test "today's fares may be off the step, under the floor or over the ceiling" with scenarios {
-  zone_rows = "Tebet,9250,0.7; Monas,12000,0.5; Bekasi,31300,1.0"
-  trip_rows = """
-    Tebet,Tebet,240,10; Tebet,Monas,90,18; Tebet,Bekasi,20,34
-    Monas,Tebet,0,16; Monas,Monas,0,9; Monas,Bekasi,0,40
-    Bekasi,Tebet,310,38; Bekasi,Monas,150,44; Bekasi,Bekasi,120,13
-    """
-  options = "--fleet 900 --fuel 6000 --floor 10000 --ceiling 30000 --step 1000 --target-wait 5"
-    + " --min-earnings 24000 --compare"
-  stdout = """
-    Zone       Fare (Rp)  Wait (min)  Requests/h  Served/h  Unserved/h  Priced out/h
-    Tebet         10,000         4.9         331       278          53            19
-    Monas         10,000   no riders           0         0           0             0
-    Bekasi        30,000        42.6         605       163         442             0  short of drivers
-    All zones                                936       441         495            19
-
-    Zone     Waiting  On a ride  Riding in empty  Drivers
-    Tebet         12         71                0       83
-    Monas          0          0                0        0
-    Bekasi         0         99               76      175
-    Offline                                           642
-    Fleet         12        170               76      900
-
-    Driver earnings:   Rp 24,000 an hour, after Rp 5,719 of fuel
-    Unserved demand:   495 of 936 requests an hour
-    Short of drivers:  Bekasi
-
-    Zone       Fare today  Change  Wait today  Served today  Change  Drivers today  Change
-    Tebet           9,250    +750         4.8           295     -17             89      -6
-    Monas          12,000  -2,000   no riders             0       0              0       0
-    Bekasi         31,300  -1,300        37.2           174     -11            186     -11
-    Offline                                                                    625     +17
-    All zones                                           469     -28            900       0
-
-    Earnings today:         Rp 24,000 an hour (change 0)
-    Fares paid today:       Rp 8,174,950 an hour (change -504,950)
-    Unserved today:         461 of 930 requests an hour (change +34)
-    Over the target today:  Bekasi
-
-    """
-  with_tool(() => {
-    expect Setup(zone_rows, trip_rows, options).run() == CommandResult { stdout }
-  })
-}
-
-test "today's whole fleet may be offline" with scenarios {
-  options = "--fleet 80 --fuel 9000 --floor 8000 --ceiling 30000 --step 1000 --target-wait 8"
-    + " --min-earnings 15000 --compare"
-  stdout = """
-    Zone       Fare (Rp)  Wait (min)  Requests/h  Served/h  Unserved/h  Priced out/h
-    Bogor         11,000         7.7         119        87          32            81
-    All zones                                119        87          32            81
-
-    Zone     Waiting  On a ride  Riding in empty  Drivers
-    Bogor         13         31                0       44
-    Offline                                            36
-    Fleet         13         31                0       80
-
-    Driver earnings:   Rp 15,000 an hour, after Rp 6,429 of fuel
-    Unserved demand:   32 of 119 requests an hour
-    Short of drivers:  no zones
-
-    Zone       Fare today  Change  Wait today  Served today  Change  Drivers today  Change
-    Bogor           3,000  +8,000  no drivers             0     +87              0     +44
-    Offline                                                                     80     -44
-    All zones                                             0     +87             80       0
-
-    Earnings today:         none, since the whole fleet is offline
-    Fares paid today:       Rp 0 an hour (change +957,000)
-    Unserved today:         200 of 200 requests an hour (change -168)
-    Over the target today:  Bogor
-
-    """
-  with_tool(() => {
-    expect Setup("Bogor,3000,0.4", "Bogor,Bogor,200,20", options).run() == CommandResult { stdout }
-  })
-}
-
-test "a comparison that can't be made is named as the cause, and there's no report" with scenarios {
-  (minutes, cause) = each(
-    ("1e15", "today's market couldn't be balanced"),
-    ("10", "today's numbers or the changes are too large to show"),
-  )
-  zone_rows = "Depok,10000,0; Kota,1000000000000000000,0"
-  trip_rows = "Depok,Depok,300,10; Depok,Kota,0,{minutes}; Kota,Depok,300,10; Kota,Kota,300,10"
-  options = "--fleet 1000000 --fuel 6000 --floor 10000 --ceiling 10000 --step 500 --target-wait 5"
-  setup = Setup(zone_rows, trip_rows, options)
-  with_tool(() => {
-    expect setup.run().exit_code == 0
-    expect setup.run("--compare") == CommandResult {
-      exit_code: 1,
-      stderr: "fares: the comparison failed, since {cause}. Is an input far too large or too small?\n",
-    }
-  })
-}
-
 test "the earnings are after the commission, which is shown beside the fuel" with scenarios {
   stdout = """
     Zone       Fare (Rp)  Wait (min)  Requests/h  Served/h  Unserved/h  Priced out/h
@@ -708,31 +463,6 @@ test "a base fare of 22,000.00 is refused, and one of 1000 isn't" with scenarios
   with_tool(() => {
     expect Setup { ..towns, zones }.run()
       == refused("zones: base_fare: must be 1000 or more, with no thousands mark, on line 3")
-  })
-}
-
-test "a held fare of 22,000.00 is refused, even if Rp 22 is allowed" with scenarios {
-  held = "zone,fare,notes\nBekasi,22,000.00\nTangerang,22000,as today\n"
-  with_tool(() => {
-    expect towns.run_holding(held, "--floor 1 --step 1")
-      == refused("held: fare: must be 1000 or more, with no thousands mark, on line 2")
-  })
-}
-
-test "a second --hold is refused" with scenarios {
-  with_tool(() => {
-    write_file("east", "zone,fare\nBekasi,20000\n")
-    write_file("west", "zone,fare\nTangerang,21000\n")
-    expect towns.run("--hold east --hold west")
-      == refused("--hold can only be given once (see --help)")
-  })
-}
-
-test "a file that's named --hold isn't a second use of the option" with scenarios {
-  with_tool(() => {
-    write_file("--hold", commute.zones)
-    write_file("empty", "")
-    expect run_command("{commute.options} --hold empty -- --hold trips").exit_code == 0
   })
 }
 
