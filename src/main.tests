@@ -1,6 +1,6 @@
 // Runs the real main on a simulated machine, for the tests in command/, and has the cities that
 // they share.
-import server/scenarios { CommandResult, run_command, start_command, write_file }
+import server/scenarios { CommandResult, run_command, write_file }
 
 pub const zones_header = "zone,base_fare,price_sensitivity\n"
 const trips_header = "from,to,trips_per_hour,minutes\n"
@@ -67,6 +67,13 @@ pub const towns = Setup(
   "Bekasi,22000,1.1; Tangerang,22000,1.2",
   "Bekasi,Bekasi,55,9; Bekasi,Tangerang,0,87; Tangerang,Bekasi,0,88; Tangerang,Tangerang,145,8",
   "--fleet 115 --fuel 3000 --floor 10000 --ceiling 35000 --step 500 --target-wait 5",
+)
+
+// Two copies of Kota's zone, an hour apart, that aren't listed in order of name.
+pub const twins = Setup(
+  "Tebet,10000,0; ancol,10000,0",
+  "Tebet,Tebet,300,10; Tebet,ancol,0,60; ancol,Tebet,0,60; ancol,ancol,300,10",
+  "--fleet 147 --fuel 6000 --floor 10000 --ceiling 20000 --step 500 --target-wait 5 --patience 8",
 )
 
 // Three zones in a line, where most riders head for Sudirman.

@@ -1,6 +1,6 @@
 // Comparing a report with today, with --compare.
 import server/scenarios { CommandResult }
-import ../main { Setup, example, example_held, with_tool }
+import ../main { Setup, corridor, example, example_held, kota, twins, with_tool, zones_header }
 
 test "the example city's own fares are compared with today's" with scenarios {
   stdout = """
@@ -131,6 +131,113 @@ test "today's whole fleet may be offline" with scenarios {
   })
 }
 
+test "a held zone that's over the target and a free one that's short are both compared"
+    with scenarios {
+  options = "--fleet 700 --floor 9200 --ceiling 27900 --target-wait 4 --pickup 0 --commission 20"
+  stdout = """
+    Zone       Fare (Rp)  Wait (min)  Requests/h  Served/h  Unserved/h  Priced out/h
+    Sudirman      10,000         1.1         405       380          25             0
+    Kemang        13,000        25.1         700       262         438             0  held, over the target
+    Depok         27,000        11.3         846       484         362           214  short of drivers
+    All zones                              1,951     1,126         825           214
+
+    Zone      Waiting  On a ride  Riding in empty  Drivers
+    Sudirman       98         75                0      173
+    Kemang          0         77                0       77
+    Depok           2        261              187      450
+    Fleet         100        413              187      700
+
+    Driver earnings:   Rp 18,019 an hour, after Rp 5,145 of fuel and Rp 5,791 of commission
+    Unserved demand:   825 of 1,951 requests an hour
+    Short of drivers:  Depok
+    Over the target:   Kemang
+
+    Zone       Fare today  Change  Wait today  Served today  Change  Drivers today  Change
+    Sudirman       12,000  -2,000         0.8           352     +28            247     -74
+    Kemang         14,000  -1,000         1.1           625    -363            385    -308
+    Depok          22,000  +5,000       143.2           101    +383             68    +382
+    All zones                                         1,078     +48            700       0
+
+    Earnings today:         Rp 13,768 an hour (change +4,251)
+    Fares paid today:       Rp 15,196,000 an hour (change +5,078,000)
+    Unserved today:         1,022 of 2,100 requests an hour (change -197)
+    Over the target today:  Depok
+
+    """
+  with_tool(() => {
+    expect corridor.run_holding("zone,fare\nKemang,13000\n", "{options} --compare")
+      == CommandResult { stdout }
+  })
+}
+
+test "no change in earnings is given if the report's whole fleet is offline" with scenarios {
+  options = "--floor 500 --ceiling 20000 --target-wait 4 --patience 8 --compare"
+  stdout = """
+    Zone       Fare (Rp)  Wait (min)  Requests/h  Served/h  Unserved/h  Priced out/h
+    Kota             500  no drivers         300         0         300             0  held, over the target
+    All zones                                300         0         300             0
+
+    Zone     Waiting  On a ride  Riding in empty  Drivers
+    Kota           0          0                0        0
+    Offline                                            73
+    Fleet          0          0                0       73
+
+    Driver earnings:   none, since the whole fleet is offline
+    Unserved demand:   300 of 300 requests an hour
+    Short of drivers:  no zones
+    Over the target:   Kota
+
+    Zone       Fare today  Change  Wait today  Served today  Change  Drivers today  Change
+    Kota           10,000  -9,500         4.0           240    -240             73     -73
+    Offline                                                                      0     +73
+    All zones                                           240    -240             73       0
+
+    Earnings today:         Rp 28,932 an hour
+    Fares paid today:       Rp 2,400,000 an hour (change -2,400,000)
+    Unserved today:         60 of 300 requests an hour (change +240)
+    Over the target today:  no zones
+
+    """
+  with_tool(() => {
+    expect kota.run_holding("zone,fare\nKota,500\n", options) == CommandResult { stdout }
+  })
+}
+
+test "a city with no trips has its whole fleet offline, in the report and today" with scenarios {
+  trips = twins.trips.replace(",300,", ",0,")
+  stdout = """
+    Zone       Fare (Rp)  Wait (min)  Requests/h  Served/h  Unserved/h  Priced out/h
+    Tebet          8,500   no riders           0         0           0             0
+    ancol          8,500   no riders           0         0           0             0
+    All zones                                  0         0           0             0
+
+    Zone     Waiting  On a ride  Riding in empty  Drivers
+    Tebet          0          0                0        0
+    ancol          0          0                0        0
+    Offline                                           147
+    Fleet          0          0                0      147
+
+    Driver earnings:   none, since the whole fleet is offline
+    Unserved demand:   0 of 0 requests an hour
+    Short of drivers:  no zones
+
+    Zone       Fare today  Change  Wait today  Served today  Change  Drivers today  Change
+    Tebet          10,000  -1,500   no riders             0       0              0       0
+    ancol          10,000  -1,500   no riders             0       0              0       0
+    Offline                                                                    147       0
+    All zones                                             0       0            147       0
+
+    Earnings today:         none, since the whole fleet is offline
+    Fares paid today:       Rp 0 an hour (change 0)
+    Unserved today:         0 of 0 requests an hour (change 0)
+    Over the target today:  no zones
+
+    """
+  with_tool(() => {
+    expect Setup { ..twins, trips }.run("--floor 8200 --compare") == CommandResult { stdout }
+  })
+}
+
 test "a comparison that can't be made is named as the cause, and there's no report" with scenarios {
   (minutes, cause) = each(
     ("1e15", "today's market couldn't be balanced"),
@@ -146,5 +253,15 @@ test "a comparison that can't be made is named as the cause, and there's no repo
       exit_code: 1,
       stderr: "fares: the comparison failed, since {cause}. Is an input far too large or too small?\n",
     }
+  })
+}
+
+test "a huge base fare makes today's numbers too large to show" with scenarios {
+  zones = zones_header + "Kota,100000000000000000,0\n"
+  options = "--ceiling 20000 --target-wait 4 --patience 8 --compare"
+  stderr = "fares: the comparison failed, since today's numbers or the changes are too large to"
+    + " show. Is an input far too large or too small?\n"
+  with_tool(() => {
+    expect Setup { ..kota, zones }.run(options) == CommandResult { exit_code: 1, stderr }
   })
 }

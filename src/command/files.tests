@@ -1,6 +1,6 @@
 // How the command takes the zones and the trips. The tests of reading them have many more cases.
 import server/scenarios { run_command, write_file }
-import ../main { Setup, commute, kota, refused, towns, with_tool, zones_header }
+import ../main { Setup, commute, kota, refused, towns, twins, with_tool, zones_header }
 
 test "an error names the file that's missing or wrong" with scenarios {
   with_tool(() => {
@@ -10,6 +10,14 @@ test "an error names the file that's missing or wrong" with scenarios {
     write_file("stray", commute.trips + "Kota,Bogor,1,60\n")
     expect run_command("zones stray {commute.options}")
       == refused("stray: Bogor isn't in the zones file, on line 6")
+  })
+}
+
+test "a pair without trips still needs a row in each direction" with scenarios {
+  trips = twins.trips.replace("ancol,Tebet,0,60\n", "")
+  with_tool(() => {
+    expect Setup { ..twins, trips }.run()
+      == refused("trips: there's no row from ancol to Tebet, and every pair needs its minutes")
   })
 }
 

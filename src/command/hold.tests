@@ -1,6 +1,6 @@
 // Holding zones at fares of your own, with --hold.
 import server/scenarios { CommandResult, run_command, write_file }
-import ../main { Setup, commute, corridor, refused, towns, with_tool }
+import ../main { Setup, commute, corridor, refused, towns, twins, with_tool }
 
 test "a zone is held at its fare, and one whose fare is blank is free" with scenarios {
   stdout = """
@@ -97,6 +97,13 @@ test "an error in the held fares names their file" with scenarios {
     expect corridor.run_holding("zone,fare\nKemang,15000\n\nSudirman,9000\n")
       == refused("held: fare: 9000 is under --floor, on line 4")
     expect corridor.run("--hold lost") == refused("lost: no such file or folder")
+  })
+}
+
+test "a held fare without its header is refused" with scenarios {
+  with_tool(() => {
+    expect twins.run_holding("Tebet,12000\n")
+      == refused("held: zone: there's no column with this name, on line 1")
   })
 }
 

@@ -101,7 +101,7 @@ test "an impossible option is refused" with scenarios {
     ("--pickup 3.5", "--target-wait has to be longer than --pickup"),
   )
   with_tool(() => {
-    result = commute.run("{option}")
+    result = commute.run(option)
     expect result.exit_code == 2 and result.stdout == ""
     expect result.stderr.starts_with("fares: {message}")
   })

@@ -1,6 +1,6 @@
 // What's printed, and what happens when there's no report or nobody to read it.
 import server/scenarios { CommandResult, start_command }
-import ../main { Setup, commute, kota, with_tool, zones_header }
+import ../main { Setup, commute, kota, kota, with_tool, zones_header }
 
 test "the whole report" with scenarios {
   stdout = """
@@ -69,8 +69,9 @@ test "a market that can't be balanced prints no numbers" with scenarios {
 }
 
 test "results that are too large to show print no numbers" with scenarios {
+  options = each(commute.options, "{kota.options} --target-wait 4 --patience 8")
   with_tool(() => {
-    expect Setup("Kota,10000,0", "Kota,Kota,1e17,10", commute.options).run("--fleet 1000000")
+    expect Setup("Kota,10000,0", "Kota,Kota,1e17,10", options).run("--fleet 1000000")
       == CommandResult {
         exit_code: 1,
         stderr: "fares: the results are too large to show. Is an input far too large or too small?\n",

@@ -1,7 +1,7 @@
 // The zones' names settle the answer, and the order of the files' rows doesn't.
 import random
 import server/scenarios { CommandResult }
-import ../main { Setup, file_rows, setup_of, with_tool }
+import ../main { Setup, file_rows, setup_of, twins, with_tool }
 import ../samples { Riders, plausible_case, twinned }
 
 fn sorted_rows(rows: Str) -> Text { rows.replace("; ", "\n").lines().sorted().join("\n") }
@@ -151,6 +151,29 @@ test "four zones out of order get the answer for the order of their names" with 
     """
   with_tool(() => {
     expect Setup(zone_rows, trip_rows, options).run() == CommandResult { stdout }
+  })
+}
+
+test "the driver who's left over goes to the earlier name, and not to the earlier row"
+    with scenarios {
+  stdout = """
+    Zone       Fare (Rp)  Wait (min)  Requests/h  Served/h  Unserved/h  Priced out/h
+    Tebet         10,000         4.0         300       240          60             0
+    ancol         10,000         4.0         300       240          60             0
+    All zones                                600       480         120             0
+
+    Zone   Waiting  On a ride  Riding in empty  Drivers
+    Tebet       25         48                0       73
+    ancol       26         48                0       74
+    Fleet       51         96                0      147
+
+    Driver earnings:   Rp 28,782 an hour, after Rp 3,925 of fuel
+    Unserved demand:   120 of 600 requests an hour
+    Short of drivers:  no zones
+
+    """
+  with_tool(() => {
+    expect twins.run("--fleet 20 --fleet 147") == CommandResult { stdout }
   })
 }
 
