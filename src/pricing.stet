@@ -118,10 +118,15 @@ pub spec fn Problem.allows(self, fares: [Rupiah]) -> Bool {
   }
 }
 
+// These are the zones whose fares the search raises, and that are short once it can't.
+fn Problem.is_free_and_misses(self, plan: Plan, zone: Int) -> Bool {
+  plan.waits[zone].misses(@target) and not @is_held(zone)
+}
+
 // Whether every free zone meets the target, apart from those whose fares can go no higher.
 pub fn Problem.is_finished(self, plan: Plan) -> Bool {
   every zone in 0..plan.fares.size {
-    not plan.waits[zone].misses(@target) or @tariff.is_highest(plan.fares[zone]) or @is_held(zone)
+    @tariff.is_highest(plan.fares[zone]) or not @is_free_and_misses(plan, zone)
   }
 }
 
@@ -160,7 +165,7 @@ fn Problem.raised(self, plan: Plan, fineness: Int) -> List<Rupiah> {
 
   List.filled_by(plan.fares.size, zone => {
     fare = plan.fares[zone]
-    if plan.waits[zone].misses(@target) and not @is_held(zone) {
+    if @is_free_and_misses(plan, zone) {
       @tariff.raised(fare, @stride(fare, fineness))
     } else {
       fare
@@ -214,8 +219,10 @@ fn Problem.can_replace(self, plan: Plan, other: Plan) -> Bool {
   }
 }
 
-// Backs every free fare off and climbs again in shorter strides, for as long as that ends lower.
-fn Problem.refine(self, take plan: Plan, fineness: Int, edit tries_left: Size) -> Plan {
+// Long strides overshoot each fare by a different amount, which neither lowering one fare nor
+// `cut_together`'s equal amounts may undo. So this backs every free fare off and climbs again in
+// shorter strides, for as long as that ends on a lower total.
+fn Problem.back_off_and_climb(self, take plan: Plan, fineness: Int, edit tries_left: Size) -> Plan {
   proved require @accepts(plan) and fineness >= 1
   claim if succeeds { @accepts(result) and @loses_no_zone(old plan, result) }
   claim spends(old tries_left, tries_left)
@@ -242,7 +249,7 @@ fn Problem.refine(self, take plan: Plan, fineness: Int, edit tries_left: Size) -
 
 // Whether a fare doesn't work for a zone, with the other fares as they stand. The zone would miss
 // the target, or another that meets it now would, or the market couldn't be balanced.
-spec fn Problem.rules_out(self, plan: Plan, zone: Int, fare: Rupiah) -> Bool {
+spec fn Problem.rules_out_fare(self, plan: Plan, zone: Int, fare: Rupiah) -> Bool {
   if not (0 <= zone < plan.fares.size) { return false }
   if @try_fares(plan.fares.with_item_at(zone, fare)) returns cheaper {
     any at in 0..plan.fares.size {
@@ -256,7 +263,7 @@ spec fn Problem.rules_out(self, plan: Plan, zone: Int, fare: Rupiah) -> Bool {
 pub spec fn Problem.needs_fare(self, plan: Plan, zone: Int) -> Bool {
   if not (0 <= zone < plan.fares.size) { return false }
   lower = plan.fares[zone] - @tariff.step
-  @is_held(zone) or lower < @tariff.floor or @rules_out(plan, zone, lower)
+  @is_held(zone) or lower < @tariff.floor or @rules_out_fare(plan, zone, lower)
 }
 
 // Whether a zone is held or meets the target, or else none of the lower fares on the ladder works
@@ -266,7 +273,7 @@ pub spec fn Problem.is_short_only_if_needed(self, plan: Plan, zone: Int) -> Bool
   if @is_held(zone) or not plan.waits[zone].misses(@target) { return true }
   if @tariff.ladder() returns ladder {
     every fare in ladder {
-      if fare < plan.fares[zone] { @rules_out(plan, zone, fare) }
+      if fare < plan.fares[zone] { @rules_out_fare(plan, zone, fare) }
     }
   }
 }
@@ -345,8 +352,14 @@ fn Problem.replacement(self, plan: Plan, take fares: List<Rupiah>, edit tries_le
   if @can_replace(plan, other) { other } else { none }
 }
 
-// Cuts one zone's fare to `fare`, and returns none if that won't do.
-fn Problem.cut(self, plan: Plan, zone: Int, fare: Rupiah, edit tries_left: Size) -> Plan? {
+// Lowers one zone's fare to `fare`, and returns none if that won't do.
+fn Problem.lower_one_fare(
+  self,
+  plan: Plan,
+  zone: Int,
+  fare: Rupiah,
+  edit tries_left: Size,
+) -> Plan? {
   proved require @accepts(plan) and 0 <= zone < plan.fares.size and @tariff.allows(fare)
   claim spends(old tries_left, tries_left)
   claim if succeeds and result is some(cheaper) {
@@ -354,7 +367,7 @@ fn Problem.cut(self, plan: Plan, zone: Int, fare: Rupiah, edit tries_left: Size)
   }
 
   claim if succeeds and result is none and fare < plan.fares[zone] and not @is_held(zone) {
-    @rules_out(plan, zone, fare)
+    @rules_out_fare(plan, zone, fare)
   }
 
   if fare >= plan.fares[zone] or @is_held(zone) { return none }
@@ -364,8 +377,8 @@ fn Problem.cut(self, plan: Plan, zone: Int, fare: Rupiah, edit tries_left: Size)
 }
 
 // A climb can overshoot, since one zone's rise may free the drivers that another was raised to get.
-// So this cuts each fare in turn, until it has been round all the zones without taking a step off.
-fn Problem.trim(self, take plan: Plan, edit tries_left: Size) -> Plan {
+// So this lowers each fare in turn, until it has been round them all without taking a step off.
+fn Problem.trim_each_fare(self, take plan: Plan, edit tries_left: Size) -> Plan {
   proved require @accepts(plan)
   claim spends(old tries_left, tries_left)
   claim if succeeds { @accepts(result) and @loses_no_zone(old plan, result) }
@@ -387,14 +400,14 @@ fn Problem.trim(self, take plan: Plan, edit tries_left: Size) -> Plan {
 
     steps = @stride(fallen, trim_fineness)
     lower = @tariff.lowered(plan.fares[zone], steps)
-    if @cut(plan, zone, lower, edit tries_left) is some(cheaper) {
+    if @lower_one_fare(plan, zone, lower, edit tries_left) is some(cheaper) {
       fallen += plan.fares[zone] - cheaper.fares[zone]
       plan = cheaper
       refusals = 0
       continue
     }
 
-    // A long cut may have gone too far, where a single step wouldn't.
+    // A long stride may have gone too far, where a single step wouldn't.
     fallen = 0
     if steps > 1 { continue }
     refusals += 1
@@ -405,7 +418,7 @@ fn Problem.trim(self, take plan: Plan, edit tries_left: Size) -> Plan {
 }
 
 // Gives a short zone the lowest fare on the ladder that works, and returns none if there isn't one.
-fn Problem.relieve(self, plan: Plan, zone: Int, edit tries_left: Size) -> Plan? {
+fn Problem.relieve_zone(self, plan: Plan, zone: Int, edit tries_left: Size) -> Plan? {
   proved require @accepts(plan) and 0 <= zone < plan.fares.size
   claim spends(old tries_left, tries_left)
   claim if succeeds and result is some(cheaper) {
@@ -414,15 +427,15 @@ fn Problem.relieve(self, plan: Plan, zone: Int, edit tries_left: Size) -> Plan? 
 
   claim if succeeds and result is none { @is_short_only_if_needed(plan, zone) }
 
-  if @is_held(zone) or not plan.waits[zone].misses(@target) { return none }
+  if not @is_free_and_misses(plan, zone) { return none }
   ladder = @tariff.ladder()
   for at, fare in ladder {
     invariant spends(old tries_left, tries_left)
     invariant every tried in ladder[..at] {
-      if tried < plan.fares[zone] { @rules_out(plan, zone, tried) }
+      if tried < plan.fares[zone] { @rules_out_fare(plan, zone, tried) }
     }
 
-    if @cut(plan, zone, fare, edit tries_left) is some(cheaper) { return cheaper }
+    if @lower_one_fare(plan, zone, fare, edit tries_left) is some(cheaper) { return cheaper }
   }
 
   none
@@ -431,7 +444,7 @@ fn Problem.relieve(self, plan: Plan, zone: Int, edit tries_left: Size) -> Plan? 
 // A high fare can put off so many riders that drivers stop waiting for them, so a climb can go on
 // past the fares that would serve a zone. This relieves each such zone in turn, and returns none if
 // there isn't one.
-fn Problem.relieve_all(self, plan: Plan, edit tries_left: Size) -> Plan? {
+fn Problem.relieve_short_zones(self, plan: Plan, edit tries_left: Size) -> Plan? {
   proved require @accepts(plan)
   claim spends(old tries_left, tries_left)
   claim if succeeds and result is some(cheaper) {
@@ -452,14 +465,17 @@ fn Problem.relieve_all(self, plan: Plan, edit tries_left: Size) -> Plan? {
       every at in 0..zone { @is_short_only_if_needed(plan, at) }
     }
 
-    if @relieve(relieved else plan, zone, edit tries_left) is some(cheaper) { relieved = cheaper }
+    if @relieve_zone(relieved else plan, zone, edit tries_left) is some(cheaper) {
+      relieved = cheaper
+    }
   }
 
   relieved
 }
 
 // Zones compete for drivers, so fares that can't come down one at a time often can together. This
-// takes the largest cut that works off them all, and returns none if there isn't one.
+// takes the largest cut that works off them all, and returns none if there isn't one. It's needed
+// as well as `back_off_and_climb`, which runs only after long strides, and backs off only a little.
 fn Problem.cut_together(self, plan: Plan, edit tries_left: Size) -> Plan? {
   proved require @accepts(plan)
   claim spends(old tries_left, tries_left)
@@ -488,7 +504,7 @@ fn Problem.cut_together(self, plan: Plan, edit tries_left: Size) -> Plan? {
 }
 
 fn Problem.has_short_free_zone(self, plan: Plan) -> Bool {
-  any zone in 0..plan.waits.size { not @is_held(zone) and plan.waits[zone].misses(@target) }
+  any zone in 0..plan.waits.size { @is_free_and_misses(plan, zone) }
 }
 
 // The cure for a shortage may take several fares moving at once, some of them up. This goes back to
@@ -533,15 +549,15 @@ pub fn Problem.find_fares(self, tries: Size = max_tries) -> Plan {
     invariant spends(tries, tries_left) and @loses_no_zone(climbed, plan)
 
     fineness *= refinement
-    plan = @refine(plan, fineness, edit tries_left)
+    plan = @back_off_and_climb(plan, fineness, edit tries_left)
   }
 
   // Each round but the last leaves fewer zones short, or some fares lower.
   loop {
     invariant @accepts(plan) and spends(tries, tries_left) and @loses_no_zone(climbed, plan)
 
-    plan = @trim(plan, edit tries_left)
-    plan = @relieve_all(plan, edit tries_left)
+    plan = @trim_each_fare(plan, edit tries_left)
+    plan = @relieve_short_zones(plan, edit tries_left)
       else @cut_together(plan, edit tries_left)
       else @restart_from_today(plan, edit tries_left)
       else return plan

@@ -131,23 +131,23 @@ fn check_plan(problem: Problem) {
     if wait.misses(6.0) { expect waits[at] > 6.0 } else { expect waits[at] < 6.001 }
   }
 
-  // After any one cut in a free zone, that zone misses the target, or one that met it before does.
-  // A short zone's cut may be of any length.
-  for cut, fare in fares {
-    if problem.held.get(problem.city.zones[cut].name) is some(held) {
+  // If any one free fare is lowered, its zone misses the target, or one that met it before does. A
+  // short zone's fare may be lowered by any amount.
+  for zone, fare in fares {
+    if problem.held.get(problem.city.zones[zone].name) is some(held) {
       expect fare == held
       continue
     }
 
-    expect not plan.waits[cut].misses(6.0) or fare + problem.tariff.step > problem.tariff.ceiling
+    expect not plan.waits[zone].misses(6.0) or fare + problem.tariff.step > problem.tariff.ceiling
     var lower_fares: List<Int> = [fare - problem.tariff.step]
-    if plan.waits[cut].misses(6.0) { lower_fares += spaced_below(fare, problem.tariff) }
+    if plan.waits[zone].misses(6.0) { lower_fares += spaced_below(fare, problem.tariff) }
     for lower in lower_fares {
       if lower < problem.tariff.floor { continue }
       var cheaper = copy fares
-      cheaper[cut] = lower
+      cheaper[zone] = lower
       after = waits_at(problem, cheaper)
-      expect any at in 0..after.size { after[at] > 6.0 and (at == cut or waits[at] < 6.001) }
+      expect any at in 0..after.size { after[at] > 6.0 and (at == zone or waits[at] < 6.001) }
     }
   }
 
@@ -215,7 +215,7 @@ test "long strides end within 2% of where single steps do" {
   problem = Problem { ..problem_of(case, :usual), tariff: Tariff { ..usual, step: 50 } }
   var tries: Size = max_tries
   climbed = problem.climb(List.filled(4, problem.tariff.lowest()), single_steps, edit tries)
-  plain = problem.trim(climbed, edit tries)
+  plain = problem.trim_each_fare(climbed, edit tries)
   expect total(problem.find_fares().fares) * 100 <= total(plain.fares) * 102
 }
 
@@ -248,13 +248,13 @@ test "a fare that's far too high isn't trimmed a rupiah at a time" {
   tariff = Tariff { floor: 1, ceiling: 1_000_000_000, step: 1 }
   problem = Problem { ..problem_in(one_zone(price_sensitivity: 1.0), 50), tariff }
   var tries: Size = 2_000
-  plan = problem.trim(problem.try_fares([tariff.ceiling]), edit tries)
+  plan = problem.trim_each_fare(problem.try_fares([tariff.ceiling]), edit tries)
   expect (plan.fares[0] - 19_200).abs() <= 10
 }
 
 test "a search that runs out of tries fails, and never ends on other fares" {
-  // It climbs from Rp 5,000 to Rp 19,500 in steps of 500, and tries one cut by itself. Then it
-  // tries the 29 amounts that could come off all the fares together.
+  // It climbs from Rp 5,000 to Rp 19,500 in steps of 500, and tries one step lower. Then it
+  // tries the 29 cuts that could come off all the fares together.
   problem = problem_in(one_zone(price_sensitivity: 1.0), 50)
   expect problem.find_fares(tries: 60).fares == [19_500]
   expect problem.find_fares(tries: each(0..60)) fails OutOfTries {}
@@ -280,7 +280,7 @@ test "two drivers for a trillion requests" {
 }
 
 test "a short zone's lower fares count toward the tries, and so do today's" {
-  // It climbs through 51 fares, and tries one cut, the 40 lower fares on the ladder and today's.
+  // It climbs through 51 fares, and tries a step lower, the ladder's 40 lower fares and today's.
   problem = problem_in(one_zone(price_sensitivity: 1.0), 30)
   expect problem.find_fares(tries: 93).fares == [30_000]
   expect problem.find_fares(tries: each(52..93)) fails OutOfTries {}
@@ -434,19 +434,19 @@ fn with_fare(fares: [Int], zone: Int, fare: Int) -> List<Int> {
 fn brought_down_plainly(problem: Problem, take fares: List<Int>) -> List<Int> {
   loop {
     before = copy fares
-    for cut in free_zones(problem) {
-      while fares[cut] - problem.tariff.step >= problem.tariff.floor {
-        lower = with_fare(fares, cut, fares[cut] - problem.tariff.step)
-        if not works(problem, fares, lower, [cut]) { break }
+    for zone in free_zones(problem) {
+      while fares[zone] - problem.tariff.step >= problem.tariff.floor {
+        lower = with_fare(fares, zone, fares[zone] - problem.tariff.step)
+        if not works(problem, fares, lower, [zone]) { break }
         fares = lower
       }
     }
 
     if fares != before { continue }
-    for cut in free_zones(problem) {
-      if not misses_at(problem, fares)[cut] { continue }
-      lower = spaced_below(fares[cut], problem.tariff).map(fare => with_fare(fares, cut, fare))
-      fares = lower.first_where(other => works(problem, fares, other, [cut])) else continue
+    for zone in free_zones(problem) {
+      if not misses_at(problem, fares)[zone] { continue }
+      lower = spaced_below(fares[zone], problem.tariff).map(fare => with_fare(fares, zone, fare))
+      fares = lower.first_where(other => works(problem, fares, other, [zone])) else continue
     }
 
     if fares != before { continue }

@@ -61,8 +61,8 @@ pub fn Tariff.ladder(self) -> List<Rupiah> {
   fares
 }
 
-// The amounts that stand for all those that could come off a fare. They start at one step, and are
-// spaced as the ladder is. The last would take any fare to the lowest.
+// A cut is an amount that comes off several fares together. These stand for all of them. They start
+// at one step, and are spaced as the ladder is. The last would take any fare to the lowest.
 pub fn Tariff.cuts(self) -> List<Rupiah> {
   claim every amount in result { amount % @step == 0 }
   claim result.size >= 1 and result[0] == @step and @is_highest(result[result.size - 1])
