@@ -3,8 +3,8 @@
 import unicode
 import ./comparison { Comparison, Figure, ZoneChange }
 import ./headcount { ZoneCount }
-import ./pricing { Wait }
 import ./report { Demand, Earnings, Report, ZoneLine }
+import ./wait { Wait }
 
 const no_earnings = "none, since the whole fleet is offline"
 

@@ -6,9 +6,10 @@ import ./comparison { Comparison }
 import ./equilibrium { NoBalance }
 import ./layout
 import ./market { Commission, Conditions, Fleet }
-import ./pricing { Minutes, OutOfTries, Problem }
+import ./pricing { OutOfTries, Problem }
 import ./report { Report, TooLarge }
 import ./tariff { Tariff }
+import ./wait { Minutes }
 
 // Finds zone fares at which riders' demand and drivers' choices of where to wait balance.
 data Options {

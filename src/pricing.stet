@@ -1,8 +1,9 @@
 // Adjusts fares until pickup waits meet the target.
 import ./city { City, Rupiah }
-import ./equilibrium { Equilibrium, NoBalance, ZoneState }
+import ./equilibrium { Equilibrium, NoBalance }
 import ./market { Conditions, Market }
 import ./tariff { Tariff }
+import ./wait { Minutes, Wait, wait_in }
 
 // The first climb raises a fare by about this fraction of itself, if that's more than one step.
 // Longer strides could leap past the fares that work, to ones with too few riders to be worth
@@ -20,12 +21,6 @@ const trim_fineness = 32
 // The search gives up after this many sets of fares. With a step of one rupiah, the slowest of
 // thousands of plausible cities took a quarter as many.
 const max_tries = 100_000
-
-pub type Minutes = Decimal(1)
-
-// A wait is rounded up before it's compared with the target, so the verdict agrees with what's
-// shown.
-pub type Wait = no_riders | no_drivers | minutes(Minutes)
 
 pub data OutOfTries {}
 
@@ -61,23 +56,6 @@ pub fn Problem.is_held(self, zone: Int) -> Bool { @held_fare(zone) is not none }
 
 pub spec fn Problem.allows_held_fares(self) -> Bool {
   every _, fare in @held { @tariff.allows(fare) }
-}
-
-pub fn Wait.misses(self, target: Minutes) -> Bool {
-  match self {
-    :no_riders => false
-    :no_drivers => true
-    :minutes(minutes) => minutes > target
-  }
-}
-
-pub fn wait_in(zone: ZoneState, conditions: Conditions) -> Wait {
-  if zone.requests == 0.0 { return :no_riders }
-  if zone.waiting < equilibrium.negligible_drivers and zone.drivers() < 0.5 { return :no_drivers }
-
-  // The solver's own error mustn't round a wait of exactly 4 minutes up to 4.1.
-  minutes = (conditions.pickup_minutes + zone.search_minutes) * 0.9999
-  :minutes(Minutes.from_float(minutes, :up) else fail NoBalance {})
 }
 
 // Whether a plan's outcome and waits are those of its own fares, and not of some that were tried on

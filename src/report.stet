@@ -3,7 +3,8 @@ import ./city { Rupiah }
 import ./equilibrium { Equilibrium, ZoneState }
 import ./headcount { Headcount }
 import ./market { Commission }
-import ./pricing { Plan, Problem, Wait }
+import ./pricing { Plan, Problem }
+import ./wait { Wait }
 
 // Above this, a float doesn't hold every whole number.
 const max_exact = 9e15

@@ -1,12 +1,12 @@
 import random
 import ./city { City }
 import ./market { Conditions }
-import ./pricing { Minutes }
 import ./samples {
   Case, Riders, city_of, commute, one_zone, plausible_case, rival_case, twinned, wild_case,
   with_fleet,
 }
 import ./tariff { Tariff }
+import ./wait { Minutes }
 
 fn report_at(take city: City, fleet: Int, fare: Int, commission: Commission = 0) -> Report {
   conditions = Conditions { ..with_fleet(fleet), commission }
