@@ -1,6 +1,6 @@
 // How a report differs from today, when every zone charges its base fare.
 import ./headcount { ZoneCount }
-import ./pricing { Problem }
+import ./problem { Problem }
 import ./report { Report, TooLarge }
 import ./wait { Wait }
 

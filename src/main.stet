@@ -6,7 +6,8 @@ import ./comparison { Comparison }
 import ./equilibrium { NoBalance }
 import ./layout
 import ./market { Commission, Conditions, Fleet }
-import ./pricing { OutOfTries, Problem }
+import ./pricing { OutOfTries }
+import ./problem { Problem }
 import ./report { Report, TooLarge }
 import ./tariff { Tariff }
 import ./wait { Minutes }

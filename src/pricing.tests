@@ -1,8 +1,10 @@
-import ./city { Zone }
+import ./city { City, Zone }
+import ./market { Conditions, Market }
 import ./samples {
   Case, Riders, city_of, drawn_held_fares, one_zone, plausible_case, rival_case, thrifty_case,
   towns_case, wild_case, with_fleet,
 }
+import ./tariff { Tariff }
 
 const usual = Tariff { floor: 5_000, ceiling: 30_000, step: 500 }
 const single_steps = Int.max_value()
@@ -14,22 +16,22 @@ fn problem_in(take city: City, fleet: Int) -> Problem {
 test "the fare rises until just enough riders are put off" {
   // The target needs 25 drivers waiting, which leaves 25 for rides of 12 minutes. Those are 80% of
   // 2.6 requests a minute, and the 5 requests at Rp 10,000 fall to that at Rp 19,200.
-  plan = problem_in(one_zone(price_sensitivity: 1.0), 50).find_fares()
+  plan = find_fares(problem_in(one_zone(price_sensitivity: 1.0), 50))
   expect plan.fares == [19_500] and plan.waits == [:minutes(4.0)]
 }
 
 test "with plenty of drivers, the fare stays at the floor" {
-  expect problem_in(one_zone(price_sensitivity: 1.0), 200).find_fares().fares == [5_000]
+  expect find_fares(problem_in(one_zone(price_sensitivity: 1.0), 200)).fares == [5_000]
 }
 
 test "with too few drivers, the fare stops at the ceiling" {
-  plan = problem_in(one_zone(price_sensitivity: 1.0), 30).find_fares()
+  plan = find_fares(problem_in(one_zone(price_sensitivity: 1.0), 30))
   expect plan.fares == [30_000] and plan.waits[0].misses(4.0)
 }
 
 test "a suburb pays more for the same ride, to cover the empty way back" {
   city = city_of([[(600.0, 10.0), (0.0, 20.0)], [(600.0, 10.0), (0.0, 10.0)]], 1.0)
-  plan = problem_in(city, 400).find_fares()
+  plan = find_fares(problem_in(city, 400))
   expect plan.fares[1] > plan.fares[0] + 3_000
   expect plan.waits.all(wait => not wait.misses(4.0))
 }
@@ -40,7 +42,7 @@ test "a zone without riders stays at the floor, and one that no driver wants get
     [(60.0, 300.0), (0.0, 10.0), (0.0, 300.0)],
     [(0.0, 5.0), (0.0, 300.0), (0.0, 10.0)],
   ])
-  plan = problem_in(far, 200).find_fares()
+  plan = find_fares(problem_in(far, 200))
   expect plan.fares == [5_000, 30_000, 5_000]
   expect plan.waits[1] == :no_drivers and plan.waits[2] == :no_riders
 }
@@ -52,8 +54,8 @@ test "a wait that's only just over the target misses it" {
     tariff: Tariff { floor: 500, ceiling: 30_000, step: 30_000 },
   }
 
-  expect fixed.find_fares().waits == [:minutes(4.1)]
-  expect Problem { ..fixed, conditions: with_fleet(73) }.find_fares().waits == [:minutes(4.0)]
+  expect find_fares(fixed).waits == [:minutes(4.1)]
+  expect find_fares(Problem { ..fixed, conditions: with_fleet(73) }).waits == [:minutes(4.0)]
 }
 
 type ZoneCount = Int where 1 <= it <= 4
@@ -120,7 +122,7 @@ fn free_zones(problem: Problem) -> List<Int> {
 }
 
 fn check_plan(problem: Problem) {
-  plan = problem.find_fares()
+  plan = find_fares(problem)
   fares = plan.fares.map(fare => Int(fare))
   waits = waits_at(problem, fares)
   for at, wait in plan.waits {
@@ -199,14 +201,14 @@ test "where high fares empty a zone, it's short only if no lower fare works" (
 test "cities in which a climb overshoots are trimmed" {
   problem = problem_of(plausible_case(each(57, 74, 162, 264), 4), :usual)
   var tries: Size = max_tries
-  climbed = problem.climb(List.filled(4, problem.tariff.lowest()), single_steps, edit tries)
-  expect problem.find_fares().fares.sum() < climbed.fares.sum()
+  climbed = climb(problem, List.filled(4, problem.tariff.lowest()), single_steps, edit tries)
+  expect find_fares(problem).fares.sum() < climbed.fares.sum()
   check_plan(problem)
 }
 
 test "a step of one rupiah finds the exact fare, however high the ceiling is" {
   tariff = Tariff { floor: 1, ceiling: each(30_000, 1_000_000, Int.max_value()), step: 1 }
-  plan = Problem { ..problem_in(one_zone(price_sensitivity: 1.0), 50), tariff }.find_fares()
+  plan = find_fares(Problem { ..problem_in(one_zone(price_sensitivity: 1.0), 50), tariff })
   expect (plan.fares[0] - 19_200).abs() <= 10
 }
 
@@ -214,22 +216,22 @@ test "long strides end within 2% of where single steps do" {
   case = plausible_case(each(0..20), 4)
   problem = Problem { ..problem_of(case, :usual), tariff: Tariff { ..usual, step: 50 } }
   var tries: Size = max_tries
-  climbed = problem.climb(List.filled(4, problem.tariff.lowest()), single_steps, edit tries)
-  plain = problem.trim_each_fare(climbed, edit tries)
-  expect total(problem.find_fares().fares) * 100 <= total(plain.fares) * 102
+  climbed = climb(problem, List.filled(4, problem.tariff.lowest()), single_steps, edit tries)
+  plain = trim_each_fare(problem, climbed, edit tries)
+  expect total(find_fares(problem).fares) * 100 <= total(plain.fares) * 102
 }
 
 test "a ceiling that's never reached makes no difference" {
   problem = problem_of(plausible_case(each(0..20), 4), :usual)
-  plan = problem.find_fares()
+  plan = find_fares(problem)
   if plan.fares.any(fare => fare > 25_000) { return }
   endless = Problem { ..problem, tariff: Tariff { ..problem.tariff, ceiling: 1_000_000_000 } }
-  expect endless.find_fares().fares == plan.fares
+  expect find_fares(endless).fares == plan.fares
 }
 
 test "a zone whose drivers are all busy has a long wait, and isn't said to have no drivers" {
   swamped = problem_in(city_of([[(30_000.0, 10.0)]]), 60)
-  expect swamped.find_fares().waits[0] is :minutes(wait) and wait > 700.0
+  expect find_fares(swamped).waits[0] is :minutes(wait) and wait > 700.0
 }
 
 test "a climb that's bound to end higher than the last isn't followed to its end" {
@@ -240,7 +242,7 @@ test "a climb that's bound to end higher than the last isn't followed to its end
   conditions.fuel_per_hour = 30_000.0
   conditions.patience_minutes = 15.0
   tariff = Tariff { floor: 6_000, ceiling: 1_000_000_000_000, step: 1 }
-  plan = Problem { city, conditions, tariff, target: 3.8 }.find_fares(tries: 3_000)
+  plan = find_fares(Problem { city, conditions, tariff, target: 3.8 }, tries: 3_000)
   expect plan.waits == [:minutes(3.8), :minutes(3.8)]
 }
 
@@ -248,7 +250,7 @@ test "a fare that's far too high isn't trimmed a rupiah at a time" {
   tariff = Tariff { floor: 1, ceiling: 1_000_000_000, step: 1 }
   problem = Problem { ..problem_in(one_zone(price_sensitivity: 1.0), 50), tariff }
   var tries: Size = 2_000
-  plan = problem.trim_each_fare(problem.try_fares([tariff.ceiling]), edit tries)
+  plan = trim_each_fare(problem, problem.try_fares([tariff.ceiling]), edit tries)
   expect (plan.fares[0] - 19_200).abs() <= 10
 }
 
@@ -256,8 +258,8 @@ test "a search that runs out of tries fails, and never ends on other fares" {
   // It climbs from Rp 5,000 to Rp 19,500 in steps of 500, and tries one step lower. Then it
   // tries the 29 cuts that could come off all the fares together.
   problem = problem_in(one_zone(price_sensitivity: 1.0), 50)
-  expect problem.find_fares(tries: 60).fares == [19_500]
-  expect problem.find_fares(tries: each(0..60)) fails OutOfTries {}
+  expect find_fares(problem, tries: 60).fares == [19_500]
+  expect find_fares(problem, tries: each(0..60)) fails OutOfTries {}
 }
 
 // The owner has decided on this limit, and README.md gives it.
@@ -276,14 +278,14 @@ test "two drivers for a trillion requests" {
   }
 
   tariff = Tariff { floor: 4_554, ceiling: 467_292, step: 207 }
-  expect Problem { city, conditions, tariff, target: 5.3 }.find_fares().waits[1].misses(5.3)
+  expect find_fares(Problem { city, conditions, tariff, target: 5.3 }).waits[1].misses(5.3)
 }
 
 test "a short zone's lower fares count toward the tries, and so do today's" {
   // It climbs through 51 fares, and tries a step lower, the ladder's 40 lower fares and today's.
   problem = problem_in(one_zone(price_sensitivity: 1.0), 30)
-  expect problem.find_fares(tries: 93).fares == [30_000]
-  expect problem.find_fares(tries: each(52..93)) fails OutOfTries {}
+  expect find_fares(problem, tries: 93).fares == [30_000]
+  expect find_fares(problem, tries: each(52..93)) fails OutOfTries {}
 }
 
 test "a lower fare that can't be balanced is passed over, for the next one that works" {
@@ -300,15 +302,15 @@ test "a lower fare that can't be balanced is passed over, for the next one that 
   tariff = Tariff { floor: 2_000, ceiling: 28_000, step: 2_000 }
   problem = Problem { city, conditions, tariff, target: 20.0 }
   expect problem.try_fares([2_000, 28_000]) fails NoBalance {}
-  expect problem.find_fares().fares == [10_000, 28_000]
+  expect find_fares(problem).fares == [10_000, 28_000]
 
   // The largest cut of the fares together was to those fares too. So are today's, if the same
   // riders are counted at Rp 2,000.
   var recounted = copy problem
   recounted.city.zones[0].base_fare = 2_000
   for edit route in recounted.city.routes[0] { route.trips_per_hour *= F64(3.65).pow(28.0) }
-  expect recounted.try_fares(recounted.todays_fares()) fails NoBalance {}
-  plan = recounted.find_fares()
+  expect recounted.try_fares(todays_fares(recounted)) fails NoBalance {}
+  plan = find_fares(recounted)
   expect plan.fares == [10_000, 28_000] and plan.waits[1].misses(20.0)
 }
 
@@ -326,7 +328,7 @@ test "a fare isn't trimmed to one that can't be balanced" {
   tariff = Tariff { floor: 2_900, ceiling: 75_400, step: 2_900 }
   problem = Problem { city, conditions, tariff, target: 8.0 }
   expect problem.try_fares([11_600, 5_800]) fails NoBalance {}
-  expect problem.find_fares().fares == [11_600, 8_700]
+  expect find_fares(problem).fares == [11_600, 8_700]
 }
 
 // Gives each zone its own base fare and price sensitivity.
@@ -348,8 +350,8 @@ test "if there are drivers for only one of two short zones, the earlier one gets
   ])
   city = with_zones(routes, [(13_000, 2.2), (15_000, 1.7), (18_000, 2.1)])
   problem = Problem { city, conditions: with_fleet(228), tariff: roomy, target: 6.0 }
-  expect problem.find_fares().fares == [12_000, 16_000, 60_000]
-  expect Problem { ..problem, city: city.reordered([2, 1, 0]) }.find_fares().fares
+  expect find_fares(problem).fares == [12_000, 16_000, 60_000]
+  expect find_fares(Problem { ..problem, city: city.reordered([2, 1, 0]) }).fares
     == [9_000, 16_000, 60_000]
 }
 
@@ -371,7 +373,7 @@ test "a short zone is tried again once another's fare has come down" {
 
   // No fare works for the first zone until the last has Rp 11,000, which can then be trimmed.
   problem = Problem { city, conditions, tariff: roomy, target: 6.0 }
-  expect problem.find_fares().fares == [11_000, 25_000, 60_000, 60_000, 10_000]
+  expect find_fares(problem).fares == [11_000, 25_000, 60_000, 60_000, 10_000]
   check_plan(problem)
 }
 
@@ -383,7 +385,7 @@ fn holding(take problem: Problem, fares: [(Int, Int)]) -> Problem {
 test "a held fare stays, whether it's too low, too high or short, and takes one try" {
   (fleet, fare, misses) = each((50, 10_000, true), (50, 25_000, false), (30, 30_000, true))
   problem = holding(problem_in(one_zone(price_sensitivity: 1.0), fleet), [(0, fare)])
-  plan = problem.find_fares(tries: 1)
+  plan = find_fares(problem, tries: 1)
   expect plan.fares == [fare] and plan.waits[0].misses(4.0) == misses
 }
 
@@ -463,7 +465,7 @@ test "around held fares, free zones get the fares that a plain search gives them
   seed = each(0..60)
   var problem = problem_of(plausible_case(seed, 4).with_riders(:varied, seed), :usual)
   problem.held = drawn_held_fares(problem.city, problem.tariff, ~seed)
-  expect problem.find_fares().fares.map(fare => Int(fare)) == plain_fares(problem)
+  expect find_fares(problem).fares.map(fare => Int(fare)) == plain_fares(problem)
 }
 
 test "fares aren't brought down together at the cost of a held zone that met the target" {
@@ -473,7 +475,7 @@ test "fares aren't brought down together at the cost of a held zone that met the
   tariff = Tariff { floor: 8_000, ceiling: 60_000, step: 10 }
   problem = holding(Problem { ..rivals, tariff }, [(2, 9_450)])
   expect misses_at(problem, [17_650, 15_080, 9_450]) == [false, false, true]
-  plan = problem.find_fares()
+  plan = find_fares(problem)
   expect plan.fares == [17_680, 15_090, 9_450] and not plan.waits[2].misses(6.0)
   check_plan(problem)
 }
@@ -490,7 +492,7 @@ test "fares come down together as in a plain search, beside short zones and held
     problem.held = drawn_held_fares(problem.city, problem.tariff, ~seed)
   }
 
-  expect problem.find_fares().fares.map(fare => Int(fare)) == plain_fares(problem)
+  expect find_fares(problem).fares.map(fare => Int(fare)) == plain_fares(problem)
   check_plan(problem)
 }
 
@@ -507,17 +509,17 @@ test "among separate towns, a free zone is short only if today's fares don't wor
 test "today's fares are taken and brought down as in a plain search" {
   problem = towns_problem(each(0..24), 3)
   asked = each(problem, holding(problem, [(0, 15_000)]))
-  expect asked.find_fares().fares.map(fare => Int(fare)) == plain_fares(asked)
+  expect find_fares(asked).fares.map(fare => Int(fare)) == plain_fares(asked)
 }
 
 test "today's fares may leave a held zone over the target, but mustn't put it there" {
   over_already = holding(towns_problem(108, 3), [(0, 8_000)])
   expect misses_at(over_already, [8_000, 60_000, 8_000]) == [true, true, false]
   expect misses_at(over_already, [8_000, 16_000, 14_000]) == [true, false, false]
-  expect not over_already.find_fares().waits[1].misses(6.0)
+  expect not find_fares(over_already).waits[1].misses(6.0)
 
   meeting = holding(towns_problem(246, 3), [(0, 8_000)])
   expect misses_at(meeting, [8_000, 60_000, 11_000]) == [false, true, false]
   expect misses_at(meeting, [8_000, 16_000, 16_000]) == [true, false, false]
-  expect meeting.find_fares().fares == [8_000, 60_000, 11_000]
+  expect find_fares(meeting).fares == [8_000, 60_000, 11_000]
 }

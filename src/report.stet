@@ -3,7 +3,8 @@ import ./city { Rupiah }
 import ./equilibrium { Equilibrium, ZoneState }
 import ./headcount { Headcount }
 import ./market { Commission }
-import ./pricing { Plan, Problem }
+import ./pricing { find_fares }
+import ./problem { Plan, Problem }
 import ./wait { Wait }
 
 // Above this, a float doesn't hold every whole number.
@@ -176,7 +177,7 @@ pub fn Report.new(problem: Problem) -> Report {
 
   // The fares are those that the search ends on, and all the other numbers are what comes of them.
   claim if succeeds {
-    problem.in_name_order().find_fares() returns plan
+    find_fares(problem.in_name_order()) returns plan
       and result.describes(problem.in_name_order(), plan, problem.city.name_order())
   }
 
@@ -196,7 +197,7 @@ pub fn Report.new(problem: Problem) -> Report {
     }
   }
 
-  report_on(problem, problem.in_name_order().find_fares())
+  report_on(problem, find_fares(problem.in_name_order()))
 }
 
 // Reports on the base fares as they are, whatever the tariff allows, and with no zone held.

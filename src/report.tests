@@ -88,7 +88,7 @@ fn check_any_listing(case: Case, target: Minutes, seed: Int) {
   size = problem.city.zones.size
   names = rng.sample(List.filled_by(names_in_order.size, at => at), size).sorted()
   for at, edit zone in problem.city.zones { zone.name = names_in_order[names[at]] }
-  plan = problem.find_fares()
+  plan = find_fares(problem)
   drivers = headcount.count_drivers(plan.outcome, problem.conditions.fleet)
 
   order = rng.sample(List.filled_by(size, at => at), size)
