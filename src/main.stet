@@ -6,9 +6,9 @@ import ./comparison { Comparison }
 import ./equilibrium { NoBalance }
 import ./layout
 import ./market { Commission, Conditions, Fleet }
-import ./pricing { OutOfTries }
 import ./problem { Problem }
 import ./report { Report, TooLarge }
+import ./search { OutOfTries }
 import ./tariff { Tariff }
 import ./wait { Minutes }
 

@@ -3,8 +3,8 @@ import ./city { Rupiah }
 import ./equilibrium { Equilibrium, ZoneState }
 import ./headcount { Headcount }
 import ./market { Commission }
-import ./pricing { find_fares }
 import ./problem { Plan, Problem }
+import ./search { find_fares }
 import ./wait { Wait }
 
 // Above this, a float doesn't hold every whole number.
