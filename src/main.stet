@@ -1,11 +1,12 @@
 import cli
 import io
 import system
-import ./city { City, NonNegative, Positive, Rupiah, RupiahOrZero, Zone }
+import ./city { City, Zone }
 import ./comparison { Comparison }
 import ./equilibrium { NoBalance }
 import ./layout
 import ./market { Commission, Conditions, Fleet }
+import ./numbers { NonNegative, Positive, Rupiah, RupiahOrZero }
 import ./problem { Problem }
 import ./report { Report, TooLarge }
 import ./search { OutOfTries }

@@ -1,5 +1,6 @@
 // The market at one set of fares, in the units that the solver works in: minutes and rupiah.
-import ./city { City, NonNegative, Positive }
+import ./city { City }
+import ./numbers { NonNegative, Positive }
 import ./pickups { Stand }
 
 pub type Fleet = Int where it >= 1, "must be 1 or more"

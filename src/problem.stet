@@ -1,7 +1,8 @@
 // What the team has asked, and what comes of any one set of fares.
-import ./city { City, Rupiah }
+import ./city { City }
 import ./equilibrium { Equilibrium }
 import ./market { Conditions, Market }
+import ./numbers { Rupiah }
 import ./tariff { Tariff }
 import ./wait { Minutes, Wait, wait_in }
 

@@ -1,8 +1,8 @@
 // The numbers that the team sees, rounded as they're shown.
-import ./city { Rupiah }
 import ./equilibrium { Equilibrium, ZoneState }
 import ./headcount { Headcount }
 import ./market { Commission }
+import ./numbers { Rupiah }
 import ./problem { Plan, Problem }
 import ./search { find_fares }
 import ./wait { Wait }

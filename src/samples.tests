@@ -1,7 +1,8 @@
 // Cities for the tests to share.
 import random
-import ./city { City, Route, Rupiah, Zone }
+import ./city { City, Route, Zone }
 import ./market { Conditions }
+import ./numbers { Rupiah }
 import ./tariff { Tariff }
 
 // Each route is its trips per hour and its minutes.

@@ -1,7 +1,7 @@
 // Adjusts fares until pickup waits meet the target. This file has the order of the stages, and what
 // they share.
-import ./city { Rupiah }
 import ./equilibrium { NoBalance }
+import ./numbers { Rupiah }
 import ./problem { Plan, Problem }
 
 part search/climbing, search/lowering, search/rules, search/today

@@ -1,5 +1,5 @@
 // The fares that the team allows.
-import ./city { Rupiah }
+import ./numbers { Rupiah }
 
 pub data Tariff { floor: Rupiah, ceiling: Rupiah, step: Rupiah }
   where floor <= ceiling / step * step

@@ -3,10 +3,10 @@
 // which equilibrium.tests audits, but none of the pricing, the rounding or the layout.
 import random
 import server/scenarios { write_file }
-import ../city { Rupiah }
 import ../equilibrium { Equilibrium }
 import ../main { Setup, setup_of, with_tool }
 import ../market { Market }
+import ../numbers { Rupiah }
 import ../samples { Case, drawn_held_fares, plausible_case, wild_case }
 import ../tariff { Tariff }
 
