@@ -1,11 +1,9 @@
-// A city's zones and the trips between them, and any fares that are held, read from the team's CSV
-// files.
+// A city's zones and the trips between them, and the proof that their order doesn't matter.
 import csv
 import unicode
 import ./numbers { NonNegative, Positive, Rupiah, UnsplitFare }
-import ./tariff { Tariff }
 
-type Name = Text where not it.is_blank(), "can't be blank"
+pub type Name = Text where not it.is_blank(), "can't be blank"
 
 pub data Zone {
   name: Name,
@@ -25,173 +23,12 @@ pub data Route { trips_per_hour: NonNegative, minutes: Positive }
 // `routes[from][to]` is there for every pair of zones, including a zone and itself.
 pub data City { zones: List<Zone>, routes: List<List<Route>> }
 
-pub data BadInput { message: Text }
-
-data RouteRow { from: Name, to: Name, trips_per_hour: NonNegative, minutes: Positive }
-RouteRow is csv.Csv
-
-data HeldRow { zone: Name, fare: Rupiah? }
-HeldRow is csv.Csv
-
-data Header { columns: List<Text>, line: Int }
-
-fn column_name(heading: Str) -> Text { heading.trim().lower_ascii() }
-
-// A reader skips an empty line, but takes one of spaces or tabs for a row. So this empties those,
-// unless they're inside a quoted cell. Every line keeps its number.
-fn with_blank_lines_emptied(text: Str) -> Text {
-  var lines = List<Text>(), quotes = 0
-  for line in text.split('\n') {
-    content = line.trim_prefix("\u{feff}").trim_suffix("\r")
-    is_blank = quotes % 2 == 0 and content.bytes.all(c => c is ' ' | '\t')
-    lines.push(if is_blank { line.replace(content, "") } else { line })
-    quotes += line.count("\"")
-  }
-
-  lines.join("\n")
-}
-
-// A reader refuses any heading that's repeated, unless it's blank. So this blanks the repeats,
-// apart from those of the `needed` columns, which would be ambiguous.
-fn without_other_repeats(text: Str, needed: [Text]) -> Text {
-  var header = csv.reader(text, ','), names = Set<Text>(), changes = List<csv.Change>()
-  _ = header.next()
-  for at, heading in header.row {
-    name = column_name(heading)
-    if not names.add(name) and not needed.has(name) {
-      changes.push(:set(header.row_number, at, ""))
-    }
-  }
-
-  if changes.is_empty() {
-    text
-  } else {
-    csv.with_changes(text, csv.Writer.for_programs(','), changes)
-  }
-}
-
-// Passes each row to `visit`, with the reader that's at it. Returns the header, if there is one.
-fn each_row<T: csv.Csv + Owned>(text: Str, visit: fn(csv.Reader, T) fails BadInput) -> Header? {
-  sheet = without_other_repeats(with_blank_lines_emptied(text), csv.column_names<T>()) catch e {
-    fail BadInput { message: "{e}" }
-  }
-
-  var reader = csv.named_reader(sheet, ',') catch e { fail BadInput { message: "{e}" } }
-  reader.rename_columns(column_name) catch e { fail BadInput { message: "{e}" } }
-
-  header = Header { columns: reader.names, line: reader.line }
-  while (reader.next() catch e { fail BadInput { message: "{e}" } }) {
-    if reader.row.all(cell => cell.is_blank()) { continue }  // A spreadsheet saves these as ",,".
-    row = reader.decode<T>(csv.RecordOptions { trim_cells: true }) catch e {
-      fail BadInput { message: "{e}" }
-    }
-
-    visit(reader, row)
-  }
-
-  if header.columns.is_empty() { none } else { header }
-}
-
-fn bad_line(line: Int, message: Str) -> BadInput {
-  BadInput { message: "{message}, on line {line}" }
-}
-
 pub spec fn names_differ(zones: [Zone]) -> Bool {
   every i in 0..zones.size {
     every j in 0..i {
       unicode.name_key(zones[i].name) != unicode.name_key(zones[j].name)
     }
   }
-}
-
-pub fn read_zones(text: Str) -> List<Zone> {
-  claim if succeeds { names_differ(result) }
-
-  var zones = List<Zone>(), names = Set<Text>()
-  _ = each_row<Zone>(text, (reader, zone) => {
-    invariant every listed in zones { names.has(unicode.name_key(listed.name)) }
-
-    if not names.add(unicode.name_key(zone.name)) {
-      fail bad_line(reader.line, "{zone.name} is listed twice")
-    }
-
-    zones.push(zone)
-  })
-
-  if zones.is_empty() { fail BadInput { message: "there are no zones" } }
-  zones
-}
-
-// Every pair needs a row, even one without trips, because a driver may ride it empty.
-pub fn read_trips(take zones: List<Zone>, text: Str) -> City {
-  claim if succeeds { identical(result.zones, old zones) }
-
-  var positions = Map<Text, Int>()
-  for at, zone in zones { positions[unicode.name_key(zone.name)] = at }
-
-  var listed = Map<(Int, Int), Route>()
-  _ = each_row<RouteRow>(text, (reader, row) => {
-    from = positions.get(unicode.name_key(row.from))
-      else fail bad_line(reader.line, "{row.from} isn't in the zones file")
-    to = positions.get(unicode.name_key(row.to))
-      else fail bad_line(reader.line, "{row.to} isn't in the zones file")
-    if listed.has((from, to)) {
-      fail bad_line(reader.line, "{row.from} to {row.to} is listed twice")
-    }
-
-    listed[(from, to)] = Route { trips_per_hour: row.trips_per_hour, minutes: row.minutes }
-  })
-
-  var routes = List<List<Route>>()
-  for from, start in zones {
-    var row = List<Route>()
-    for to, end in zones {
-      row.push(listed.get((from, to)) else fail BadInput {
-        message: "there's no row from {start.name} to {end.name}, and every pair needs its minutes",
-      })
-    }
-
-    routes.push(row)
-  }
-
-  City { zones, routes }
-}
-
-// Returns the fares that are held, by each zone's name as the zones file spells it.
-pub fn read_held_fares(zones: [Zone], tariff: Tariff, text: Str) -> Map<Text, Rupiah> {
-  claim if succeeds {
-    every _, fare in result { tariff.allows(fare) }
-  }
-
-  names = Map.of(zones, zone => (unicode.name_key(zone.name), Text(zone.name)))
-  var held = Map<Text, Rupiah>(), listed = Set<Text>()
-  header = each_row<HeldRow>(text, (reader, row) => {
-    name = names.get(unicode.name_key(row.zone))
-      else fail bad_line(reader.line, "{row.zone} isn't in the zones file")
-    if not listed.add(name) { fail bad_line(reader.line, "{row.zone} is listed twice") }
-    fare = row.fare else return
-
-    // With only the two columns, there's no cell to leave out, so a split fare makes too many.
-    if reader.row.size > 2 and UnsplitFare.of(fare) is none {
-      fail bad_line(reader.line, "fare: must be 1000 or more, with no thousands mark")
-    }
-
-    if fare % tariff.step != 0 {
-      fail bad_line(reader.line, "fare: {fare} isn't a multiple of --step")
-    }
-
-    if fare < tariff.floor { fail bad_line(reader.line, "fare: {fare} is under --floor") }
-    if fare > tariff.ceiling { fail bad_line(reader.line, "fare: {fare} is over --ceiling") }
-    held[name] = fare
-  })
-
-  // A file may have no rows. But one held fare with no header mustn't pass for a header alone.
-  if header is some(Header { columns, line })
-      and csv.column_names<HeldRow>().first_where(name => not columns.has(name)) is some(missing) {
-    fail bad_line(line, "{missing}: there's no column with this name")
-  }
-
-  held
 }
 
 // The requests that start in a zone each hour, at its base fare.

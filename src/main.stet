@@ -4,12 +4,14 @@ import system
 import ./city { City, Zone }
 import ./comparison { Comparison }
 import ./equilibrium { NoBalance }
+import ./input
 import ./layout
 import ./market { Commission, Conditions, Fleet }
 import ./numbers { NonNegative, Positive, Rupiah, RupiahOrZero }
 import ./problem { Problem }
 import ./report { Report, TooLarge }
 import ./search { OutOfTries }
+import ./sheet { BadInput }
 import ./tariff { Tariff }
 import ./wait { Minutes }
 
@@ -58,20 +60,20 @@ fn read_file(file: cli.File) -> Text {
   io.read_text(file.path()) catch e { fail Failure { exit_code: 2, message: "{e.unquoted()}" } }
 }
 
-fn bad_file(file: cli.File, problem: city.BadInput) -> Failure {
+fn bad_file(file: cli.File, problem: BadInput) -> Failure {
   Failure { exit_code: 2, message: "{file.text()}: {problem.message}" }
 }
 
 fn read_city(options: Options) -> City {
   zones_text = read_file(options.zones)
   trips_text = read_file(options.trips)
-  zones = city.read_zones(zones_text) catch e { fail bad_file(options.zones, e) }
-  city.read_trips(zones, trips_text) catch e { fail bad_file(options.trips, e) }
+  zones = input.read_zones(zones_text) catch e { fail bad_file(options.zones, e) }
+  input.read_trips(zones, trips_text) catch e { fail bad_file(options.trips, e) }
 }
 
 fn read_held_fares(file: cli.File, zones: [Zone], tariff: Tariff) -> Map<Text, Rupiah> {
   text = read_file(file)
-  city.read_held_fares(zones, tariff, text) catch e { fail bad_file(file, e) }
+  input.read_held_fares(zones, tariff, text) catch e { fail bad_file(file, e) }
 }
 
 // Whether each of the problem's settings is the one that was asked for.
@@ -97,7 +99,7 @@ fn read_problem(options: Options) -> Problem {
   // The held fares are those that were read, and there are none without --hold.
   claim if succeeds and options.hold is none { result.held.is_empty() }
   claim if succeeds and options.hold is not none {
-    any city.read_held_fares(_, _, _) returned held { identical(result.held, held) }
+    any input.read_held_fares(_, _, _) returned held { identical(result.held, held) }
   }
 
   claim if fails failure { failure.exit_code == 2 }

@@ -1,4 +1,4 @@
-// How the command takes the zones and the trips. The tests of reading them have many more cases.
+// How the command takes the zones and the trips. input.tests has many more cases.
 import server/scenarios { run_command, write_file }
 import ../main { Setup, commute, kota, refused, towns, twins, with_tool, zones_header }
 
