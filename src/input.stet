@@ -3,14 +3,14 @@ import csv
 import unicode
 import ./city { City, Name, Route, Zone, names_differ }
 import ./numbers { NonNegative, Positive, Rupiah, UnsplitFare }
-import ./sheet { BadInput, Header, bad_line, each_row }
+import ./sheet { BadInput, bad_line, check_header, decode_row, each_row }
 import ./tariff { Tariff }
 
 pub fn read_zones(text: Str) -> List<Zone> {
   claim if succeeds { names_differ(result) }
 
   var zones = List<Zone>(), names = Set<Text>()
-  _ = each_row<Zone>(text, (reader, zone) => {
+  each_row<Zone>(text, (reader, zone) => {
     invariant every listed in zones { names.has(unicode.name_key(listed.name)) }
 
     if not names.add(unicode.name_key(zone.name)) {
@@ -35,7 +35,7 @@ pub fn read_trips(take zones: List<Zone>, text: Str) -> City {
   for at, zone in zones { positions[unicode.name_key(zone.name)] = at }
 
   var listed = Map<(Int, Int), Route>()
-  _ = each_row<RouteRow>(text, (reader, row) => {
+  each_row<RouteRow>(text, (reader, row) => {
     from = positions.get(unicode.name_key(row.from))
       else fail bad_line(reader.line, "{row.from} isn't in the zones file")
     to = positions.get(unicode.name_key(row.to))
@@ -65,6 +65,20 @@ pub fn read_trips(take zones: List<Zone>, text: Str) -> City {
 data HeldRow { zone: Name, fare: Rupiah? }
 HeldRow is csv.Csv
 
+// Beside other columns, a held fare has a base fare's limit too. With only the two, there's no cell
+// to leave out, so a split fare makes too many.
+data WideHeldRow { fare: UnsplitFare }
+WideHeldRow is csv.Csv
+
+fn check_allowed(tariff: Tariff, fare: Rupiah, line: Int) {
+  if fare % tariff.step != 0 {
+    fail bad_line(line, "fare: {fare} isn't a multiple of --step")
+  }
+
+  if fare < tariff.floor { fail bad_line(line, "fare: {fare} is under --floor") }
+  if fare > tariff.ceiling { fail bad_line(line, "fare: {fare} is over --ceiling") }
+}
+
 // Returns the fares that are held, by each zone's name as the zones file spells it.
 pub fn read_held_fares(zones: [Zone], tariff: Tariff, text: Str) -> Map<Text, Rupiah> {
   claim if succeeds {
@@ -73,31 +87,17 @@ pub fn read_held_fares(zones: [Zone], tariff: Tariff, text: Str) -> Map<Text, Ru
 
   names = Map.of(zones, zone => (unicode.name_key(zone.name), Text(zone.name)))
   var held = Map<Text, Rupiah>(), listed = Set<Text>()
-  header = each_row<HeldRow>(text, (reader, row) => {
+  each_row<HeldRow>(text, (reader, row) => {
     name = names.get(unicode.name_key(row.zone))
       else fail bad_line(reader.line, "{row.zone} isn't in the zones file")
     if not listed.add(name) { fail bad_line(reader.line, "{row.zone} is listed twice") }
-    fare = row.fare else return
-
-    // With only the two columns, there's no cell to leave out, so a split fare makes too many.
-    if reader.row.size > 2 and UnsplitFare.of(fare) is none {
-      fail bad_line(reader.line, "fare: must be 1000 or more, with no thousands mark")
-    }
-
-    if fare % tariff.step != 0 {
-      fail bad_line(reader.line, "fare: {fare} isn't a multiple of --step")
-    }
-
-    if fare < tariff.floor { fail bad_line(reader.line, "fare: {fare} is under --floor") }
-    if fare > tariff.ceiling { fail bad_line(reader.line, "fare: {fare} is over --ceiling") }
+    written = row.fare else return
+    fare = if reader.row.size > 2 { decode_row<WideHeldRow>(reader).fare } else { written }
+    check_allowed(tariff, fare, reader.line)
     held[name] = fare
   })
 
   // A file may have no rows. But one held fare with no header mustn't pass for a header alone.
-  if header is some(Header { columns, line })
-      and csv.column_names<HeldRow>().first_where(name => not columns.has(name)) is some(missing) {
-    fail bad_line(line, "{missing}: there's no column with this name")
-  }
-
+  if listed.is_empty() { check_header<HeldRow>(text) }
   held
 }

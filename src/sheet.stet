@@ -7,31 +7,56 @@ pub fn bad_line(line: Int, message: Str) -> BadInput {
   BadInput { message: "{message}, on line {line}" }
 }
 
-pub data Header { columns: List<Text>, line: Int }
+// Passes each row to `visit`, with the reader that's at it.
+pub fn each_row<T: csv.Csv + Owned>(
+  text: Str,
+  visit: fn(csv.Reader, T) fails BadInput | csv.RecordError,
+) {
+  {
+    sheet = repaired<T>(text)
+    var reader = reader_of(sheet)
+    while reader.next() {
+      if reader.row.all(cell => cell.is_blank()) { continue }  // A spreadsheet saves these as ",,".
+      visit(reader, decode_row<T>(reader))
+    }
+  } catch e {
+    match e {
+      BadInput(refusal) => fail refusal
+      else => fail BadInput { message: "{e}" }
+    }
+  }
+}
 
-// Passes each row to `visit`, with the reader that's at it. Returns the header, if there is one.
-pub fn each_row<T: csv.Csv + Owned>(text: Str, visit: fn(csv.Reader, T) fails BadInput) -> Header? {
-  sheet = without_other_repeats(with_blank_lines_emptied(text), csv.column_names<T>()) catch e {
+pub fn decode_row<T: csv.Csv + Owned>(reader: csv.Reader) -> T {
+  reader.decode<T>(csv.RecordOptions { trim_cells: true })
+}
+
+// `each_row` only notices a missing column at a row, so this is for a file that may have none.
+pub fn check_header<T: csv.Csv>(text: Str) {
+  (columns, line) = {
+    sheet = repaired<T>(text)
+    reader = reader_of(sheet)
+    (reader.names, reader.line)
+  } catch e {
     fail BadInput { message: "{e}" }
   }
 
-  var reader = csv.named_reader(sheet, ',') catch e { fail BadInput { message: "{e}" } }
-  reader.rename_columns(column_name) catch e { fail BadInput { message: "{e}" } }
+  if columns.is_empty() { return }
+  missing = csv.column_names<T>().first_where(name => not columns.has(name)) else return
+  fail bad_line(line, "{missing}: there's no column with this name")
+}
 
-  header = Header { columns: reader.names, line: reader.line }
-  while (reader.next() catch e { fail BadInput { message: "{e}" } }) {
-    if reader.row.all(cell => cell.is_blank()) { continue }  // A spreadsheet saves these as ",,".
-    row = reader.decode<T>(csv.RecordOptions { trim_cells: true }) catch e {
-      fail BadInput { message: "{e}" }
-    }
-
-    visit(reader, row)
-  }
-
-  if header.columns.is_empty() { none } else { header }
+fn reader_of(sheet: Str) -> csv.Reader {
+  var reader = csv.named_reader(sheet, ',')
+  reader.rename_columns(column_name)
+  reader
 }
 
 fn column_name(heading: Str) -> Text { heading.trim().lower_ascii() }
+
+fn repaired<T: csv.Csv>(text: Str) -> Text {
+  without_other_repeats(with_blank_lines_emptied(text), csv.column_names<T>())
+}
 
 // A reader skips an empty line, but takes one of spaces or tabs for a row. So this empties those,
 // unless they're inside a quoted cell. Every line keeps its number.
