@@ -1,5 +1,7 @@
 import ./market { Commission, Conditions }
-import ./samples { Case, Riders, city_of, commute, one_zone, plausible_case, wild_case, with_fleet }
+import ./samples {
+  Case, CitySize, Riders, city_of, commute, one_zone, plausible_case, wild_case, with_fleet,
+}
 
 fn is_close(found: F64, expected: F64) -> Bool {
   (found - expected).abs() <= 1e-3 * (expected.abs() + 1.0)
@@ -224,19 +226,17 @@ fn audit(case: Case) {
   expect not can_beat(case, found, just_above(rate))
 }
 
-type ZoneCount = Int where 1 <= it <= 7
-
-test "a plausible city's answer passes the audit" (seed: Int, size: ZoneCount) {
+test "a plausible city's answer passes the audit" (seed: Int, size: CitySize<1, 7>) {
   audit(plausible_case(seed, size).with_riders(each(Riders.all), seed))
 }
 
-test "a wild city's answer passes the audit" (seed: Int, size: ZoneCount) {
+test "a wild city's answer passes the audit" (seed: Int, size: CitySize<1, 7>) {
   audit(wild_case(seed, size).with_riders(each(Riders.all), seed))
 }
 
 test "the answer passes the audit at any commission" (
   seed: Int,
-  size: ZoneCount,
+  size: CitySize<1, 7>,
   is_wild: Bool,
   commission: Commission,
 ) {
@@ -292,11 +292,9 @@ test "a fare that only just covers the fuel" {
   audit(Case { city, conditions, fares: [5_000, 10_644] })
 }
 
-type SmallCity = Int where 2 <= it <= 4
-
 test "the answer passes the audit as fuel comes to take nearly all of the fares" (
   seed: Int,
-  size: SmallCity,
+  size: CitySize<2, 4>,
 ) {
   var case = plausible_case(seed, size).with_riders(:varied, seed)
   case.conditions.min_earnings_per_hour = 1.0
@@ -320,7 +318,7 @@ type Power = Int where 0 <= it <= 30
 
 test "the answer passes the audit however patient riders are, and however many drivers are spare" (
   seed: Int,
-  size: ZoneCount,
+  size: CitySize<1, 7>,
   power: Power,
 ) {
   var case = plausible_case(seed, size).with_riders(:varied, seed)

@@ -1,8 +1,6 @@
 import ./equilibrium
 import ./market { Market }
-import ./samples { Riders, commute, wild_case, with_fleet }
-
-type ZoneTotal = Int where 1 <= it <= 7
+import ./samples { CitySize, Riders, commute, wild_case, with_fleet }
 
 test "drivers who are left over go to the largest remainders, and then to the first" {
   expect apportion(10, [1.4, 0.0, 2.7, 5.9]) == [1, 0, 3, 6]
@@ -19,7 +17,7 @@ test "each count is in its own column" {
   expect counts.zones[1].total() == 0 and counts.offline == 0
 }
 
-test "each count is close to the average that it stands for" (seed: Int, size: ZoneTotal) {
+test "each count is close to the average that it stands for" (seed: Int, size: CitySize<1, 7>) {
   case = wild_case(seed, size).with_riders(each(Riders.all), seed)
   outcome = equilibrium.solve(Market(case.city, case.conditions, case.fares))
   counts = count_drivers(outcome, case.conditions.fleet)
@@ -33,7 +31,10 @@ test "each count is close to the average that it stands for" (seed: Int, size: Z
   }
 }
 
-test "each total is its exact share of the fleet, rounded up or down" (seed: Int, size: ZoneTotal) {
+test "each total is its exact share of the fleet, rounded up or down" (
+  seed: Int,
+  size: CitySize<1, 7>,
+) {
   case = wild_case(seed, size).with_riders(:varied, seed)
   outcome = equilibrium.solve(Market(case.city, case.conditions, case.fares))
   counts = count_drivers(outcome, case.conditions.fleet)

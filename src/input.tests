@@ -1,5 +1,5 @@
 import random
-import ./samples { wild_case }
+import ./samples { CitySize, wild_case }
 
 const zones_header = "zone,base_fare,price_sensitivity\n"
 const trips_header = "from,to,trips_per_hour,minutes\n"
@@ -60,11 +60,9 @@ test "a bad route is refused" {
     == "there's no row from Kota to Depok, and every pair needs its minutes"
 }
 
-type ZoneTotal = Int where 1 <= it <= 12
-
 test "a city reads back exactly, with its columns in another order and among others" (
   seed: Int,
-  size: ZoneTotal,
+  size: CitySize<1, 12>,
 ) {
   city = wild_case(seed, size).with_riders(:varied, seed).city
   var zones = "price_sensitivity,notes,base_fare,zone\n", trips = List<Text>()

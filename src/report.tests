@@ -2,8 +2,8 @@ import random
 import ./city { City }
 import ./market { Conditions }
 import ./samples {
-  Case, Riders, city_of, commute, one_zone, plausible_case, rival_case, twinned, wild_case,
-  with_fleet,
+  Case, CitySize, Riders, city_of, commute, one_zone, plausible_case, rival_case, twinned,
+  wild_case, with_fleet,
 }
 import ./tariff { Tariff }
 import ./wait { Minutes }
@@ -77,8 +77,6 @@ const names_in_order: List<Text> = [
   "E\u{301}co Park",
 ]
 
-type ZoneTotal = Int where 1 <= it <= 3
-
 // Gives the city's zones names that are in order, and lists them in a drawn order. The report has
 // to agree with a search of the city as it was.
 fn check_any_listing(case: Case, target: Minutes, seed: Int) {
@@ -109,7 +107,7 @@ fn check_any_listing(case: Case, target: Minutes, seed: Int) {
 
 test "however twin zones are listed, the answer is the one for the order of their names" (
   seed: Int,
-  size: ZoneTotal,
+  size: CitySize<1, 3>,
   is_wild: Bool,
 ) {
   case = if is_wild { wild_case(seed, size) } else { plausible_case(seed, size) }

@@ -39,6 +39,9 @@ pub fn with_fleet(fleet: Int) -> Conditions {
   }
 }
 
+// The number of zones in a drawn city.
+pub type CitySize<least, most> = Int where least <= it <= most
+
 pub data Case { city: City, conditions: Conditions, fares: List<Int> }
 
 // Draws evenly on a logarithmic scale.

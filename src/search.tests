@@ -1,8 +1,8 @@
 import ./city { City, Zone }
 import ./market { Conditions, Market }
 import ./samples {
-  Case, Riders, city_of, drawn_held_fares, one_zone, plausible_case, rival_case, thrifty_case,
-  towns_case, wild_case, with_fleet,
+  Case, CitySize, Riders, city_of, drawn_held_fares, one_zone, plausible_case, rival_case,
+  thrifty_case, towns_case, wild_case, with_fleet,
 }
 import ./tariff { Tariff }
 
@@ -57,8 +57,6 @@ test "a wait that's only just over the target misses it" {
   expect find_fares(fixed).waits == [:minutes(4.1)]
   expect find_fares(Problem { ..fixed, conditions: with_fleet(73) }).waits == [:minutes(4.0)]
 }
-
-type ZoneCount = Int where 1 <= it <= 4
 
 table Step | rupiah: Int {
   coarse   | 5_000
@@ -170,7 +168,7 @@ fn check_plan(problem: Problem) {
 
 test "in a plausible city, the waits belong to the fares, and no fare could be a step lower" (
   seed: Int,
-  size: ZoneCount,
+  size: CitySize<1, 4>,
   step: Step,
 ) {
   check_plan(problem_of(plausible_case(seed, size).with_riders(each(Riders.all), seed), step))
@@ -178,7 +176,7 @@ test "in a plausible city, the waits belong to the fares, and no fare could be a
 
 test "in a wild city, the waits belong to the fares, and no fare could be a step lower" (
   seed: Int,
-  size: ZoneCount,
+  size: CitySize<1, 4>,
   step: Step,
 ) {
   check_plan(problem_of(wild_case(seed, size).with_riders(each(Riders.all), seed), step))
@@ -391,7 +389,7 @@ test "a held fare stays, whether it's too low, too high or short, and takes one 
 
 test "held fares stay, and no free fare could be a step lower" (
   seed: Int,
-  size: ZoneCount,
+  size: CitySize<1, 4>,
   step: Step,
 ) {
   set_time_limit(120s)

@@ -7,7 +7,7 @@ import ../equilibrium { Equilibrium }
 import ../main { Setup, setup_of, with_tool }
 import ../market { Market }
 import ../numbers { Rupiah }
-import ../samples { Case, drawn_held_fares, plausible_case, wild_case }
+import ../samples { Case, CitySize, drawn_held_fares, plausible_case, wild_case }
 import ../tariff { Tariff }
 
 // Two spaces or more end a cell, so a row's blank cells are left out.
@@ -220,11 +220,9 @@ fn audit_run(take case: Case, seed: Int) {
   })
 }
 
-type AuditedZones = Int where 1 <= it <= 5
-
 test "every printed number follows from the files, the options and the fares" (
   seed: Int,
-  size: AuditedZones,
+  size: CitySize<1, 5>,
   is_wild: Bool,
 ) with scenarios {
   case = if is_wild { wild_case(seed, size) } else { plausible_case(seed, size) }
@@ -255,7 +253,7 @@ fn held_file(rows: [Text]) -> Text { "zone,fare\n" + rows.join("\n") }
 
 test "every printed number passes the audit around held fares, whatever the order of their rows" (
   seed: Int,
-  size: AuditedZones,
+  size: CitySize<1, 5>,
   is_wild: Bool,
 ) with scenarios {
   (case, asked, setup) = held_case(seed, size, is_wild)
@@ -273,7 +271,7 @@ fn without_held_marks(output: Str) -> Text { output.replace("held, ", "").replac
 
 test "holding every zone at the fares of a report gives that report again" (
   seed: Int,
-  size: AuditedZones,
+  size: CitySize<1, 5>,
   is_wild: Bool,
 ) with scenarios {
   (_, asked, setup) = held_case(seed, size, is_wild)
@@ -352,7 +350,7 @@ fn audit_today_lines(today: Printed, planned: Printed, rows: [List<Text>]) {
 // audit above checks that report, so here the comparison only has to agree with the two of them.
 test "a comparison leads from a report on the base fares to the one above it" (
   seed: Int,
-  size: AuditedZones,
+  size: CitySize<1, 5>,
   is_wild: Bool,
 ) with scenarios {
   (case, asked, setup) = held_case(seed, size, is_wild)

@@ -2,7 +2,7 @@
 import random
 import server/scenarios { CommandResult }
 import ../main { Setup, file_rows, setup_of, twins, with_tool }
-import ../samples { Riders, plausible_case, twinned }
+import ../samples { CitySize, Riders, plausible_case, twinned }
 
 fn sorted_rows(rows: Str) -> Text { rows.replace("; ", "\n").lines().sorted().join("\n") }
 
@@ -177,8 +177,6 @@ test "the driver who's left over goes to the earlier name, and not to the earlie
   })
 }
 
-type ZoneTotal = Int where 1 <= it <= 3
-
 // What a report looks like with its zones in another order, and nothing else changed.
 fn rearranged(output: Str, order: [Int]) -> Text {
   lines = output.lines()
@@ -199,7 +197,7 @@ fn rearranged(output: Str, order: [Int]) -> Text {
 
 test "reordering the rows of the files changes only the order in which zones are printed" (
   seed: Int,
-  size: ZoneTotal,
+  size: CitySize<1, 3>,
 ) with scenarios {
   case = twinned(plausible_case(seed, size).with_riders(each(Riders.all), seed))
   options = "--fleet {case.conditions.fleet} --fuel 6000 --floor 8000 --ceiling 20000 --step 500"
