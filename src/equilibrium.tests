@@ -1,6 +1,6 @@
 import ./market { Commission, Conditions }
 import ./samples {
-  Case, CitySize, Riders, city_of, commute, one_zone, plausible_case, wild_case, with_fleet,
+  CitySize, PricedCase, Realism, Riders, city_of, commute, one_zone, priced_case, with_fleet,
 }
 
 fn is_close(found: F64, expected: F64) -> Bool {
@@ -62,7 +62,7 @@ test "numbers that overflow a float are a failure" {
 }
 
 test "the check of the flows notices a driver who appears or vanishes" {
-  case = plausible_case(each(0..5), 4)
+  case = priced_case(:plausible, each(0..5), 4)
   market = Market(case.city, case.conditions, case.fares)
   found = solve(market)
   expect found.balances_flows(market)
@@ -101,22 +101,22 @@ test "the check of the rides notices more than were asked for, or fewer than non
 // The audit below checks an answer against the city's own numbers. It's written from the model in
 // README.md, and shares no formula with the solver.
 
-fn share_going(case: Case, from: Int, to: Int) -> F64 {
+fn share_going(case: PricedCase, from: Int, to: Int) -> F64 {
   all = case.city.routes[from].sum(route => route.trips_per_hour)
   if all == 0.0 { 0.0 } else { case.city.routes[from][to].trips_per_hour / all }
 }
 
-fn ride_minutes(case: Case, from: Int) -> F64 {
+fn ride_minutes(case: PricedCase, from: Int) -> F64 {
   var minutes: F64 = case.conditions.pickup_minutes
   for to, route in case.city.routes[from] { minutes += share_going(case, from, to) * route.minutes }
   minutes
 }
 
-fn after_commission(case: Case, paid: F64) -> F64 {
+fn after_commission(case: PricedCase, paid: F64) -> F64 {
   paid - paid * F64(case.conditions.commission) / 100.0
 }
 
-fn empty_minutes(case: Case, from: Int, to: Int) -> F64 {
+fn empty_minutes(case: PricedCase, from: Int, to: Int) -> F64 {
   if from == to { 0.0 } else { case.city.routes[from][to].minutes }
 }
 
@@ -124,7 +124,7 @@ fn empty_minutes(case: Case, from: Int, to: Int) -> F64 {
 // `rate` a minute in the long run. `gains` is the most that she can be ahead of that rate by
 // working on from each zone, if she may stop at any drop-off. It has a limit just if there's no
 // such way.
-fn can_beat(case: Case, found: Equilibrium, rate: F64) -> Bool {
+fn can_beat(case: PricedCase, found: Equilibrium, rate: F64) -> Bool {
   size = found.zones.size
   moving_cost = rate + case.conditions.fuel_per_hour / 60.0
   margins = List.filled_by(size, at => {
@@ -184,7 +184,7 @@ fn eliminate(take rows: List<List<F64>>) -> List<F64>? {
 // takes almost all of a fare, since the solver's error goes by the whole fare.
 fn just_above(rate: F64) -> F64 { 1.001 * rate + 1.0 / 60.0 }
 
-fn audit(case: Case) {
+fn audit(case: PricedCase) {
   found = solve(Market(case.city, case.conditions, case.fares))
   all_rides = found.zones.sum(zone => zone.rides)
   var waiting = 0.0, moving = 0.0, takings = 0.0
@@ -227,21 +227,20 @@ fn audit(case: Case) {
 }
 
 test "a plausible city's answer passes the audit" (seed: Int, size: CitySize<1, 7>) {
-  audit(plausible_case(seed, size).with_riders(each(Riders.all), seed))
+  audit(priced_case(:plausible, seed, size).with_riders(each(Riders.all), seed))
 }
 
 test "a wild city's answer passes the audit" (seed: Int, size: CitySize<1, 7>) {
-  audit(wild_case(seed, size).with_riders(each(Riders.all), seed))
+  audit(priced_case(:wild, seed, size).with_riders(each(Riders.all), seed))
 }
 
 test "the answer passes the audit at any commission" (
   seed: Int,
   size: CitySize<1, 7>,
-  is_wild: Bool,
+  realism: Realism,
   commission: Commission,
 ) {
-  drawn = if is_wild { wild_case(seed, size) } else { plausible_case(seed, size) }
-  var case = drawn.with_riders(each(Riders.all), seed)
+  var case = priced_case(realism, seed, size).with_riders(each(Riders.all), seed)
   case.conditions.commission = each(commission, 99)
   audit(case)
 
@@ -253,11 +252,11 @@ test "the answer passes the audit at any commission" (
 
 test "a large city's answer passes the audit" {
   seed = each(1, 2)
-  audit(plausible_case(seed, 40).with_riders(each(Riders.all), seed))
+  audit(priced_case(:plausible, seed, 40).with_riders(each(Riders.all), seed))
 }
 
 test "the audit notices a better way to work" {
-  case = plausible_case(each(0..20), 5)
+  case = priced_case(:plausible, each(0..20), 5)
   var found = solve(Market(case.city, case.conditions, case.fares))
   rate = (found.takings - found.fuel) / found.working()
   expect can_beat(case, found, 0.999 * rate)
@@ -269,7 +268,7 @@ test "the audit notices a better way to work" {
 }
 
 test "the audit notices drivers who choose as if there were no commission" {
-  var case = plausible_case(each(0..20), 5)
+  var case = priced_case(:plausible, each(0..20), 5)
   found = solve(Market(case.city, case.conditions, case.fares))
   case.conditions.commission = 30
   rate = (after_commission(case, found.takings) - found.fuel) / found.working()
@@ -279,7 +278,7 @@ test "the audit notices drivers who choose as if there were no commission" {
 test "wild cities on which the solver once gave up" {
   seeds = [11_624, 26_972, 107_904, 141_461, 146_459, 151_499, 160_474, 173_970, 176_200]
   more_seeds = [386_066, 400_061, 497_117, 550_903, 644_751, 695_902, 862_899, 1_216_239]
-  for seed in seeds[..] + more_seeds[..] { audit(wild_case(seed, 1 + seed % 7)) }
+  for seed in seeds[..] + more_seeds[..] { audit(priced_case(:wild, seed, 1 + seed % 7)) }
 }
 
 test "a fare that only just covers the fuel" {
@@ -289,14 +288,14 @@ test "a fare that only just covers the fuel" {
   conditions.fuel_per_hour = 15_000.0
   conditions.min_earnings_per_hour = 1.0
   conditions.patience_minutes = 5.0
-  audit(Case { city, conditions, fares: [5_000, 10_644] })
+  audit(PricedCase { city, conditions, fares: [5_000, 10_644] })
 }
 
 test "the answer passes the audit as fuel comes to take nearly all of the fares" (
   seed: Int,
   size: CitySize<2, 4>,
 ) {
-  var case = plausible_case(seed, size).with_riders(:varied, seed)
+  var case = priced_case(:plausible, seed, size).with_riders(:varied, seed)
   case.conditions.min_earnings_per_hour = 1.0
   for _ in 0..16 {
     // The rise in fuel would take two thirds of the earnings, if drivers went on as they were.
@@ -311,7 +310,7 @@ test "riders who never give up" {
   var conditions = with_fleet(each(100_000_000, 73))
   conditions.min_earnings_per_hour = 20_000.0
   conditions.patience_minutes = 1e15
-  audit(Case { city: one_zone(), conditions, fares: [10_000] })
+  audit(PricedCase { city: one_zone(), conditions, fares: [10_000] })
 }
 
 type Power = Int where 0 <= it <= 30
@@ -321,7 +320,7 @@ test "the answer passes the audit however patient riders are, and however many d
   size: CitySize<1, 7>,
   power: Power,
 ) {
-  var case = plausible_case(seed, size).with_riders(:varied, seed)
+  var case = priced_case(:plausible, seed, size).with_riders(:varied, seed)
   case.conditions.patience_minutes = F64(10.0).powi(power)
   case.conditions.fleet *= each(1, 1_000_000)
   audit(case)

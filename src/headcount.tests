@@ -1,6 +1,6 @@
 import ./equilibrium
 import ./market { Market }
-import ./samples { CitySize, Riders, commute, wild_case, with_fleet }
+import ./samples { CitySize, Riders, commute, priced_case, with_fleet }
 
 test "drivers who are left over go to the largest remainders, and then to the first" {
   expect apportion(10, [1.4, 0.0, 2.7, 5.9]) == [1, 0, 3, 6]
@@ -18,7 +18,7 @@ test "each count is in its own column" {
 }
 
 test "each count is close to the average that it stands for" (seed: Int, size: CitySize<1, 7>) {
-  case = wild_case(seed, size).with_riders(each(Riders.all), seed)
+  case = priced_case(:wild, seed, size).with_riders(each(Riders.all), seed)
   outcome = equilibrium.solve(Market(case.city, case.conditions, case.fares))
   counts = count_drivers(outcome, case.conditions.fleet)
   expect (F64(counts.offline) - outcome.offline).abs() <= 1.0 + 1e-3 * outcome.offline
@@ -35,7 +35,7 @@ test "each total is its exact share of the fleet, rounded up or down" (
   seed: Int,
   size: CitySize<1, 7>,
 ) {
-  case = wild_case(seed, size).with_riders(:varied, seed)
+  case = priced_case(:wild, seed, size).with_riders(:varied, seed)
   outcome = equilibrium.solve(Market(case.city, case.conditions, case.fares))
   counts = count_drivers(outcome, case.conditions.fleet)
   scale = F64(case.conditions.fleet) / (outcome.working() + outcome.offline)

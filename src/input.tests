@@ -1,5 +1,5 @@
 import random
-import ./samples { CitySize, wild_case }
+import ./samples { CitySize, drawn_case }
 
 const zones_header = "zone,base_fare,price_sensitivity\n"
 const trips_header = "from,to,trips_per_hour,minutes\n"
@@ -64,7 +64,7 @@ test "a city reads back exactly, with its columns in another order and among oth
   seed: Int,
   size: CitySize<1, 12>,
 ) {
-  city = wild_case(seed, size).with_riders(:varied, seed).city
+  city = drawn_case(:wild, seed, size).with_riders(:varied, seed).city
   var zones = "price_sensitivity,notes,base_fare,zone\n", trips = List<Text>()
   for from, zone in city.zones {
     zones.add("{zone.price_sensitivity},7,{zone.base_fare},{zone.name}\n")

@@ -2,8 +2,8 @@ import random
 import ./city { City }
 import ./market { Conditions }
 import ./samples {
-  Case, CitySize, Riders, city_of, commute, one_zone, plausible_case, rival_case, twinned,
-  wild_case, with_fleet,
+  Case, CitySize, Realism, Riders, city_of, commute, drawn_case, one_zone, rival_case, twinned,
+  with_fleet,
 }
 import ./tariff { Tariff }
 import ./wait { Minutes }
@@ -108,9 +108,9 @@ fn check_any_listing(case: Case, target: Minutes, seed: Int) {
 test "however twin zones are listed, the answer is the one for the order of their names" (
   seed: Int,
   size: CitySize<1, 3>,
-  is_wild: Bool,
+  realism: Realism,
 ) {
-  case = if is_wild { wild_case(seed, size) } else { plausible_case(seed, size) }
+  case = drawn_case(realism, seed, size)
   check_any_listing(twinned(case.with_riders(each(Riders.all), seed)), 6.0, seed)
 }
 

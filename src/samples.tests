@@ -42,13 +42,30 @@ pub fn with_fleet(fleet: Int) -> Conditions {
 // The number of zones in a drawn city.
 pub type CitySize<least, most> = Int where least <= it <= most
 
-pub data Case { city: City, conditions: Conditions, fares: List<Int> }
+pub data Case { city: City, conditions: Conditions }
+
+// A case with fares to solve it at, for the tests that don't search for any.
+pub data PricedCase { city: City, conditions: Conditions, fares: List<Int> }
+
+pub type Realism = plausible | wild
+
+pub fn priced_case(realism: Realism, seed: Int, size: Size) -> PricedCase {
+  match realism {
+    :plausible => plausible_case(seed, size)
+    :wild => wild_case(seed, size)
+  }
+}
+
+pub fn drawn_case(realism: Realism, seed: Int, size: Size) -> Case {
+  PricedCase { city, conditions, .. } = priced_case(realism, seed, size)
+  Case { city, conditions }
+}
 
 // Draws evenly on a logarithmic scale.
 fn spread(edit rng: random.Rng, low: F64, high: F64) -> F64 { low * (high / low).pow(rng.float()) }
 
 // Travel times follow a street grid, which makes many ties, and the fleet about fits the demand.
-pub fn plausible_case(seed: Int, size: Size) -> Case {
+fn plausible_case(seed: Int, size: Size) -> PricedCase {
   var rng = random.new(seed), routes = List<List<(F64, F64)>>(), all_trips = 0.0
   spots = List.filled_by(size, _ => (rng.below(8), rng.below(8)))
   for from in spots {
@@ -62,7 +79,7 @@ pub fn plausible_case(seed: Int, size: Size) -> Case {
   }
 
   fleet = (all_trips * spread(edit rng, 0.2, 0.8)).ceil().to_int() else panic("the fleet is small")
-  Case {
+  PricedCase {
     city: city_of(routes, 1.5 * rng.float()),
     conditions: with_fleet(fleet),
     fares: List.filled_by(size, _ => 500 * rng.between(16, 40)),
@@ -71,7 +88,7 @@ pub fn plausible_case(seed: Int, size: Size) -> Case {
 
 // Every number spans several powers of ten, many routes have no trips, and a detour may be quicker
 // than the direct way.
-pub fn wild_case(seed: Int, size: Size) -> Case {
+fn wild_case(seed: Int, size: Size) -> PricedCase {
   var rng = random.new(seed)
   used_share = rng.float()
   routes = List.filled_by(size, _ => {
@@ -84,7 +101,7 @@ pub fn wild_case(seed: Int, size: Size) -> Case {
     })
   })
 
-  Case {
+  PricedCase {
     city: city_of(routes, 2.0 * rng.float()),
     conditions: Conditions {
       fleet: 1 + rng.below(Int(10).pow(rng.below(7))),
@@ -111,11 +128,7 @@ pub fn rival_case(seed: Int, size: Size) -> Case {
 
   all_trips = routes.sum(row => row.sum(route => route.0))
   fleet = (0.45 * all_trips).ceil().to_int() else panic("the fleet is small")
-  Case {
-    city: city_of(routes, 1.2),
-    conditions: with_fleet(fleet),
-    fares: List.filled(size, 10_000),
-  }
+  Case { city: city_of(routes, 1.2), conditions: with_fleet(fleet) }
 }
 
 // A quiet center among busy suburbs, whose riders all mind the fare a lot. The suburbs take every
@@ -140,7 +153,6 @@ pub fn thrifty_case(seed: Int, size: Size) -> Case {
   Case {
     city,
     conditions: Conditions { ..with_fleet(fleet), min_earnings_per_hour, patience_minutes: 30.0 },
-    fares: List.filled(size, 10_000),
   }
 }
 
@@ -158,26 +170,30 @@ pub fn towns_case(seed: Int, size: Size) -> Case {
 
   var city = city_of(routes, spread(edit rng, 1.5, 2.0))
   for edit zone in city.zones { zone.base_fare = rng.between(13_000, 16_000) }
-  Case {
-    city,
-    conditions: with_fleet(size * rng.between(50, 80)),
-    fares: List.filled(size, 10_000),
-  }
+  Case { city, conditions: with_fleet(size * rng.between(50, 80)) }
 }
 
 // Whether a city's zones share one base fare and one price sensitivity, which makes for ties, or
 // each has its own. The cases above are all alike, and tests rely on what some of their seeds draw.
 pub type Riders = alike | varied
 
-pub fn Case.with_riders(self, riders: Riders, seed: Int) -> Case {
-  var case = self, rng = random.new(~seed)
-  if riders is :alike { return case }
-  for edit zone in case.city.zones {
+fn with_riders(take city: City, riders: Riders, seed: Int) -> City {
+  if riders is :alike { return city }
+  var rng = random.new(~seed)
+  for edit zone in city.zones {
     zone.base_fare = rng.between(5_000, 25_000)
     zone.price_sensitivity = if rng.chance(0.2) { 0.0 } else { 2.0 * rng.float() }
   }
 
-  case
+  city
+}
+
+pub fn Case.with_riders(self, riders: Riders, seed: Int) -> Case {
+  Case { ..self, city: with_riders(@city, riders, seed) }
+}
+
+pub fn PricedCase.with_riders(self, riders: Riders, seed: Int) -> PricedCase {
+  PricedCase { ..self, city: with_riders(@city, riders, seed) }
 }
 
 // Two copies of a city, an hour apart, which share an odd number of drivers. Each zone ties with
@@ -198,11 +214,7 @@ pub fn twinned(case: Case) -> Case {
     zone = Zone { ..case.city.zones[at % size], name: zone.name }
   }
 
-  Case {
-    city,
-    conditions: Conditions { ..case.conditions, fleet: 2 * case.conditions.fleet + 1 },
-    fares: case.fares + case.fares,
-  }
+  Case { city, conditions: Conditions { ..case.conditions, fleet: 2 * case.conditions.fleet + 1 } }
 }
 
 // Holds about half of a city's zones, some of them at the highest fare that's allowed.

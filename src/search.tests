@@ -1,8 +1,8 @@
 import ./city { City, Zone }
 import ./market { Conditions, Market }
 import ./samples {
-  Case, CitySize, Riders, city_of, drawn_held_fares, one_zone, plausible_case, rival_case,
-  thrifty_case, towns_case, wild_case, with_fleet,
+  Case, CitySize, Riders, city_of, drawn_case, drawn_held_fares, one_zone, rival_case, thrifty_case,
+  towns_case, with_fleet,
 }
 import ./tariff { Tariff }
 
@@ -171,7 +171,9 @@ test "in a plausible city, the waits belong to the fares, and no fare could be a
   size: CitySize<1, 4>,
   step: Step,
 ) {
-  check_plan(problem_of(plausible_case(seed, size).with_riders(each(Riders.all), seed), step))
+  check_plan(
+    problem_of(drawn_case(:plausible, seed, size).with_riders(each(Riders.all), seed), step)
+  )
 }
 
 test "in a wild city, the waits belong to the fares, and no fare could be a step lower" (
@@ -179,7 +181,7 @@ test "in a wild city, the waits belong to the fares, and no fare could be a step
   size: CitySize<1, 4>,
   step: Step,
 ) {
-  check_plan(problem_of(wild_case(seed, size).with_riders(each(Riders.all), seed), step))
+  check_plan(problem_of(drawn_case(:wild, seed, size).with_riders(each(Riders.all), seed), step))
 }
 
 // Before its lower fares are tried, about one of these in six has a zone that needn't be short.
@@ -197,7 +199,7 @@ test "where high fares empty a zone, it's short only if no lower fare works" (
 }
 
 test "cities in which a climb overshoots are trimmed" {
-  problem = problem_of(plausible_case(each(57, 74, 162, 264), 4), :usual)
+  problem = problem_of(drawn_case(:plausible, each(57, 74, 162, 264), 4), :usual)
   var tries: Size = max_tries
   climbed = climb(problem, List.filled(4, problem.tariff.lowest()), single_steps, edit tries)
   expect find_fares(problem).fares.sum() < climbed.fares.sum()
@@ -211,7 +213,7 @@ test "a step of one rupiah finds the exact fare, however high the ceiling is" {
 }
 
 test "long strides end within 2% of where single steps do" {
-  case = plausible_case(each(0..20), 4)
+  case = drawn_case(:plausible, each(0..20), 4)
   problem = Problem { ..problem_of(case, :usual), tariff: Tariff { ..usual, step: 50 } }
   var tries: Size = max_tries
   climbed = climb(problem, List.filled(4, problem.tariff.lowest()), single_steps, edit tries)
@@ -220,7 +222,7 @@ test "long strides end within 2% of where single steps do" {
 }
 
 test "a ceiling that's never reached makes no difference" {
-  problem = problem_of(plausible_case(each(0..20), 4), :usual)
+  problem = problem_of(drawn_case(:plausible, each(0..20), 4), :usual)
   plan = find_fares(problem)
   if plan.fares.any(fare => fare > 25_000) { return }
   endless = Problem { ..problem, tariff: Tariff { ..problem.tariff, ceiling: 1_000_000_000 } }
@@ -393,7 +395,11 @@ test "held fares stay, and no free fare could be a step lower" (
   step: Step,
 ) {
   set_time_limit(120s)
-  case = each(plausible_case(seed, size), wild_case(seed, size), thrifty_case(seed, size))
+  case = each(
+    drawn_case(:plausible, seed, size),
+    drawn_case(:wild, seed, size),
+    thrifty_case(seed, size),
+  )
   problem = problem_of(case, step)
   check_plan(Problem { ..problem, held: drawn_held_fares(problem.city, problem.tariff, ~seed) })
 }
@@ -461,7 +467,7 @@ fn misses_at(problem: Problem, fares: [Int]) -> List<Bool> {
 
 test "around held fares, free zones get the fares that a plain search gives them" {
   seed = each(0..60)
-  var problem = problem_of(plausible_case(seed, 4).with_riders(:varied, seed), :usual)
+  var problem = problem_of(drawn_case(:plausible, seed, 4).with_riders(:varied, seed), :usual)
   problem.held = drawn_held_fares(problem.city, problem.tariff, ~seed)
   expect find_fares(problem).fares.map(fare => Int(fare)) == plain_fares(problem)
 }

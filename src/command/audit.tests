@@ -7,7 +7,7 @@ import ../equilibrium { Equilibrium }
 import ../main { Setup, setup_of, with_tool }
 import ../market { Market }
 import ../numbers { Rupiah }
-import ../samples { Case, CitySize, drawn_held_fares, plausible_case, wild_case }
+import ../samples { Case, CitySize, Realism, drawn_case, drawn_held_fares }
 import ../tariff { Tariff }
 
 // Two spaces or more end a cell, so a row's blank cells are left out.
@@ -223,22 +223,21 @@ fn audit_run(take case: Case, seed: Int) {
 test "every printed number follows from the files, the options and the fares" (
   seed: Int,
   size: CitySize<1, 5>,
-  is_wild: Bool,
+  realism: Realism,
 ) with scenarios {
-  case = if is_wild { wild_case(seed, size) } else { plausible_case(seed, size) }
+  case = drawn_case(realism, seed, size)
   audit_run(case.with_riders(:varied, seed), seed)
 }
 
 // "Zone 10" comes before "Zone 2", so these aren't listed in order of name.
 test "every printed number passes the audit in a city of 12 zones" with scenarios {
   seed = each(1, 2, 3)
-  audit_run(plausible_case(seed, 12).with_riders(:varied, seed), seed)
+  audit_run(drawn_case(:plausible, seed, 12).with_riders(:varied, seed), seed)
 }
 
 // Its zones aren't listed in order of name, and some of them are held.
-fn held_case(seed: Int, size: Size, is_wild: Bool) -> (Case, Asked, Setup) {
-  drawn = if is_wild { wild_case(seed, size) } else { plausible_case(seed, size) }
-  var case = drawn.with_riders(:varied, seed), rng = random.new(seed)
+fn held_case(seed: Int, size: Size, realism: Realism) -> (Case, Asked, Setup) {
+  var case = drawn_case(realism, seed, size).with_riders(:varied, seed), rng = random.new(seed)
   names = rng.sample(case.city.zones.map(zone => zone.name), size)
   for at, edit zone in case.city.zones { zone.name = names[at] }
   (asked, options) = draw_options(edit case, seed)
@@ -254,9 +253,9 @@ fn held_file(rows: [Text]) -> Text { "zone,fare\n" + rows.join("\n") }
 test "every printed number passes the audit around held fares, whatever the order of their rows" (
   seed: Int,
   size: CitySize<1, 5>,
-  is_wild: Bool,
+  realism: Realism,
 ) with scenarios {
-  (case, asked, setup) = held_case(seed, size, is_wild)
+  (case, asked, setup) = held_case(seed, size, realism)
   rows = held_rows(asked.held)
   with_tool(() => {
     result = setup.run_holding(held_file(rows))
@@ -272,9 +271,9 @@ fn without_held_marks(output: Str) -> Text { output.replace("held, ", "").replac
 test "holding every zone at the fares of a report gives that report again" (
   seed: Int,
   size: CitySize<1, 5>,
-  is_wild: Bool,
+  realism: Realism,
 ) with scenarios {
-  (_, asked, setup) = held_case(seed, size, is_wild)
+  (_, asked, setup) = held_case(seed, size, realism)
   hold = each("", "--hold held")
   with_tool(() => {
     write_file("held", held_file(held_rows(asked.held)))
@@ -351,9 +350,9 @@ fn audit_today_lines(today: Printed, planned: Printed, rows: [List<Text>]) {
 test "a comparison leads from a report on the base fares to the one above it" (
   seed: Int,
   size: CitySize<1, 5>,
-  is_wild: Bool,
+  realism: Realism,
 ) with scenarios {
-  (case, asked, setup) = held_case(seed, size, is_wild)
+  (case, asked, setup) = held_case(seed, size, realism)
   hold = each("", "--hold held")
   base_fares = Map.of(case.city.zones, zone => (Text(zone.name), Rupiah(zone.base_fare)))
   with_tool(() => {

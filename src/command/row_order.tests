@@ -2,7 +2,7 @@
 import random
 import server/scenarios { CommandResult }
 import ../main { Setup, file_rows, setup_of, twins, with_tool }
-import ../samples { CitySize, Riders, plausible_case, twinned }
+import ../samples { CitySize, Riders, drawn_case, twinned }
 
 fn sorted_rows(rows: Str) -> Text { rows.replace("; ", "\n").lines().sorted().join("\n") }
 
@@ -199,7 +199,7 @@ test "reordering the rows of the files changes only the order in which zones are
   seed: Int,
   size: CitySize<1, 3>,
 ) with scenarios {
-  case = twinned(plausible_case(seed, size).with_riders(each(Riders.all), seed))
+  case = twinned(drawn_case(:plausible, seed, size).with_riders(each(Riders.all), seed))
   options = "--fleet {case.conditions.fleet} --fuel 6000 --floor 8000 --ceiling 20000 --step 500"
     + " --target-wait 5"
   (zone_rows, trip_rows) = file_rows(case.city)
