@@ -1,73 +1,17 @@
-import ./city { City, Zone }
 import ./market { Conditions, Market }
 import ./samples {
-  Case, CitySize, Riders, city_of, drawn_case, drawn_held_fares, one_zone, rival_case, thrifty_case,
-  towns_case, with_fleet,
+  CitySize, Riders, city_of, drawn_case, one_zone, rival_case, thrifty_case, with_fleet,
+}
+import ./search/plain {
+  cut_together_plainly, free_zones, misses_at, plain_fares, plain_todays_fares, spaced_below,
+}
+import ./search/problems {
+  Step, holding, holding_some, problem_in, problem_of, roomy, roomy_rivals, thrifty_problem,
+  towns_problem, usual, with_zones,
 }
 import ./tariff { Tariff }
 
-const usual = Tariff { floor: 5_000, ceiling: 30_000, step: 500 }
 const single_steps = Int.max_value()
-
-fn problem_in(take city: City, fleet: Int) -> Problem {
-  Problem { city, conditions: with_fleet(fleet), tariff: usual, target: 4.0 }
-}
-
-test "the fare rises until just enough riders are put off" {
-  // The target needs 25 drivers waiting, which leaves 25 for rides of 12 minutes. Those are 80% of
-  // 2.6 requests a minute, and the 5 requests at Rp 10,000 fall to that at Rp 19,200.
-  plan = find_fares(problem_in(one_zone(price_sensitivity: 1.0), 50))
-  expect plan.fares == [19_500] and plan.waits == [:minutes(4.0)]
-}
-
-test "with plenty of drivers, the fare stays at the floor" {
-  expect find_fares(problem_in(one_zone(price_sensitivity: 1.0), 200)).fares == [5_000]
-}
-
-test "with too few drivers, the fare stops at the ceiling" {
-  plan = find_fares(problem_in(one_zone(price_sensitivity: 1.0), 30))
-  expect plan.fares == [30_000] and plan.waits[0].misses(4.0)
-}
-
-test "a suburb pays more for the same ride, to cover the empty way back" {
-  city = city_of([[(600.0, 10.0), (0.0, 20.0)], [(600.0, 10.0), (0.0, 10.0)]], 1.0)
-  plan = find_fares(problem_in(city, 400))
-  expect plan.fares[1] > plan.fares[0] + 3_000
-  expect plan.waits.all(wait => not wait.misses(4.0))
-}
-
-test "a zone without riders stays at the floor, and one that no driver wants gets no wait" {
-  far = city_of([
-    [(600.0, 10.0), (0.0, 300.0), (0.0, 5.0)],
-    [(60.0, 300.0), (0.0, 10.0), (0.0, 300.0)],
-    [(0.0, 5.0), (0.0, 300.0), (0.0, 10.0)],
-  ])
-  plan = find_fares(problem_in(far, 200))
-  expect plan.fares == [5_000, 30_000, 5_000]
-  expect plan.waits[1] == :no_drivers and plan.waits[2] == :no_riders
-}
-
-test "a wait that's only just over the target misses it" {
-  // 73 drivers make the wait 4 minutes exactly.
-  fixed = Problem {
-    ..problem_in(one_zone(), 72),
-    tariff: Tariff { floor: 500, ceiling: 30_000, step: 30_000 },
-  }
-
-  expect find_fares(fixed).waits == [:minutes(4.1)]
-  expect find_fares(Problem { ..fixed, conditions: with_fleet(73) }).waits == [:minutes(4.0)]
-}
-
-table Step | rupiah: Int {
-  coarse   | 5_000
-  usual    | 700
-  fine     | 1
-}
-
-fn problem_of(case: Case, step: Step) -> Problem {
-  tariff = Tariff { floor: 8_000, ceiling: 30_000, step: step.rupiah }
-  Problem { city: case.city, conditions: case.conditions, tariff, target: 6.0 }
-}
 
 // Solves the market afresh, and works each wait out from the drivers who are waiting.
 fn waits_at(problem: Problem, fares: [Int]) -> List<F64> {
@@ -78,47 +22,7 @@ fn waits_at(problem: Problem, fares: [Int]) -> List<F64> {
   })
 }
 
-// From the lowest fare, each is the highest that's within 5% of the last, or else the next one.
-fn spaced_below(limit: Int, tariff: Tariff) -> List<Int> {
-  var fares = List<Int>(), fare = Int(tariff.floor).round_up(tariff.step)
-  while fare < limit {
-    fares.push(fare)
-    fare = max(fare * 105 / 100 / tariff.step * tariff.step, fare + tariff.step)
-  }
-
-  fares
-}
-
-// The fares after each cut of them all together, from one step until they're all at the lowest.
-fn cut_together_plainly(problem: Problem, fares: [Int]) -> List<List<Int>> {
-  (step, misses) = (problem.tariff.step, misses_at(problem, fares))
-  lowest = Int(problem.tariff.floor).round_up(step)
-  moving = free_zones(problem).filter(at => not misses[at])
-  var all_cuts = List<List<Int>>(), lower = copy fares, amount: Int = step
-  while moving.any(at => lower[at] > lowest) {
-    for at in moving { lower[at] = max(fares[at] - amount, lowest) }
-    all_cuts.push(lower)
-    amount = max(amount * 105 / 100 / step * step, amount + step)
-  }
-
-  all_cuts
-}
-
-fn plain_todays_fares(problem: Problem) -> List<Int> {
-  Tariff { floor, ceiling, step } = problem.tariff
-  problem.city.zones.map(zone => {
-    var fare = Int(zone.base_fare).round_up(step)
-    while fare < floor { fare += step }
-    while fare > ceiling { fare -= step }
-    Int(problem.held.get(zone.name) else fare)
-  })
-}
-
-fn free_zones(problem: Problem) -> List<Int> {
-  zones = problem.city.zones
-  List.filled_by(zones.size, at => at).filter(at => not problem.held.has(zones[at].name))
-}
-
+// Finds the fares, and checks each of the search's rules on them.
 fn check_plan(problem: Problem) {
   plan = find_fares(problem)
   fares = plan.fares.map(fare => Int(fare))
@@ -166,6 +70,51 @@ fn check_plan(problem: Problem) {
   }
 }
 
+test "the fare rises until just enough riders are put off" {
+  // The target needs 25 drivers waiting, which leaves 25 for rides of 12 minutes. Those are 80% of
+  // 2.6 requests a minute, and the 5 requests at Rp 10,000 fall to that at Rp 19,200.
+  plan = find_fares(problem_in(one_zone(price_sensitivity: 1.0), 50))
+  expect plan.fares == [19_500] and plan.waits == [:minutes(4.0)]
+}
+
+test "with plenty of drivers, the fare stays at the floor" {
+  expect find_fares(problem_in(one_zone(price_sensitivity: 1.0), 200)).fares == [5_000]
+}
+
+test "with too few drivers, the fare stops at the ceiling" {
+  plan = find_fares(problem_in(one_zone(price_sensitivity: 1.0), 30))
+  expect plan.fares == [30_000] and plan.waits[0].misses(4.0)
+}
+
+test "a suburb pays more for the same ride, to cover the empty way back" {
+  city = city_of([[(600.0, 10.0), (0.0, 20.0)], [(600.0, 10.0), (0.0, 10.0)]], 1.0)
+  plan = find_fares(problem_in(city, 400))
+  expect plan.fares[1] > plan.fares[0] + 3_000
+  expect plan.waits.all(wait => not wait.misses(4.0))
+}
+
+test "a zone without riders stays at the floor, and one that no driver wants gets no wait" {
+  far = city_of([
+    [(600.0, 10.0), (0.0, 300.0), (0.0, 5.0)],
+    [(60.0, 300.0), (0.0, 10.0), (0.0, 300.0)],
+    [(0.0, 5.0), (0.0, 300.0), (0.0, 10.0)],
+  ])
+  plan = find_fares(problem_in(far, 200))
+  expect plan.fares == [5_000, 30_000, 5_000]
+  expect plan.waits[1] == :no_drivers and plan.waits[2] == :no_riders
+}
+
+test "a wait that's only just over the target misses it" {
+  // 73 drivers make the wait 4 minutes exactly.
+  fixed = Problem {
+    ..problem_in(one_zone(), 72),
+    tariff: Tariff { floor: 500, ceiling: 30_000, step: 30_000 },
+  }
+
+  expect find_fares(fixed).waits == [:minutes(4.1)]
+  expect find_fares(Problem { ..fixed, conditions: with_fleet(73) }).waits == [:minutes(4.0)]
+}
+
 test "in a plausible city, the waits belong to the fares, and no fare could be a step lower" (
   seed: Int,
   size: CitySize<1, 4>,
@@ -182,12 +131,6 @@ test "in a wild city, the waits belong to the fares, and no fare could be a step
   step: Step,
 ) {
   check_plan(problem_of(drawn_case(:wild, seed, size).with_riders(each(Riders.all), seed), step))
-}
-
-// Before its lower fares are tried, about one of these in six has a zone that needn't be short.
-fn thrifty_problem(seed: Int, size: Int, step: Step) -> Problem {
-  problem = problem_of(thrifty_case(seed, size), step)
-  Problem { ..problem, tariff: Tariff { ..problem.tariff, ceiling: 60_000 } }
 }
 
 test "where high fares empty a zone, it's short only if no lower fare works" (
@@ -235,9 +178,8 @@ test "a zone whose drivers are all busy has a long wait, and isn't said to have 
 }
 
 test "a climb that's bound to end higher than the last isn't followed to its end" {
-  var city = city_of([[(60.7, 7.0), (0.0, 23.0)], [(3.4, 23.0), (36.0, 10.0)]])
-  city.zones[0] = Zone { name: "A", base_fare: 18_000, price_sensitivity: 2.2 }
-  city.zones[1] = Zone { name: "B", base_fare: 8_000, price_sensitivity: 0.9 }
+  routes = city_of([[(60.7, 7.0), (0.0, 23.0)], [(3.4, 23.0), (36.0, 10.0)]])
+  city = with_zones(routes, [(18_000, 2.2), (8_000, 0.9)])
   var conditions = with_fleet(55)
   conditions.fuel_per_hour = 30_000.0
   conditions.patience_minutes = 15.0
@@ -266,9 +208,8 @@ test "a search that runs out of tries fails, and never ends on other fares" {
 expect max_tries == 100_000
 
 test "two drivers for a trillion requests" {
-  few = 4.6 * F64(0.787).pow(0.13)  // This is 4.6 requests at Rp 787.
-  var city = city_of([[(few, 7_418.0), (0.0, 0.02)], [(4.6e11, 171.0), (9.4e11, 0.13)]])
-  city.zones[0] = Zone { name: "A", base_fare: 1_000, price_sensitivity: 0.13 }
+  routes = city_of([[(4.45896996372556, 7_418.0), (0.0, 0.02)], [(4.6e11, 171.0), (9.4e11, 0.13)]])
+  city = with_zones(routes, [(1_000, 0.13), (10_000, 0.0)])
   conditions = Conditions {
     fleet: 2,
     fuel_per_hour: 9_604.0,
@@ -289,9 +230,8 @@ test "a short zone's lower fares count toward the tries, and so do today's" {
 }
 
 test "a lower fare that can't be balanced is passed over, for the next one that works" {
-  var city = city_of([[(8.5, 1.0), (11_000.0, 1_000.0)], [(100_000.0, 8.0), (350_000.0, 300.0)]])
-  city.zones[0] = Zone { name: "A", base_fare: 7_300, price_sensitivity: 28.0 }
-  city.zones[1] = Zone { name: "B", base_fare: 41_000, price_sensitivity: 0.17 }
+  routes = city_of([[(8.5, 1.0), (11_000.0, 1_000.0)], [(100_000.0, 8.0), (350_000.0, 300.0)]])
+  city = with_zones(routes, [(7_300, 28.0), (41_000, 0.17)])
   conditions = Conditions {
     ..with_fleet(28),
     fuel_per_hour: 2_000.0,
@@ -315,9 +255,8 @@ test "a lower fare that can't be balanced is passed over, for the next one that 
 }
 
 test "a fare isn't trimmed to one that can't be balanced" {
-  var city = city_of([[(8_700.0, 0.16), (0.0029, 73.0)], [(630.0, 2_000.0), (5.3e7, 0.12)]])
-  city.zones[0] = Zone { name: "A", base_fare: 17_000, price_sensitivity: 11.0 }
-  city.zones[1] = Zone { name: "B", base_fare: 3_300, price_sensitivity: 7.9 }
+  routes = city_of([[(8_700.0, 0.16), (0.0029, 73.0)], [(630.0, 2_000.0), (5.3e7, 0.12)]])
+  city = with_zones(routes, [(17_000, 11.0), (3_300, 7.9)])
   conditions = Conditions {
     ..with_fleet(44_000),
     fuel_per_hour: 20_000.0,
@@ -330,17 +269,6 @@ test "a fare isn't trimmed to one that can't be balanced" {
   expect problem.try_fares([11_600, 5_800]) fails NoBalance {}
   expect find_fares(problem).fares == [11_600, 8_700]
 }
-
-// Gives each zone its own base fare and price sensitivity.
-fn with_zones(take city: City, zones: [(Int, F64)]) -> City {
-  for at, (base_fare, price_sensitivity) in zones {
-    city.zones[at] = Zone { ..city.zones[at], base_fare, price_sensitivity }
-  }
-
-  city
-}
-
-const roomy = Tariff { floor: 8_000, ceiling: 60_000, step: 1_000 }
 
 test "if there are drivers for only one of two short zones, the earlier one gets them" {
   routes = city_of([
@@ -377,11 +305,6 @@ test "a short zone is tried again once another's fare has come down" {
   check_plan(problem)
 }
 
-fn holding(take problem: Problem, fares: [(Int, Int)]) -> Problem {
-  for (zone, fare) in fares { problem.held[problem.city.zones[zone].name] = fare }
-  problem
-}
-
 test "a held fare stays, whether it's too low, too high or short, and takes one try" {
   (fleet, fare, misses) = each((50, 10_000, true), (50, 25_000, false), (30, 30_000, true))
   problem = holding(problem_in(one_zone(price_sensitivity: 1.0), fleet), [(0, fare)])
@@ -400,75 +323,13 @@ test "held fares stay, and no free fare could be a step lower" (
     drawn_case(:wild, seed, size),
     thrifty_case(seed, size),
   )
-  problem = problem_of(case, step)
-  check_plan(Problem { ..problem, held: drawn_held_fares(problem.city, problem.tariff, ~seed) })
-}
-
-// The tickets' words, with no strides. Only a free zone's own wait raises its fare.
-fn plain_fares(problem: Problem) -> List<Int> {
-  (zones, step) = (problem.city.zones, problem.tariff.step)
-  free = free_zones(problem)
-  var fares = zones.map(zone => Int(problem.held.get(zone.name) else problem.tariff.lowest()))
-  loop {
-    misses = misses_at(problem, fares)
-    rising = free.filter(at => misses[at] and fares[at] + step <= problem.tariff.ceiling)
-    if rising.is_empty() { break }
-    for at in rising { fares[at] += step }
-  }
-
-  fares = brought_down_plainly(problem, fares)
-  today = plain_todays_fares(problem)
-  if free.any(at => misses_at(problem, fares)[at]) and works(problem, fares, today, free) {
-    return brought_down_plainly(problem, today)
-  }
-
-  fares
-}
-
-// Whether the zones that are `cured` meet the target at the other fares, as do all that meet it
-// now.
-fn works(problem: Problem, fares: [Int], other: [Int], cured: [Int]) -> Bool {
-  (now, after) = (misses_at(problem, fares), misses_at(problem, other))
-  every at in 0..fares.size { not after[at] or (now[at] and not cured.has(at)) }
-}
-
-fn with_fare(fares: [Int], zone: Int, fare: Int) -> List<Int> {
-  List.filled_by(fares.size, at => if at == zone { fare } else { fares[at] })
-}
-
-// Each kind of move is made only when the kinds before it change nothing.
-fn brought_down_plainly(problem: Problem, take fares: List<Int>) -> List<Int> {
-  loop {
-    before = copy fares
-    for zone in free_zones(problem) {
-      while fares[zone] - problem.tariff.step >= problem.tariff.floor {
-        lower = with_fare(fares, zone, fares[zone] - problem.tariff.step)
-        if not works(problem, fares, lower, [zone]) { break }
-        fares = lower
-      }
-    }
-
-    if fares != before { continue }
-    for zone in free_zones(problem) {
-      if not misses_at(problem, fares)[zone] { continue }
-      lower = spaced_below(fares[zone], problem.tariff).map(fare => with_fare(fares, zone, fare))
-      fares = lower.first_where(other => works(problem, fares, other, [zone])) else continue
-    }
-
-    if fares != before { continue }
-    together = cut_together_plainly(problem, fares)
-    fares = together.last_where(other => works(problem, fares, other, [])) else return fares
-  }
-}
-
-fn misses_at(problem: Problem, fares: [Int]) -> List<Bool> {
-  problem.try_fares(fares.map(fare => Rupiah(fare))).waits.map(wait => wait.misses(problem.target))
+  check_plan(holding_some(problem_of(case, step), seed))
 }
 
 test "around held fares, free zones get the fares that a plain search gives them" {
   seed = each(0..60)
-  var problem = problem_of(drawn_case(:plausible, seed, 4).with_riders(:varied, seed), :usual)
-  problem.held = drawn_held_fares(problem.city, problem.tariff, ~seed)
+  case = drawn_case(:plausible, seed, 4).with_riders(:varied, seed)
+  problem = holding_some(problem_of(case, :usual), seed)
   expect find_fares(problem).fares.map(fare => Int(fare)) == plain_fares(problem)
 }
 
@@ -484,25 +345,13 @@ test "fares aren't brought down together at the cost of a held zone that met the
   check_plan(problem)
 }
 
-fn roomy_rivals(seed: Int) -> Problem {
-  Problem { ..problem_of(rival_case(seed, 3).with_riders(:varied, seed), :usual), tariff: roomy }
-}
-
 test "fares come down together as in a plain search, beside short zones and held ones" {
   // Few drawn cities have fares that can only come down together, but each of these does.
   (seed, has_held) = each((259, false), (299, false), (1_020, false), (390, true), (921, true))
   var problem = roomy_rivals(seed)
-  if has_held {
-    problem.held = drawn_held_fares(problem.city, problem.tariff, ~seed)
-  }
-
+  if has_held { problem = holding_some(problem, seed) }
   expect find_fares(problem).fares.map(fare => Int(fare)) == plain_fares(problem)
   check_plan(problem)
-}
-
-// Before today's fares are tried, about one of these in ten has a short zone that they would serve.
-fn towns_problem(seed: Int, size: Int) -> Problem {
-  Problem { ..problem_of(towns_case(seed, size), :usual), tariff: roomy }
 }
 
 test "among separate towns, a free zone is short only if today's fares don't work" (seed: Int) {
