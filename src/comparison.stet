@@ -1,7 +1,8 @@
 // How a report differs from today, when every zone charges its base fare.
 import ./headcount { ZoneCount }
 import ./problem { Problem }
-import ./report { Report, TooLarge }
+import ./report { Report }
+import ./rounding { TooLarge }
 import ./wait { Wait }
 
 // One of today's numbers, and what has to be added to it to make the report's.

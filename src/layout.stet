@@ -2,8 +2,10 @@
 // cell, as a reader would take it.
 import unicode
 import ./comparison { Comparison, Figure, ZoneChange }
+import ./demand { Demand }
+import ./earnings { Earnings }
 import ./headcount { ZoneCount }
-import ./report { Demand, Earnings, Report, ZoneLine }
+import ./report { Report, ZoneLine }
 import ./wait { Wait }
 
 const no_earnings = "none, since the whole fleet is offline"

@@ -9,7 +9,8 @@ import ./layout
 import ./market { Commission, Conditions, Fleet }
 import ./numbers { NonNegative, Positive, Rupiah, RupiahOrZero }
 import ./problem { Problem }
-import ./report { Report, TooLarge }
+import ./report { Report }
+import ./rounding { TooLarge }
 import ./search { OutOfTries }
 import ./sheet { BadInput }
 import ./tariff { Tariff }

@@ -1,21 +1,11 @@
 // The numbers that the team sees, rounded as they're shown.
-import ./equilibrium { Equilibrium, ZoneState }
+import ./demand { Demand, demands_of }
+import ./earnings { Earnings, earnings_of }
 import ./headcount { Headcount }
-import ./market { Commission }
 import ./numbers { Rupiah }
 import ./problem { Plan, Problem }
 import ./search { find_fares }
 import ./wait { Wait }
-
-// Above this, a float doesn't hold every whole number.
-const max_exact = 9e15
-
-pub data TooLarge {}
-
-// Riders in an hour. Those who are priced out would have asked for a ride at the base fare.
-pub data Demand { requests: Int, served: Int, priced_out: Int }
-
-pub fn Demand.unserved(self) -> Int { @requests - @served }
 
 // A zone that misses the target is short of drivers if its fare can go no higher.
 pub type Verdict = meets_target | over_target | short
@@ -29,93 +19,10 @@ pub data ZoneLine {
   demand: Demand,
 }
 
-// Rupiah for one working driver's hour.
-pub data Earnings {
-  take_home: Int,  // After fuel and commission.
-  fuel: Int,
-  commission: Int?,  // It's none if the platform takes no share.
-}
-
 pub data Report {
   zones: List<ZoneLine>,
   drivers: Headcount,
   earnings: Earnings?,  // It's none if the whole fleet is offline.
-}
-
-pub spec fn rounds_to(amount: F64, shown: Int) -> Bool {
-  amount.round().to_int() is some(nearest) and nearest == shown
-}
-
-// Whether this is an hour's worth of a zone's riders. `base` is its requests at the base fare.
-pub spec fn Demand.counts(self, zone: ZoneState, base: F64, is_put_off: Bool) -> Bool {
-  rounds_to(zone.requests * 60.0, @requests)
-    and rounds_to(zone.rides * 60.0, @served)
-    and base.round().to_int() is some(counted)
-    and @priced_out == if is_put_off { max(counted - @requests, 0) } else { 0 }
-}
-
-pub spec fn Earnings.averages(self, outcome: Equilibrium, percent: Commission) -> Bool {
-  kept = outcome.takings * (F64(percent) / 100.0)
-  rounds_to((outcome.takings - kept - outcome.fuel) / outcome.working() * 60.0, @take_home)
-    and rounds_to(outcome.fuel / outcome.working() * 60.0, @fuel)
-    and match @commission {
-      some(shown) => percent > 0 and rounds_to(kept / outcome.working() * 60.0, shown)
-      none => percent == 0
-    }
-}
-
-// Whether a market's amounts are small enough that a float's own error is far under a rupiah.
-spec fn is_modest(outcome: Equilibrium) -> Bool {
-  0.1 <= outcome.working() <= 1e19
-    and 0.0 <= outcome.takings <= 1e10
-    and 0.0 <= outcome.fuel <= 1e10
-}
-
-// Whether the three amounts make what riders pay for a working driver's hour, but for rounding each
-// by up to half a rupiah.
-pub spec fn Earnings.adds_up(self, outcome: Equilibrium) -> Bool {
-  shown = F64(@take_home) + F64(@fuel) + F64(@commission else 0)
-  if is_modest(outcome) {
-    (shown - outcome.takings / outcome.working() * 60.0).abs() <= 1.6
-  }
-}
-
-// Whether every number in the report comes from `plan`, whose first zone is on the line at
-// `lines[0]`, and so on.
-pub spec fn Report.describes(self, problem: Problem, plan: Plan, lines: [Int]) -> Bool {
-  size = plan.fares.size
-  drivers = headcount.count_drivers(plan.outcome, problem.conditions.fleet)
-  [lines.size, @zones.size, @drivers.zones.size, problem.city.zones.size].all(n => n == size)
-    and @drivers.offline == drivers.offline
-    and (every at, line in lines {
-      0 <= line < size
-        and @zones[line].name == problem.city.zones[at].name
-        and @zones[line].fare == plan.fares[at]
-        and @zones[line].wait == plan.waits[at]
-        and @zones[line].demand.counts(
-          plan.outcome.zones[at],
-          problem.city.base_requests(at),
-          problem.city.zones[at].is_put_off_by(plan.fares[at]),
-        )
-        and @drivers.zones[line] == drivers.zones[at]
-    })
-    and match @earnings {
-      some(earnings) => drivers.offline < problem.conditions.fleet
-        and earnings.averages(plan.outcome, problem.conditions.commission)
-        and earnings.adds_up(plan.outcome)
-      none => drivers.offline == problem.conditions.fleet
-    }
-}
-
-fn whole(amount: F64) -> Int {
-  claim if succeeds { rounds_to(amount, result) }
-
-  amount.round().to_int() else fail TooLarge {}
-}
-
-proof fn rounding_keeps_order(low: F64, high: F64) {
-  require 0.0 <= low <= high
-  claim if low.round().to_int() is some(a) and high.round().to_int() is some(b) { 0 <= a <= b }
 }
 
 // Finds the fares, and reports on them.
@@ -278,100 +185,37 @@ fn inverse(order: [Int]) -> List<Int> {
   places
 }
 
-// It fails unless the zones' numbers can be added up.
-fn demands_of(problem: Problem, fares: [Rupiah], outcome: Equilibrium) -> List<Demand> {
-  proved require outcome.keeps_to_requests()
-  claim if succeeds {
-    result.size == outcome.zones.size and every at, demand in result {
-      demand.counts(
-        outcome.zones[at],
-        problem.city.base_requests(at),
-        problem.city.zones[at].is_put_off_by(fares[at]),
-      )
-    }
-  }
-
-  claim if succeeds {
-    every demand in result { 0 <= demand.served <= demand.requests }
-  }
-
-  var demands = List<Demand>(), everyone = 0.0
-  for at, zone in outcome.zones {
-    invariant demands.size == at
-    invariant every demand in demands { 0 <= demand.served <= demand.requests }
-
-    base = problem.city.base_requests(at)
-    everyone += max(base, zone.requests * 60.0)
-    if everyone > max_exact { fail TooLarge {} }
-    requests = whole(zone.requests * 60.0)
-
-    // Even where nobody is put off, half a rider can round up in one count and down in the other.
-    lost = max(whole(base) - requests, 0)
-    priced_out = if problem.city.zones[at].is_put_off_by(fares[at]) { lost } else { 0 }
-    served = whole(zone.rides * 60.0)
-    prove 0.0 <= zone.rides <= zone.requests
-    prove 0.0 <= zone.rides * 60.0 <= zone.requests * 60.0
-    proof rounding_keeps_order(zone.rides * 60.0, zone.requests * 60.0)
-    demands.push(Demand { requests, served, priced_out })
-  }
-
-  demands
-}
-
-// Before they're rounded, the three amounts are off only by a float's error.
-proof fn shares_add_up(paid: F64, kept: F64, fuel: F64, working: F64) {
-  require 0.1 <= working <= 1e19, 0.0 <= paid <= 1e10, 0.0 <= kept <= 1e10, 0.0 <= fuel <= 1e10
-
-  spec take_home = (paid - kept - fuel) / working * 60.0
-  spec total = take_home + fuel / working * 60.0 + kept / working * 60.0
-  claim (total - paid / working * 60.0).abs() <= 0.05
-}
-
-proof fn rounding_keeps_sum(a: F64, b: F64, c: F64, sum: F64, x: Int, y: Int, z: Int) {
-  require a.abs() <= 2e13, b.abs() <= 2e13, c.abs() <= 2e13, sum.abs() <= 2e13
-  require (a + b + c - sum).abs() <= 0.05
-  require rounds_to(a, x), rounds_to(b, y), rounds_to(c, z)
-  claim (F64(x) + F64(y) + F64(z) - sum).abs() <= 1.6
-}
-
-proof fn averages_add_up(earnings: Earnings, outcome: Equilibrium, percent: Commission) {
-  require earnings.averages(outcome, percent)
-  claim earnings.adds_up(outcome)
-
-  if is_modest(outcome) {
-    (paid, fuel, working) = (outcome.takings, outcome.fuel, outcome.working())
-    kept = paid * (F64(percent) / 100.0)
-    prove 0.0 <= kept <= 1e10
-    if percent == 0 { prove rounds_to(kept / working * 60.0, 0) }
-    shares_add_up(paid, kept, fuel, working)
-    rounding_keeps_sum(
-      (paid - kept - fuel) / working * 60.0,
-      fuel / working * 60.0,
-      kept / working * 60.0,
-      paid / working * 60.0,
-      earnings.take_home,
-      earnings.fuel,
-      earnings.commission else 0,
-    )
-  }
-}
-
-fn earnings_of(outcome: Equilibrium, percent: Commission) -> Earnings {
-  claim if succeeds { result.averages(outcome, percent) }
-  claim if succeeds { result.adds_up(outcome) } by { averages_add_up(result, outcome, percent) }
-
-  commission = outcome.takings * (F64(percent) / 100.0)
-  Earnings {
-    take_home: whole((outcome.takings - commission - outcome.fuel) / outcome.working() * 60.0),
-    fuel: whole(outcome.fuel / outcome.working() * 60.0),
-    commission: if percent > 0 { whole(commission / outcome.working() * 60.0) } else { none },
-  }
-}
-
 pub fn Report.total_demand(self) -> Demand {
   Demand {
     requests: @zones.sum(zone => zone.demand.requests),
     served: @zones.sum(zone => zone.demand.served),
     priced_out: @zones.sum(zone => zone.demand.priced_out),
   }
+}
+
+// Whether every number in the report comes from `plan`, whose first zone is on the line at
+// `lines[0]`, and so on.
+pub spec fn Report.describes(self, problem: Problem, plan: Plan, lines: [Int]) -> Bool {
+  size = plan.fares.size
+  drivers = headcount.count_drivers(plan.outcome, problem.conditions.fleet)
+  [lines.size, @zones.size, @drivers.zones.size, problem.city.zones.size].all(n => n == size)
+    and @drivers.offline == drivers.offline
+    and (every at, line in lines {
+      0 <= line < size
+        and @zones[line].name == problem.city.zones[at].name
+        and @zones[line].fare == plan.fares[at]
+        and @zones[line].wait == plan.waits[at]
+        and @zones[line].demand.counts(
+          plan.outcome.zones[at],
+          problem.city.base_requests(at),
+          problem.city.zones[at].is_put_off_by(plan.fares[at]),
+        )
+        and @drivers.zones[line] == drivers.zones[at]
+    })
+    and match @earnings {
+      some(earnings) => drivers.offline < problem.conditions.fleet
+        and earnings.averages(plan.outcome, problem.conditions.commission)
+        and earnings.adds_up(plan.outcome)
+      none => drivers.offline == problem.conditions.fleet
+    }
 }

@@ -1,6 +1,7 @@
 import random
 import ./city { City }
-import ./market { Conditions }
+import ./market { Commission, Conditions }
+import ./rounding { TooLarge }
 import ./samples {
   Case, CitySize, Realism, Riders, city_of, commute, drawn_case, one_zone, rival_case, twinned,
   with_fleet,
