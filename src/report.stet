@@ -104,12 +104,12 @@ pub fn Report.new(problem: Problem) -> Report {
     }
   }
 
-  report_on(problem, find_fares(problem.in_name_order()))
+  by_name = problem.in_name_order()
+  report_on(by_name, find_fares(by_name), problem.city.name_order())
 }
 
 // Reports on the base fares as they are, whatever the tariff allows, and with no zone held.
 pub fn Report.today(problem: Problem) -> Report {
-  spec by_name = problem.in_name_order()
   claim if succeeds {
     result.zones.size == problem.city.zones.size and every at, zone in problem.city.zones {
       result.zones[at].name == zone.name and result.zones[at].fare == zone.base_fare
@@ -117,6 +117,7 @@ pub fn Report.today(problem: Problem) -> Report {
   }
 
   claim if succeeds {
+    by_name = problem.in_name_order()
     by_name.try_fares(by_name.city.base_fares()) returns plan
       and result.describes(by_name, plan, problem.city.name_order())
   }
@@ -132,27 +133,27 @@ pub fn Report.today(problem: Problem) -> Report {
     headcount.drivers_in(result.drivers.zones) + result.drivers.offline == problem.conditions.fleet
   }
 
-  sorted = problem.in_name_order()
-  report_on(Problem { ..problem, held: Map() }, sorted.try_fares(sorted.city.base_fares()))
+  by_name = problem.in_name_order()
+  plan = by_name.try_fares(by_name.city.base_fares())
+  report_on(Problem { ..by_name, held: Map() }, plan, problem.city.name_order())
 }
 
 // The order of the zones decides which fare is trimmed first, who wins a tie, and how floats round.
-// So `plan` and every number are worked out in order of name, and only then put in the file's
-// order.
-fn report_on(problem: Problem, plan: Plan) -> Report {
+// So `problem` and `plan` are both in order of name, and every number is worked out in that order.
+// Only then is the first zone put on the line at `lines[0]`, and so on.
+fn report_on(problem: Problem, plan: Plan, lines: [Int]) -> Report {
   proved require plan.fares.size == problem.city.zones.size
+  proved require is_permutation(lines, range_list(0, plan.fares.size))
 
-  order = problem.city.name_order()
-  by_name = problem.in_name_order()
-  demands = demands_of(by_name, plan.fares, plan.outcome)
+  demands = demands_of(problem, plan.fares, plan.outcome)
   drivers = headcount.count_drivers(plan.outcome, problem.conditions.fleet)
 
-  file_order = inverse(order)
+  file_order = inverse(lines)
   Report {
     zones: file_order.map(at => ZoneLine {
-      name: by_name.city.zones[at].name,
+      name: problem.city.zones[at].name,
       fare: plan.fares[at],
-      is_held: by_name.is_held(at),
+      is_held: problem.is_held(at),
       wait: plan.waits[at],
       verdict: verdict_on(problem, plan.fares[at], plan.waits[at]),
       demand: demands[at],
