@@ -98,12 +98,6 @@ fn fares_paid(report: Report) -> i128 {
   report.zones.sum(zone => i128(zone.fare) * i128(zone.demand.served))
 }
 
-fn all_drivers(report: Report) -> Int {
-  claim result == fleet_in(report)
-
-  report.drivers.zones.sum(count => count.total()) + report.drivers.offline
-}
-
 fn zone_changes(today: Report, planned: Report) -> List<ZoneChange> {
   spec size = planned.zones.size
   proved require today.zones.size == size
@@ -154,7 +148,7 @@ pub fn Comparison.new(problem: Problem, planned: Report) -> Comparison {
     zones: zone_changes(today, planned),
     offline: figure(today.drivers.offline, planned.drivers.offline),
     served: figure(demand_today.served, demand.served),
-    drivers: figure(all_drivers(today), all_drivers(planned)),
+    drivers: figure(today.drivers.total(), planned.drivers.total()),
     earnings_today: today.earnings?.take_home,
     earnings_change: match (today.earnings, planned.earnings) {
       (some(before), some(after)) => figure(before.take_home, after.take_home).change

@@ -18,6 +18,13 @@ pub spec fn drivers_in(zones: [ZoneCount]) -> Int {
 
 pub data Headcount { zones: List<ZoneCount>, offline: Int }
 
+// The whole fleet, with those who are offline.
+pub fn Headcount.total(self) -> Int {
+  claim result == drivers_in(@zones) + @offline
+
+  @zones.sum(count => count.total()) + @offline
+}
+
 // Shares out `total` in proportion to the amounts, by the largest remainder method.
 fn apportion(total: Int, amounts: [F64]) -> List<Int> {
   require total >= 0

@@ -13,34 +13,35 @@ const no_earnings = "none, since the whole fleet is offline"
 pub fn render(report: Report) -> Text {
   proved require report.drivers.zones.size == report.zones.size and report.drivers.offline >= 0
   claim result
-    == table_of(fare_rows(report), 6)
+    == table_of(fare_rows(report))
       + "\n"
-      + table_of(driver_rows(report), 4)
+      + table_of(driver_rows(report))
       + "\n"
-      + table_of(summary_rows(report), 0)
+      + summary_of(summary_rows(report))
 
   [
-    table_of(fare_rows(report), 6),
-    table_of(driver_rows(report), 4),
-    table_of(summary_rows(report), 0),
+    table_of(fare_rows(report)),
+    table_of(driver_rows(report)),
+    summary_of(summary_rows(report)),
   ].join("\n")
 }
 
 // This goes below the report.
 pub fn render_comparison(compared: Comparison) -> Text {
-  claim result
-    == "\n" + table_of(change_rows(compared), 7) + "\n" + table_of(today_rows(compared), 0)
+  claim result == "\n" + table_of(change_rows(compared)) + "\n" + summary_of(today_rows(compared))
 
-  "\n" + table_of(change_rows(compared), 7) + "\n" + table_of(today_rows(compared), 0)
+  "\n" + table_of(change_rows(compared)) + "\n" + summary_of(today_rows(compared))
 }
 
-// The first column has names, and the next `number_columns` have numbers.
-fn table_of(rows: [List<Text>], number_columns: Size) -> Text {
-  unicode.format_table(
-    rows,
-    [unicode.Align.left] + List.filled(number_columns, unicode.Align.right),
-  )
+// The first row has the headings. Names are under the first of them, and numbers under the rest.
+// A row may end in a remark, which has no heading.
+fn table_of(rows: [List<Text>]) -> Text {
+  numbers = List.filled(rows[0].size - 1, unicode.Align.right)
+  unicode.format_table(rows, [unicode.Align.left] + numbers)
 }
+
+// Each row is a label and its text.
+fn summary_of(rows: [List<Text>]) -> Text { unicode.format_table(rows, [unicode.Align.left]) }
 
 // The number in a cell, if it has one.
 spec fn number_in(cell: [u8]) -> Int? {
@@ -215,7 +216,7 @@ fn driver_rows(report: Report) -> List<List<Text>> {
 
   offline = report.drivers.offline
   if offline > 0 { rows.push(["Offline", "", "", "", number_cell(offline)]) }
-  rows.push(count_row("Fleet", working, working.total() + offline))
+  rows.push(count_row("Fleet", working, report.drivers.total()))
   rows
 }
 
