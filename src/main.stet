@@ -3,13 +3,14 @@ import io
 import system
 import ./city { City, Zone }
 import ./comparison { Comparison }
+import ./comparison_layout
 import ./equilibrium { NoBalance }
 import ./input
-import ./layout
 import ./market { Commission, Conditions, Fleet }
 import ./numbers { NonNegative, Positive, Rupiah, RupiahOrZero }
 import ./problem { Problem }
 import ./report { Report }
+import ./report_layout
 import ./rounding { TooLarge }
 import ./search { OutOfTries }
 import ./sheet { BadInput }
@@ -136,9 +137,9 @@ fn run(options: Options) {
         and if options.compare {
           Comparison(problem, found) returns compared
             and io.printed()
-              == layout.render(found).bytes + layout.render_comparison(compared).bytes
+              == report_layout.render(found).bytes + comparison_layout.render(compared).bytes
         } else {
-          io.printed() == layout.render(found).bytes
+          io.printed() == report_layout.render(found).bytes
         }
     }
   }
@@ -156,7 +157,7 @@ fn run(options: Options) {
     fail Failure { exit_code: 1, message }
   }
 
-  var output = layout.render(found)
+  var output = report_layout.render(found)
   if options.compare {
     compared = Comparison(problem, found) catch e {
       cause = match e {
@@ -167,7 +168,7 @@ fn run(options: Options) {
       fail Failure { exit_code: 1, message: "the comparison failed, since {cause}. {hint}" }
     }
 
-    output.add(layout.render_comparison(compared))
+    output.add(comparison_layout.render(compared))
   }
 
   io.with_stdout(print => print(output)) catch e {
