@@ -144,6 +144,9 @@ pub fn Report.today(problem: Problem) -> Report {
 fn report_on(problem: Problem, plan: Plan, lines: [Int]) -> Report {
   proved require plan.fares.size == problem.city.zones.size
   proved require is_permutation(lines, range_list(0, plan.fares.size))
+  claim if succeeds {
+    headcount.drivers_in(result.drivers.zones) + result.drivers.offline == problem.conditions.fleet
+  }
 
   demands = demands_of(problem, plan.fares, plan.outcome)
   drivers = headcount.count_drivers(plan.outcome, problem.conditions.fleet)
