@@ -7,8 +7,8 @@
    fare. Only a held zone can miss at a lower fare, and it's called over the target.
 3. Other fares work only if the market can be balanced at them, and every zone that met the target
    still does, held or free. Once fares have risen, the search moves only to fares that work, and
-   never ends while one of these would, as README.md spaces and describes them:
-   - a free zone's fare, a step lower
+   never settles while one of these would, as README.md spaces and describes them:
+   - a free zone's fare a step lower, if the zone meets the target there
    - a lower fare at which a short free zone meets the target
    - the same amount off all the free fares that aren't short
    - today's fares, if a free zone is short and every free zone meets the target at them

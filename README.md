@@ -133,7 +133,8 @@ place from the start. A change of fares **works** if the market can still be bal
 that met the target still does, held or free.
 
 1. Fares start at the floor. Each rises until its zone meets the target, or it reaches the ceiling.
-2. Each fare comes down a step at a time, for as long as that works.
+   With a fine step, they rise in longer strides, and then back off and rise again in shorter ones.
+2. Each fare comes down a step at a time, for as long as that works and its zone meets the target.
 3. Each short zone gets the lowest fare that works and meets its target, if there is one, since a
    high fare can leave too few riders to be worth waiting for. The fares that are tried start at the
    lowest allowed, and go up by one step, or by at most 5% where that's more.
