@@ -1,6 +1,6 @@
 // This audit reads what's printed, as the team would, and checks it against the city and the
 // options that were given. It takes only the fares on trust. It shares the solver with the program,
-// which equilibrium.tests audits, but none of the pricing, the rounding or the layout.
+// which equilibrium.tests audits, but none of the search, the rounding or the layout.
 import random
 import server/scenarios { write_file }
 import ../equilibrium { Equilibrium }
