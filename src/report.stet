@@ -144,6 +144,7 @@ pub fn Report.today(problem: Problem) -> Report {
 fn report_on(problem: Problem, plan: Plan, lines: [Int]) -> Report {
   proved require plan.fares.size == problem.city.zones.size
   proved require is_permutation(lines, range_list(0, plan.fares.size))
+  claim if succeeds { result.describes(problem, plan, lines) }
   claim if succeeds {
     headcount.drivers_in(result.drivers.zones) + result.drivers.offline == problem.conditions.fleet
   }
