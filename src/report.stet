@@ -149,6 +149,20 @@ fn report_on(problem: Problem, plan: Plan, lines: [Int]) -> Report {
     headcount.drivers_in(result.drivers.zones) + result.drivers.offline == problem.conditions.fleet
   }
 
+  claim if succeeds {
+    every zone in result.zones { zone.is_held == problem.held.has(zone.name) }
+  }
+
+  claim if succeeds {
+    every zone in result.zones {
+      (zone.verdict is not :meets_target) == zone.wait.misses(problem.target)
+    }
+  }
+
+  claim if succeeds and search.is_finished(problem, plan) {
+    every zone in result.zones { zone.is_held or zone.verdict is not :over_target }
+  }
+
   demands = demands_of(problem, plan.fares, plan.outcome)
   drivers = headcount.count_drivers(plan.outcome, problem.conditions.fleet)
 
